@@ -1,0 +1,96 @@
+// The dog's nested regions, and the cut that the instructions choose for each.
+import ./length { Length }
+
+// A line of the instructions, kept so that a message can point to it.
+pub data Source { file: Text, line_number: Int, text: Text }
+
+pub data Guard { name: Text, length: Length }
+pub type Cut = clip(Guard) | leave
+pub data Choice { cut: Cut, layer: Int, source: Source }
+
+pub data Region {
+  name: Text,
+  parent: Size?,
+  source: Source,
+  choice: Choice? = none,  // the choice for this very region, and not one that it inherits
+}
+
+// A region is known by its position in `regions`.
+pub type Dog { pub readonly regions: List<Region> = [] }
+  // A region comes after the one that contains it, so none can be inside itself.
+  claim every at, region in @regions {
+    if region.parent is some(parent) { parent < at }
+  }
+
+// One layer chose two different cuts for a region.
+pub data Contradiction { earlier: Source }
+
+pub fn Dog.new() -> Dog { Dog {} }
+
+pub fn Dog.add_region(edit self, name: Str, parent: Size?, source: Source) {
+  require if parent is some(at) { at < @regions.size }
+  claim @regions == old @regions + [Region { name, parent, source }]
+
+  @regions.push(Region { name, parent, source })
+}
+
+// Settles ties between choices for the same region. Layers have to be applied in order.
+pub fn Dog.choose(edit self, at: Size, choice: Choice) {
+  require at < @regions.size
+  require if @regions[at].choice is some(earlier) { earlier.layer <= choice.layer }
+
+  // A later layer always wins, and only a layer that contradicts itself is refused.
+  claim fails
+    == ((old @regions[at].choice) is some(earlier)
+      and earlier.layer == choice.layer
+      and earlier.cut != choice.cut)
+  claim if succeeds {
+    @regions[at] == Region { ..old @regions[at], choice }
+  } else {
+    @regions == old @regions
+  }
+
+  claim @regions.size == old @regions.size
+  claim every other, region in @regions { other == at or region == (old @regions)[other] }
+
+  if @regions[at].choice is some(earlier)
+      and earlier.layer == choice.layer
+      and earlier.cut != choice.cut {
+    fail Contradiction { earlier: earlier.source }
+  }
+
+  @regions[at].choice = choice
+}
+
+// The choice that applies to a region is its own if it has one, and otherwise its parent's. Layers
+// play no part in this.
+pub spec fn choice_for(regions: [Region], at: Int) -> Choice? {
+  decreases max(at, 0)
+
+  region = try regions.get(at)
+  if region.choice is not none { return region.choice }
+  if region.parent is some(parent) and parent < at { choice_for(regions, parent) } else { none }
+}
+
+// Returns the choice that applies to each region.
+pub fn Dog.choices(self) -> List<Choice?> {
+  claim result.size == @regions.size
+  claim every at, choice in result { choice == choice_for(@regions, at) }
+
+  // A region's own choice is never beaten.
+  claim every at, region in @regions { region.choice is none or result[at] == region.choice }
+
+  var choices = List<Choice?>()
+  for at, region in @regions {
+    invariant choices.size == at
+    invariant every done, choice in choices { choice == choice_for(@regions, done) }
+
+    if region.choice is none and region.parent is some(parent) {
+      choices.push(choices[parent])
+    } else {
+      choices.push(region.choice)
+    }
+  }
+
+  choices
+}

@@ -1,0 +1,34 @@
+import ./samples { body, chosen, comb, leg, line, paw, sample_dog }
+
+fn Dog.cuts(self) -> List<Cut?> { @choices().map(choice => choice?.cut) }
+
+test "a region inherits from the nearest region that has a choice" {
+  var dog = sample_dog()
+  dog.choose(leg, chosen(comb(6)))
+  expect dog.cuts() == [none, comb(6), comb(6), none]
+
+  dog.choose(body, chosen(comb(13)))
+  expect dog.cuts() == [comb(13), comb(6), comb(6), comb(13)]
+}
+
+test "a specific choice beats a broader one from a later layer" {
+  var dog = sample_dog()
+  dog.choose(paw, chosen(comb(3), layer: 0))
+  dog.choose(body, chosen(:leave, layer: 1))
+  expect dog.cuts() == [Cut.leave, Cut.leave, comb(3), Cut.leave]
+}
+
+test "for the same region, the later layer wins" {
+  var dog = sample_dog()
+  dog.choose(paw, chosen(comb(3), layer: 0))
+  dog.choose(paw, chosen(comb(6), layer: 1))
+  expect dog.cuts()[paw] == comb(6)
+}
+
+test "a layer may repeat itself, but not contradict itself" {
+  var dog = sample_dog()
+  dog.choose(paw, chosen(comb(3), line_number: 5))
+  dog.choose(paw, chosen(comb(3), line_number: 6))
+  expect dog.choose(paw, chosen(each(comb(6), Cut.leave))) fails Contradiction { earlier: line(6) }
+  expect dog.cuts()[paw] == comb(3)
+}

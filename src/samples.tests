@@ -1,0 +1,28 @@
+// A small dog, for the tests of several modules.
+import ./dog { Choice, Cut, Dog, Guard, Source }
+import ./length
+
+// The paw is in the leg, and the leg and the tail are in the body.
+pub const body: Size = 0
+pub const leg: Size = 1
+pub const paw: Size = 2
+pub const tail: Size = 3
+
+pub fn line(line_number: Int) -> Source { Source { file: "notes", line_number, text: "" } }
+
+pub fn sample_dog() -> Dog {
+  var dog = Dog.new()
+  dog.add_region("body", none, line(1))
+  dog.add_region("leg", body, line(2))
+  dog.add_region("paw", leg, line(3))
+  dog.add_region("tail", body, line(4))
+  dog
+}
+
+pub fn comb(millimeters: Int, name: Str = "comb") -> Cut {
+  :clip(Guard { name: "{name} {millimeters}", length: length.parse("{millimeters} mm") })
+}
+
+pub fn chosen(cut: Cut, layer: Int = 0, line_number: Int = 9) -> Choice {
+  Choice { cut, layer, source: line(line_number) }
+}
