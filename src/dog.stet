@@ -1,4 +1,4 @@
-// The dog's nested regions, and the cut that the instructions choose for each.
+// The dog's nested regions, the cut that the instructions choose for each, and its protections.
 import ./length { Length }
 
 // A line of the instructions, kept so that a message can point to it.
@@ -8,11 +8,15 @@ pub data Guard { name: Text, length: Length }
 pub type Cut = clip(Guard) | leave
 pub data Choice { cut: Cut, layer: Int, source: Source }
 
+// A protection covers its region and everything inside it.
+pub data Protection { minimum: Length, source: Source }
+
 pub data Region {
   name: Text,
   parent: Size?,
   source: Source,
   choice: Choice? = none,  // the choice for this very region, and not one that it inherits
+  protections: List<Protection> = [],
 }
 
 // A region is known by its position in `regions`.
@@ -60,6 +64,26 @@ pub fn Dog.choose(edit self, at: Size, choice: Choice) {
   }
 
   @regions[at].choice = choice
+}
+
+// Protections add up, so a later layer can't lower a minimum.
+pub fn Dog.protect(edit self, at: Size, protection: Protection) {
+  require at < @regions.size
+  claim @regions[at]
+    == Region { ..old @regions[at], protections: old @regions[at].protections + [protection] }
+  claim @regions.size == old @regions.size
+  claim every other, region in @regions { other == at or region == (old @regions)[other] }
+
+  @regions[at].protections.push(protection)
+}
+
+// Whether a region is `outer` itself, or is inside it at any depth.
+pub spec fn is_within(regions: [Region], at: Int, outer: Int) -> Bool {
+  decreases max(at, 0)
+
+  if at == outer { return true }
+  region = regions.get(at) else return false
+  region.parent is some(parent) and parent < at and is_within(regions, parent, outer)
 }
 
 // The choice that applies to a region is its own if it has one, and otherwise its parent's. Layers

@@ -1,5 +1,5 @@
 // A small dog, for the tests of several modules.
-import ./dog { Choice, Cut, Dog, Guard, Source }
+import ./dog { Choice, Cut, Dog, Guard, Protection, Source }
 import ./length
 
 // The paw is in the leg, and the leg and the tail are in the body.
@@ -25,4 +25,8 @@ pub fn comb(millimeters: Int, name: Str = "comb") -> Cut {
 
 pub fn chosen(cut: Cut, layer: Int = 0, line_number: Int = 9) -> Choice {
   Choice { cut, layer, source: line(line_number) }
+}
+
+pub fn at_least(millimeters: Int, line_number: Int = 8) -> Protection {
+  Protection { minimum: length.parse("{millimeters} mm"), source: line(line_number) }
 }
