@@ -80,6 +80,7 @@ pub fn Dog.protect(edit self, at: Size, protection: Protection) {
 // Whether a region is `outer` itself, or is inside it at any depth.
 pub spec fn is_within(regions: [Region], at: Int, outer: Int) -> Bool {
   decreases max(at, 0)
+  claim if result { outer <= at }
 
   if at == outer { return true }
   region = regions.get(at) else return false
