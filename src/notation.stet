@@ -1,0 +1,100 @@
+// Reads one line of instructions. It knows the notation, but not which names have been declared.
+import unicode
+import ./length { Length, LengthError }
+
+pub type Statement =
+  | layer(name: Text)
+  | guard(name: Text, length: Length)
+  | region(names: List<Text>, parent: Text?)
+  | clip(regions: List<Text>, guard: Text)
+  | leave(regions: List<Text>)
+  | protect(regions: List<Text>, minimum: Length)
+
+// What's wrong with a line, in words for the groomer.
+pub data Mistake { message: Text }
+
+table Keyword | form: Str {
+  layer       | "layer NAME"
+  guard       | "guard NAME: LENGTH"
+  region      | "region NAME, NAME in REGION"
+  clip        | "clip REGION, REGION: GUARD"
+  leave       | "leave REGION, REGION"
+  protect     | "protect REGION, REGION: LENGTH"
+}
+
+// Returns none for a line that's blank or only a comment.
+pub fn parse(line: Str) -> Statement? {
+  // Comments are tested too. An editor may show a stray carriage return as a line break, and the
+  // instruction after it would be lost in the comment.
+  for char in line.chars {
+    if char != '\t' and char.is_unsafe_to_print() {
+      fail Mistake {
+        message: "this line has a control character, U+{Int(char).hex(4).upper_ascii()}",
+      }
+    }
+  }
+
+  // Comments don't start with #, since guards have names such as #4.
+  (content, _) = line.cut_text("//")
+  words = unicode.words(content)
+  first = try words.first()
+  keyword = Keyword.from_name(first.lower_ascii()) else fail Mistake {
+    message: "a line starts with one of: {Keyword.all.map(each => each.name).join(", ")}",
+  }
+
+  statement = parse_rest(keyword, words[1..]) catch LengthError(problem) {
+    fail Mistake { message: problem.message }
+  }
+
+  statement else fail Mistake { message: "expected \"{keyword.form}\"" }
+}
+
+// Returns none if the words don't have the keyword's form.
+fn parse_rest(keyword: Keyword, words: [Str]) -> Statement? {
+  if words.is_empty() { return none }
+  rest = words.join(" ")
+  match keyword {
+    :layer => :layer(rest)
+    :guard => {
+      (name, size) = try split_at_colon(rest)
+      :guard(name, length.parse(size))
+    }
+    :region => parse_regions(words)
+    :clip => {
+      (regions, guard) = try split_at_colon(rest)
+      :clip(try parse_names(regions), guard)
+    }
+    :leave => :leave(try parse_names(rest))
+    :protect => {
+      (regions, minimum) = try split_at_colon(rest)
+      :protect(try parse_names(regions), length.parse(minimum))
+    }
+  }
+}
+
+fn parse_regions(words: [Str]) -> Statement? {
+  at = words.find_where(word => is_in(word))
+    else return :region(try parse_names(words.join(" ")), none)
+  parents = try parse_names(words[at + 1..].join(" "))
+  [parent] = parents else return none
+  :region(try parse_names(words[..at].join(" ")), parent)
+}
+
+fn split_at_colon(text: Str) -> (Str, Str)? {
+  (before, some(after)) = text.cut(':') else return none
+  if before.is_blank() or after.is_blank() or after.has(':') { return none }
+  (before.trim(), after.trim())
+}
+
+// Reads the names of regions, with commas between them.
+fn parse_names(text: Str) -> List<Text>? {
+  var names = List<Text>()
+  for name in text.split(',') {
+    if name.is_blank() or name.has(':') or name.words().any(word => is_in(word)) { return none }
+    names.push(name.trim())
+  }
+
+  names
+}
+
+fn is_in(word: Str) -> Bool { word.equals_no_case_ascii("in") }

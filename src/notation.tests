@@ -1,0 +1,41 @@
+test "each kind of line" {
+  expect parse("layer Bella: winter, short") == :layer("Bella: winter, short")
+  expect parse("guard 1/2 in comb: 1/2 in") == :guard("1/2 in comb", length.parse("1/2 in"))
+  expect parse("region dog") == :region(["dog"], none)
+  expect parse("region front paws, knees in front legs")
+    == :region(["front paws", "knees"], "front legs")
+  expect parse("clip neck, back: #4") == :clip(["neck", "back"], "#4")
+  expect parse("leave tail") == :leave(["tail"])
+  expect parse("protect ears: 25 mm") == :protect(["ears"], length.parse("25 mm"))
+}
+
+test "spacing, comments and a keyword's case don't matter" {
+  expect parse("\tClip  front\u{a0}paws ,tail :#4// short") == :clip(["front paws", "tail"], "#4")
+  expect parse(each("", " \t", "// clip tail: #4")) is none
+}
+
+test "a line in the wrong form is shown the right one" {
+  expect parse(
+    each("clip", "clip tail", "clip tail:", "clip : #4", "clip a,,b: #4", "clip a: b: c")
+  ) fails Mistake { message: "expected \"clip REGION, REGION: GUARD\"" }
+  expect parse(
+    each("region in dog", "region paw in", "region a in b in c", "region a in b, c", "region a: b")
+  ) fails Mistake { message: "expected \"region NAME, NAME in REGION\"" }
+  expect parse("leave tail: 5 mm") fails Mistake { message: "expected \"leave REGION, REGION\"" }
+}
+
+test "a misspelled keyword or length is a mistake" {
+  expect parse(each("protcet ears: 25 mm", "# ears")) fails Mistake {
+    message: "a line starts with one of: layer, guard, region, clip, leave, protect",
+  }
+
+  expect parse("protect ears: 25") fails Mistake { message: LengthError.malformed.message }
+}
+
+test "a comment can't swallow a line that ends in an unusual way" {
+  expect parse("// ears\rprotect ears: 25 mm") fails Mistake {
+    message: "this line has a control character, U+000D",
+  }
+
+  expect parse("// ears\u{2028}protect ears: 25 mm") fails Mistake { .. }
+}
