@@ -1,0 +1,124 @@
+// Reads the files of instructions, layer by layer, and looks up the names in them.
+import unicode
+import ./dog { Choice, Contradiction, Cut, Dog, Guard, Protection, Source }
+import ./notation { Mistake, Statement }
+
+pub data File { name: Text, text: Text }
+pub data Instructions { dog: Dog, layer_names: List<Text> }
+
+// A line that can't be used, and the earlier line that it disagrees with, if there is one.
+pub data Problem { message: Text, source: Source, earlier: Source? = none }
+pub data Unusable { problems: List<Problem> }
+
+// Both maps are keyed by `unicode.name_key`, so "Ears" and "ears" are one region.
+type Reader {
+  dog: Dog = Dog.new(),
+  regions: Map<Text, Size> = Map(),
+  guards: Map<Text, (Guard, Source)> = Map(),
+  layer: Int = 0,
+  layer_names: List<Text> = [],
+}
+
+// Each file starts a layer, and so does each `layer` line. If any line can't be used, this fails
+// with every such line.
+pub fn read(files: [File]) -> Instructions {
+  var reader = Reader {}, problems = List<Problem>()
+  for file in files {
+    var has_layer = false
+    for index, line in file.text.lines() {
+      source = Source { file: file.name, line_number: index + 1, text: line.trim() }
+      parsed = notation.parse(line) catch Mistake(mistake) {
+        problems.push(Problem { message: mistake.message, source })
+        continue
+      }
+
+      statement = parsed else continue
+      if not has_layer and statement is not :layer(_) { reader.start_layer(file.name) }
+      has_layer = true
+      reader.apply(statement, source) catch problem { problems.push(problem) }
+    }
+  }
+
+  if not problems.is_empty() { fail Unusable { problems } }
+  Instructions { dog: reader.dog, layer_names: reader.layer_names }
+}
+
+fn Reader.apply(edit self, statement: Statement, source: Source) {
+  match statement {
+    :layer(name) => @start_layer(name)
+    :guard(name, length) => @declare_guard(Guard { name, length }, source)
+    :region(names, parent) => for name in names { @declare_region(name, parent, source) }
+    :clip(names, guard) => @choose(names, :clip(@find_guard(guard, source)), source)
+    :leave(names) => @choose(names, :leave, source)
+    :protect(names, minimum) => for name in names {
+      at = @find_region(name, source)
+      @dog.protect(at, Protection { minimum, source })
+    }
+  }
+}
+
+fn Reader.start_layer(edit self, name: Str) {
+  @layer += 1
+  @layer_names.push(name)
+}
+
+// A guard is a real comb, so no layer can change its length.
+fn Reader.declare_guard(edit self, guard: Guard, source: Source) {
+  (known, earlier) = @guards.get_or_insert(unicode.name_key(guard.name), (guard, source))
+  if known.length.nanometers != guard.length.nanometers {
+    fail Problem {
+      message: "guard \"{known.name}\" is already {known.length.written} long",
+      source,
+      earlier,
+    }
+  }
+}
+
+fn Reader.declare_region(edit self, name: Str, parent_name: Text?, source: Source) {
+  parent: Size? = if parent_name is some(outer) { @find_region(outer, source) } else { none }
+  key = unicode.name_key(name)
+  if @regions.get(key) is some(at) {
+    known = @dog.regions[at]
+    if known.parent == parent { return }
+    fail Problem {
+      message: "region \"{known.name}\" is already somewhere else",
+      source,
+      earlier: known.source,
+    }
+  }
+
+  // If a forgotten "in" made a region stand alone, no pass would know to steer around it.
+  if parent is none and @dog.regions.first() is some(whole) {
+    fail Problem {
+      message: "only the first region stands alone, so say where this is, as in \"region {name} in {whole.name}\"",
+      source,
+    }
+  }
+
+  @regions[key] = @dog.regions.size
+  @dog.add_region(name, parent, source)
+}
+
+fn Reader.choose(edit self, names: [Text], cut: Cut, source: Source) {
+  for name in names {
+    at = @find_region(name, source)
+    @dog.choose(at, Choice { cut, layer: @layer, source }) catch Contradiction(contradiction) {
+      fail Problem {
+        message: "this layer already has a different cut for \"{name}\"",
+        source,
+        earlier: contradiction.earlier,
+      }
+    }
+  }
+}
+
+fn Reader.find_region(self, name: Str, source: Source) -> Size {
+  @regions.get(unicode.name_key(name))
+    else fail Problem { message: "no earlier line declares a region \"{name}\"", source }
+}
+
+fn Reader.find_guard(self, name: Str, source: Source) -> Guard {
+  (guard, _) = @guards.get(unicode.name_key(name))
+    else fail Problem { message: "no earlier line declares a guard \"{name}\"", source }
+  guard
+}
