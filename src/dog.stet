@@ -4,6 +4,8 @@ import ./length { Length }
 // A line of the instructions, kept so that a message can point to it.
 pub data Source { file: Text, line_number: Int, text: Text }
 
+pub fn Source.place(self) -> Text { "{@file}:{@line_number}" }
+
 pub data Guard { name: Text, length: Length }
 pub type Cut = clip(Guard) | leave
 pub data Choice { cut: Cut, layer: Int, source: Source }

@@ -1,0 +1,114 @@
+// Lays out the card: the passes under their guards, and then how each region ends up.
+import printf
+import unicode
+import ./dog { Choice, Dog }
+import ./instructions { Instructions }
+import ./length { Length }
+import ./passes { Pass }
+
+// What the card says about a region.
+data Summary {
+  choice: Choice?,
+  pass_number: Int? = none,  // the pass that finishes it
+  minimum: Length? = none,   // the highest that covers it
+  has_protected_part: Bool = false,
+}
+
+pub fn render(instructions: Instructions, plan: [Pass]) -> Text {
+  layers = printf.replace_control_chars(instructions.layer_names.join(", "))
+  summaries = summarize(instructions.dog, plan)
+  sections = [
+    "CLIP CARD\nLayers: {layers}\n",
+    pass_list(instructions.dog, plan, summaries),
+    region_table(instructions.dog, summaries),
+  ]
+
+  sections.join("\n")
+}
+
+fn summarize(dog: Dog, plan: [Pass]) -> List<Summary> {
+  var summaries = dog.choices().map(choice => Summary { choice })
+  for index, pass in plan { summaries[pass.region].pass_number = index + 1 }
+
+  for at, region in dog.regions {
+    var minimums = region.protections.map(protection => protection.minimum)
+    if region.parent is some(parent) {
+      around = summaries[parent]
+      if around.minimum is some(minimum) { minimums.push(minimum) }
+      if summaries[at].choice?.cut is some(:clip(_)) and summaries[at].pass_number is none {
+        summaries[at].pass_number = around.pass_number
+      }
+    }
+
+    summaries[at].minimum = minimums.max_by(minimum => minimum.nanometers)
+  }
+
+  for at, region in reverse dog.regions {
+    parent = region.parent else continue
+    if summaries[at].has_protected_part or not region.protections.is_empty() {
+      summaries[parent].has_protected_part = true
+    }
+  }
+
+  summaries
+}
+
+fn pass_list(dog: Dog, plan: [Pass], summaries: [Summary]) -> Text {
+  if plan.is_empty() { return "Nothing to clip.\n" }
+
+  var text = ""
+  for index, pass in plan {
+    if index == 0 or plan[index - 1].guard != pass.guard {
+      if index > 0 { text.add("\n") }
+      text.add("Guard {pass.guard.name} ({pass.guard.length.written})\n")
+    }
+
+    label = "  [ ] {index + 1}. "
+    text.add("{label}Clip {dog.regions[pass.region].name}\n")
+    indent = " ".repeat(label.size + 2)
+    for at in pass.avoid {
+      text.add("{indent}steer around {dog.regions[at].name}{warning(summaries[at])}\n")
+    }
+  }
+
+  text
+}
+
+fn warning(summary: Summary) -> Text {
+  var notes = List<Text>()
+  if summary.minimum is some(minimum) { notes.push("PROTECTED, at least {minimum.written}") }
+  if summary.has_protected_part { notes.push("has a PROTECTED part") }
+  if notes.is_empty() { "" } else { " ({notes.join("; ")})" }
+}
+
+fn region_table(dog: Dog, summaries: [Summary]) -> Text {
+  var rows: List<List<Text>> = [["Region", "Ends at", "Pass", "Minimum", "Chosen at"]]
+  for (at, depth) in outline(dog) {
+    summary = summaries[at]
+    rows.push([
+      "  ".repeat(depth) + dog.regions[at].name,
+      if summary.choice?.cut is some(:clip(guard)) { guard.length.written } else { "uncut" },
+      if summary.pass_number is some(number) { "{number}" } else { "-" },
+      summary.minimum?.written else "-",
+      if summary.choice is some(choice) { choice.source.place() } else { "-" },
+    ])
+  }
+
+  unicode.format_table(rows, [])
+}
+
+// Lists each region with its depth, followed by its parts.
+fn outline(dog: Dog) -> List<(Size, Int)> {
+  var parts = List.filled(dog.regions.size, List<Size>()), waiting = List<(Size, Int)>()
+  for at, region in reverse dog.regions {
+    if region.parent is some(parent) { parts[parent].push(at) } else { waiting.push((at, 0)) }
+  }
+
+  var listed = List<(Size, Int)>()
+  while waiting.pop() is some((at, depth)) {
+    listed.push((at, depth))
+    for part in parts[at] { waiting.push((part, depth + 1)) }
+  }
+
+  listed
+}

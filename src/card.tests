@@ -1,0 +1,61 @@
+import ./instructions { File }
+
+fn card_for(text: Str) -> Text {
+  read = instructions.read([File { name: "rex", text }])
+  render(read, passes.plan(read.dog))
+}
+
+test "a whole card" {
+  text = """
+    guard #1: 1 in
+    guard #7: 3 mm
+    region dog
+    region head, legs, tail in dog
+    region paws in legs
+    region ears in head
+    region ear tips in ears
+    clip dog: #7
+    clip head, paws: #1
+    leave tail, ear tips
+    protect ears: 2 cm
+    protect ear tips, tail: 15 mm
+    """
+  expect card_for(text) == """
+    CLIP CARD
+    Layers: rex
+
+    Guard #1 (1 in)
+      [ ] 1. Clip head
+               steer around ear tips (PROTECTED, at least 2 cm)
+      [ ] 2. Clip paws
+
+    Guard #7 (3 mm)
+      [ ] 3. Clip dog
+               steer around head (has a PROTECTED part)
+               steer around tail (PROTECTED, at least 15 mm)
+               steer around paws
+
+    Region          Ends at  Pass  Minimum  Chosen at
+    dog             3 mm     3     -        rex:8
+      head          1 in     1     -        rex:9
+        ears        1 in     1     2 cm     rex:9
+          ear tips  uncut    -     2 cm     rex:10
+      legs          3 mm     3     -        rex:8
+        paws        1 in     2     -        rex:9
+      tail          uncut    -     15 mm    rex:10
+
+    """
+}
+
+test "a card with no passes says so" {
+  expect card_for("region dog") == """
+    CLIP CARD
+    Layers: rex
+
+    Nothing to clip.
+
+    Region  Ends at  Pass  Minimum  Chosen at
+    dog     uncut    -     -        -
+
+    """
+}
