@@ -1,0 +1,44 @@
+// Explains why there's no card, by pointing to lines of the instructions.
+import printf
+import ./conflicts { Conflict }
+import ./dog { Dog, Source }
+import ./instructions { Problem }
+
+pub fn for_problems(problems: [Problem]) -> Text {
+  var text = ""
+  for problem in problems {
+    text.add("Mistake: {problem.message}\n")
+    if problem.earlier is some(earlier) { text.add(quote(earlier)) }
+    text.add("{quote(problem.source)}\n")
+  }
+
+  "{text}No card was printed."
+}
+
+// A part isn't mentioned if it only repeats a conflict of the region around it.
+pub fn for_conflicts(dog: Dog, conflicts: [Conflict]) -> Text {
+  var text = "", seen = Set<(Size, Source, Source)>()
+  for conflict in conflicts {
+    Conflict { area, guard, chosen_at, protection } = conflict
+    region = dog.regions[area]
+    is_new = seen.add((area, chosen_at, protection.source))
+    is_inherited =
+      region.parent is some(parent) and seen.has((parent, chosen_at, protection.source))
+    if not is_new or is_inherited { continue }
+
+    minimum = protection.minimum.written
+    text.add("Conflict: \"{region.name}\" must keep at least {minimum}, ")
+    text.add("but guard {guard.name} leaves {guard.length.written}\n")
+    text.add(quote(chosen_at) + quote(protection.source))
+    text.add(
+      "  Give \"{region.name}\" a guard of {minimum} or more, or write \"leave {region.name}\".\n\n"
+    )
+  }
+
+  "{text}No card was printed."
+}
+
+fn quote(source: Source) -> Text {
+  shown = printf.replace_control_chars("{source.place()}: {source.text.replace("\t", " ")}")
+  "  {shown}\n"
+}
