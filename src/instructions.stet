@@ -9,6 +9,7 @@ pub data Instructions { dog: Dog, layer_names: List<Text> }
 // A line that can't be used, and the earlier line that it disagrees with, if there is one.
 pub data Problem { message: Text, source: Source, earlier: Source? = none }
 pub data Unusable { problems: List<Problem> }
+pub data NoRegions {}
 
 // Both maps are keyed by `unicode.name_key`, so "Ears" and "ears" are one region.
 type Reader {
@@ -40,6 +41,7 @@ pub fn read(files: [File]) -> Instructions {
   }
 
   if not problems.is_empty() { fail Unusable { problems } }
+  if reader.dog.regions.is_empty() { fail NoRegions {} }
   Instructions { dog: reader.dog, layer_names: reader.layer_names }
 }
 

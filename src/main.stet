@@ -4,7 +4,7 @@
 import cli
 import io
 import ./card
-import ./instructions { File, Unusable }
+import ./instructions { File, NoRegions, Unusable }
 import ./messages
 import ./passes { Refused }
 
@@ -43,8 +43,11 @@ fn print_card(files: [File]) -> u8 {
   // A card is only printed for instructions that were understood and have no conflict.
   claim before io.write_stdout(_) { instructions.read returned _ and passes.plan returned _ }
 
-  read = instructions.read(files) catch Unusable(unusable) {
-    return refuse(messages.for_problems(unusable.problems))
+  read = instructions.read(files) catch failure {
+    return refuse(match failure {
+      Unusable(unusable) => messages.for_problems(unusable.problems)
+      NoRegions(_) => messages.for_no_regions()
+    })
   }
 
   plan = passes.plan(read.dog) catch Refused(refused) {

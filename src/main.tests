@@ -75,6 +75,14 @@ test "mistakes are quoted safely, and print no card" with scenarios {
   })
 }
 
+test "instructions with no regions print no card" with scenarios {
+  with_notes("// to do\n", () => {
+    result = run_command("rex")
+    expect result is CommandResult { exit_code: 1, stdout: "", .. }
+    expect result.stderr.starts_with("Mistake: the instructions have no regions")
+  })
+}
+
 test "a layer that can't be read prints no card" with scenarios {
   with_notes([0xff, 0xfe], () => {
     expect run_command("breed max")

@@ -4,6 +4,12 @@ import ./conflicts { Conflict }
 import ./dog { Dog, Source }
 import ./instructions { Problem }
 
+const no_card = "No card was printed."
+
+pub fn for_no_regions() -> Text {
+  "Mistake: the instructions have no regions, so start with a line such as \"region dog\"\n\n{no_card}"
+}
+
 pub fn for_problems(problems: [Problem]) -> Text {
   var text = ""
   for problem in problems {
@@ -12,7 +18,7 @@ pub fn for_problems(problems: [Problem]) -> Text {
     text.add("{quote(problem.source)}\n")
   }
 
-  "{text}No card was printed."
+  "{text}{no_card}"
 }
 
 // A part isn't mentioned if it only repeats a conflict of the region around it.
@@ -35,7 +41,7 @@ pub fn for_conflicts(dog: Dog, conflicts: [Conflict]) -> Text {
     )
   }
 
-  "{text}No card was printed."
+  "{text}{no_card}"
 }
 
 fn quote(source: Source) -> Text {
