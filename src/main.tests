@@ -99,3 +99,29 @@ test "a card that can't be written isn't a success" with scenarios {
     expect process.wait_for_exit(1m) == 3
   })
 }
+
+// Changes one byte of instructions that have every kind of line, or cuts them off there.
+test "damaged instructions give a card or a reason, never both" (position: u16, new_byte: u8?)
+    with scenarios {
+  var notes = copy """
+    layer Rex // a poodle
+    guard blue: 1 1/4 in
+    region scar, mole in tail
+    clip ears, tail: blue
+    leave scar
+    protect ear tips, scar: 2.5 cm
+    """.bytes
+  index = Int(position) % notes.size
+  if new_byte is some(byte) { notes[index] = byte } else { notes.truncate(index) }
+  with_notes(notes, () => {
+    result = run_command("breed rex")
+    if notes.utf8() is none {
+      expect result is CommandResult { exit_code: 2, stdout: "", .. }
+    } else if result.exit_code == 0 {
+      expect result.stdout.starts_with("CLIP CARD\n") and result.stderr == ""
+    } else {
+      expect result is CommandResult { exit_code: 1, stdout: "", .. }
+      expect result.stderr.contains("  rex:") and result.stderr.ends_with("No card was printed.\n")
+    }
+  })
+}
