@@ -21,3 +21,15 @@
 5. Between choices for the same region, the later layer wins. But no layer can lower a minimum.
 6. Passes come grouped by guard, longest first, so I put each guard on once.
 7. A line that the program doesn't understand stops the card. It's never skipped or guessed at.
+
+## Other rules
+- Every line that can't be used is reported in one run. Conflicts are looked for once there are none.
+- A choice that a later layer has replaced can't cause a conflict.
+- A conflict is shown for the outermost area that it affects, and not again for that area's parts.
+- A guard or a region may be declared again, but only with the same length or the same parent.
+- Instructions with no regions are a mistake. With regions but no passes, the card says so.
+- A pass also steers around a part that has a different guard of the same length.
+- A region's name can't have a comma, a colon or the word "in", and a guard's can't have a colon.
+- A length is never rounded, so one that isn't a whole number of nanometers, such as `1/3 in`, is
+  refused. So is `11/4 in`, which is likely a slip for `1 1/4 in`.
+- A control character other than a tab is a mistake, even in a comment, since it could hide a line.
