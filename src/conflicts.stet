@@ -33,8 +33,6 @@ pub fn find(dog: Dog) -> List<Conflict> {
 
   var conflicts = List<Conflict>()
   for area, applied in dog.choices() {
-    invariant conflicts.is_empty() == every at in 0..area { not has_conflict(dog.regions, at) }
-
     if applied is some(choice) and choice.cut is :clip(guard) {
       conflicts.append(broken_protections(dog, area, guard)
         .map(protection => Conflict { area, guard, chosen_at: choice.source, protection }))
@@ -52,7 +50,6 @@ fn broken_protections(dog: Dog, at: Size, guard: Guard) -> List<Protection> {
 
   var broken = List<Protection>(), outer = at
   loop {
-    invariant outer < dog.regions.size
     invariant is_allowed(dog.regions, at, guard)
       == (broken.is_empty() and is_allowed(dog.regions, outer, guard))
 

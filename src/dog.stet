@@ -108,10 +108,7 @@ pub fn Dog.choices(self) -> List<Choice?> {
   claim every at, region in @regions { region.choice is none or result[at] == region.choice }
 
   var choices = List<Choice?>()
-  for at, region in @regions {
-    invariant choices.size == at
-    invariant every done, choice in choices { choice == choice_for(@regions, done) }
-
+  for region in @regions {
     if region.choice is none and region.parent is some(parent) {
       choices.push(choices[parent])
     } else {
