@@ -47,6 +47,21 @@ test "a whole card" {
     """
 }
 
+test "a warning reaches up from a protected part at any depth" {
+  text = """
+    guard #7: 3 mm
+    region dog
+    region legs in dog
+    region paws in legs
+    region toes in paws
+    region nails in toes
+    clip dog: #7
+    leave legs
+    protect {each("paws", "toes", "nails")}: 1 cm
+    """
+  expect card_for(text).contains(" steer around legs (has a PROTECTED part)\n")
+}
+
 test "a card with no passes says so" {
   expect card_for("region dog") == """
     CLIP CARD

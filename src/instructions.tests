@@ -33,6 +33,13 @@ test "a file is a layer, and a layer line starts another" {
   expect guard_names(layered.dog) == ["#7", "#7", "-"]
 }
 
+test "a file with no layer line overrides the file before it" {
+  breed = File { name: "breed", text: "{salon}\nclip dog: #7" }
+  layered = read([breed, File { name: "rex", text: each("", "// Rex\n\n") + "clip dog: #4" }])
+  expect layered.layer_names == ["breed", "rex"]
+  expect guard_names(layered.dog) == ["#4", "#4", "#4"]
+}
+
 test "names match whatever their case, and however an accent was typed" {
   notes = "guard Blue: 6 mm\nregion Crête in DOG\nclip cre\u{302}te, Legs: blue"
   expect guard_names(read_notes(notes).dog) == ["-", "Blue", "-", "Blue"]
@@ -45,7 +52,8 @@ test "a file saved on Windows reads the same" {
 
 test "a declaration may be repeated, but not changed" {
   expect read_notes("{salon}\nguard #4: 1.3 cm").dog.regions.size == 3
-  expect problems_in("guard #7: 4 mm") == [(1, `guard "#7" is already 3 mm long`, 2)]
+  expect problems_in("guard #7: {each("4", "3.000001", "2.999999", "2")} mm")
+    == [(1, `guard "#7" is already 3 mm long`, 2)]
   expect problems_in(each("region tail in legs", "region tail"))
     == [(1, `region "tail" is already somewhere else`, 4)]
   expect problems_in("region dog in tail") == [(1, `region "dog" is already somewhere else`, 3)]

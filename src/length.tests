@@ -36,7 +36,13 @@ test "what isn't plainly a length is refused" {
 test "a length is never rounded or wrapped" {
   expect parse(each("1/3 in", "1.0000001 mm")) fails LengthError.inexact
   expect parse(
-    each("9223372036854775807 mm", "99999999999999999999 mm", "0.0000000000000000001 in")
+    each(
+      "9223372036854775807 1/2 in",
+      "922337203685477580.8 mm",
+      "9223372036854775807 mm",
+      "99999999999999999999 mm",
+      "0.0000000000000000001 in",
+    )
   ) fails LengthError.too_large
 }
 
