@@ -2,181 +2,160 @@
 // for. The model calls nothing of the program's but main.
 import server/scenarios { run_command }
 import ./main
-
-// A region's path starts with the paths of the regions around it.
-table Area | path: Str | parent: Str {
-  dog      | "d"       | ""
-  head     | "dh"      | "dog"
-  leg      | "dl"      | "dog"
-  ear      | "dhe"     | "head"
-  paw      | "dlp"     | "leg"
-  knee     | "dlk"     | "leg"
-  toe      | "dlpt"    | "paw"
-}
-
-// Lengths are in tenths of a millimeter. Two guards tie, and one minimum is exactly their length.
-table Comb | written: Str | tenths: Int {
-  short    | "3 mm"       | 30
-  blue     | "1/2 in"     | 127
-  steel    | "12.7 mm"    | 127
-  long     | "2.5 cm"     | 250
-}
-
-table Minimum | written: Str | tenths: Int {
-  low         | "2 mm"       | 20
-  exact       | "1.27 cm"    | 127
-  high        | "12.8 mm"    | 128
-}
-
-type Order = clip(Area, Comb) | leave(Area) | protect(Area, Minimum)
+import ./notes { Area, Clash, Comb, Line, Notes, Pick, Step }
 
 const full_coat = 1000
 
-fn Area.contains(self, other: Area) -> Bool { other.path.starts_with(@path) }
+type Shape = List<Pick> where it.size <= 12
 
-fn declarations() -> Text {
-  guards = Comb.all.map(comb => "guard {comb.name}: {comb.written}\n")
-  regions = Area.all[1..].map(area => "region {area.name} in {area.parent}\n")
-  "{guards.join("")}region dog\n{regions.join("")}"
+data Avoided { area: Area, warning: Text }
+data Stroke { comb: Comb, area: Area, avoided: List<Avoided> }
+
+fn Stroke.touches(self, area: Area) -> Bool {
+  @area.contains(area) and not @avoided.any(avoided => avoided.area.contains(area))
 }
 
-// Each order is a layer of its own, so order n, from 0, is on line 2n + 2.
-fn notes(orders: [Order]) -> Text {
-  orders
-    .map(order => match order {
-      :clip(area, comb) => "layer next\nclip {area.name}: {comb.name}\n"
-      :leave(area) => "layer next\nleave {area.name}\n"
-      :protect(area, minimum) => "layer next\nprotect {area.name}: {minimum.written}\n"
-    })
-    .join("")
+fn area_named(said: Notes, name: Str) -> Area {
+  said.areas.first_where(area => area.name == name) else panic("an unknown region")
 }
 
-// The most specific order decides, and among those the latest. Returns its position and its comb.
-fn deciding_comb(orders: [Order], area: Area) -> (Int, Comb)? {
-  var depth = 0
-  var decided: (Int, Comb)? = none
-  for at, order in orders {
-    (named, comb): (Area, (Int, Comb)?) = match order {
-      :clip(named, comb) => (named, (at, comb))
-      :leave(named) => (named, none)
-      :protect(_, _) => continue
-    }
-
-    if named.contains(area) and named.path.size >= depth {
-      depth = named.path.size
-      decided = comb
-    }
-  }
-
-  decided
-}
-
-// The line numbers of each choice and protection that conflict.
-fn conflicting_lines(orders: [Order]) -> Set<(Int, Int)> {
-  var pairs = Set<(Int, Int)>()
-  for area in Area.all {
-    (chosen_at, comb) = deciding_comb(orders, area) else continue
-    for at, order in orders {
-      if order is :protect(named, minimum)
-          and named.contains(area)
-          and comb.tenths < minimum.tenths {
-        _ = pairs.add((2 * chosen_at + 2, 2 * at + 2))
-      }
-    }
-  }
-
-  pairs
-}
-
-fn quoted_lines(message: Str) -> Set<(Int, Int)> {
-  numbers =
-    message.lines().filter_map(line => (try line.strip_prefix("  notes:")).cut(':').0.to_int())
-  Set.of(numbers.chunks(2).map(pair => (pair[0], pair[1])))
-}
-
-data Stroke { comb: Comb, area: Area, avoided: List<Area> }
-
-fn read_card(card: Str) -> List<Stroke> {
+fn read_strokes(said: Notes, lines: [Str]) -> List<Stroke> {
   var strokes = List<Stroke>(), combs = List<Comb>()
-  for line in card.lines() {
-    match line.words().list()[..] {
-      ["Guard", name, ..] => combs.push(Comb.from_name(name) else panic("an unknown guard"))
-      ["[", "]", _, "Clip", name] =>
-        strokes.push(Stroke { comb: combs[combs.size - 1], area: area_named(name), avoided: [] })
-      ["steer", "around", name, ..] => strokes[strokes.size - 1].avoided.push(area_named(name))
-      else => {}
+  for line in lines {
+    text = line.trim()
+    if text.strip_prefix("[ ] {strokes.size + 1}. Clip ") is some(name) {
+      area = area_named(said, name)
+      strokes.push(Stroke { comb: combs[combs.size - 1], area, avoided: [] })
+    } else if text.strip_prefix("steer around ") is some(rest) {
+      (name, warning) = rest.cut_text(" (")
+      avoided = Avoided {
+        area: area_named(said, name),
+        warning: (warning else "").trim_suffix(")"),
+      }
+
+      strokes[strokes.size - 1].avoided.push(avoided)
+    } else if Comb.all.first_where(comb => text == "Guard {comb.name} ({comb.written})")
+        is some(comb) {
+      combs.push(comb)
+    } else {
+      expect text == "" or text == "Nothing to clip."
     }
   }
 
+  expect lines.has("Nothing to clip.") == strokes.is_empty()
   expect Set.of(combs).size == combs.size
   expect combs.map(comb => -comb.tenths).is_sorted()
   strokes
 }
 
-fn area_named(name: Str) -> Area { Area.from_name(name) else panic("an unknown region") }
+// Each pass is needed, and so is each area that it steers around.
+fn check_stroke(said: Notes, strokes: [Stroke], stroke: Stroke) {
+  expect said.comb_for(stroke.area) == stroke.comb
+  expect strokes.count(other => other.comb == stroke.comb and other.area == stroke.area) == 1
+  for avoided in stroke.avoided {
+    area = avoided.area
+    expect stroke.area.contains(area) and area != stroke.area
+    expect stroke.avoided.count(other => other.area.contains(area)) == 1
+    expect said.comb_for(area) != stroke.comb
+    expect (said.comb_for(area)?.tenths else full_coat) >= stroke.comb.tenths
 
-fn check_coat(orders: [Order], card: Str) {
-  strokes = read_card(card)
-  for area in Area.all {
-    var coat = full_coat
-    var last: (Int, Comb)? = none
-    for at, stroke in strokes {
-      if stroke.area.contains(area) and not stroke.avoided.any(avoided => avoided.contains(area)) {
-        coat = min(coat, stroke.comb.tenths)
-        last = (at + 1, stroke.comb)
-      }
+    var warnings = List<Text>()
+    if said.minimum_for(area) is some(minimum) {
+      warnings.push("PROTECTED, at least {minimum.written}")
     }
 
-    wanted = deciding_comb(orders, area).map(decided => decided.1)
-    expect last.map(finish => finish.1) == wanted
-    expect coat == (wanted?.tenths else full_coat)
-
-    var minimums = List<Minimum>()
-    for order in orders {
-      if order is :protect(named, minimum) and named.contains(area) { minimums.push(minimum) }
+    if said.limits.any(limit => area.contains(limit.area) and limit.area != area) {
+      warnings.push("has a PROTECTED part")
     }
 
-    expect minimums.all(minimum => coat >= minimum.tenths)
-
-    // The region's row in the table says what happened to it.
-    ending = if last is some((number, comb)) { "{comb.written} {number}" } else { "uncut -" }
-    row = "{area.name} {ending} {minimums.max_by(minimum => minimum.tenths)?.written else "-"} "
-    expect card.lines().any(line => line.words().list().join(" ").starts_with(row))
+    expect avoided.warning == warnings.join("; ")
   }
 }
 
-fn groom(orders: [Order]) {
-  salon = declarations()
-  layers = notes(orders)
-  scenarios.run(
-    main.main,
-    autostart: false,
-    files: [("salon", salon.bytes), ("notes", layers.bytes)],
-    () => {
-      result = run_command("salon notes")
-      conflicts = conflicting_lines(orders)
-      expect quoted_lines(result.stderr) == conflicts
-      if conflicts.is_empty() {
-        expect result.exit_code == 0 and result.stderr == ""
-        check_coat(orders, result.stdout)
-      } else {
-        expect result.exit_code == 1 and result.stdout == ""
-      }
-    },
+// Grooms one region, and checks that its row in the table says what happened to it.
+fn check_coat(said: Notes, strokes: [Stroke], area: Area, row: Str) {
+  var coat = full_coat
+  var last: (Int, Comb)? = none
+  for at, stroke in strokes {
+    if stroke.touches(area) {
+      coat = min(coat, stroke.comb.tenths)
+      last = (at + 1, stroke.comb)
+    }
+  }
+
+  wanted = said.comb_for(area)
+  expect last.map(finish => finish.1) == wanted
+  expect coat == (wanted?.tenths else full_coat)
+  expect said.limits.all(limit => not limit.area.contains(area) or coat >= limit.minimum.tenths)
+
+  ending = if last is some((number, comb)) { "{comb.written} {number}" } else { "uncut -" }
+  minimum = said.minimum_for(area)?.written else "-"
+  place = said.deciding(area)?.line.place else "-"
+  expect row.starts_with("  ".repeat(area.path.size - 1) + area.name)
+  expect row.words().list().join(" ") == "{area.name} {ending} {minimum} {place}"
+}
+
+fn check_card(said: Notes, card: Str) {
+  lines = card.lines()
+  expect lines[0] == "CLIP CARD" and lines[1] == "Layers: {said.layers.join(", ")}"
+
+  first_row = lines.size - said.areas.size
+  expect lines[first_row - 1].starts_with("Region ")
+  strokes = read_strokes(said, lines[2..first_row - 1])
+  for stroke in strokes { check_stroke(said, strokes, stroke) }
+  for at, area in said.areas.sorted_by(area => area.path) {
+    check_coat(said, strokes, area, lines[first_row + at])
+  }
+}
+
+fn quoted(line: Line) -> Text { "  {line.place}: {line.text}\n" }
+
+fn explained(clash: Clash) -> Text {
+  name = clash.area.name
+  minimum = clash.limit.minimum.written
+  "Conflict: \"{name}\" must keep at least {minimum}, "
+    + "but guard {clash.comb.name} leaves {clash.comb.written}\n"
+    + quoted(clash.chosen_at)
+    + quoted(clash.limit.line)
+    + "  Give \"{name}\" a guard of {minimum} or more, or write \"leave {name}\"."
+}
+
+// Two lines that conflict are shown once for each outermost area where they do.
+fn check_conflicts(clashes: [Clash], message: Str) {
+  outermost = clashes.filter(
+    clash => not clashes.any(
+      other => other.area != clash.area
+        and other.area.contains(clash.area)
+        and other.chosen_at == clash.chosen_at
+        and other.limit.line == clash.limit.line
+    )
   )
+  expected = Set.of(outermost.map(explained)).keys() + ["No card was printed.\n"]
+  expect message.split_text("\n\n").map(part => copy part).sorted() == expected.sorted()
 }
 
-test "any orders give the right coat, or the right conflicts" (orders: List<Order>) with scenarios {
-  groom(orders)
+fn groom(said: Notes) {
+  names = List.filled_by(said.files.size, notes.file_name)
+  texts = said.files.map(lines => lines.join("\n"))
+  files = List.filled_by(names.size, at => (names[at][..], texts[at].bytes))
+  scenarios.run(main.main, autostart: false, files: files, () => {
+    result = run_command(names.join(" "))
+    clashes = said.clashes()
+    if clashes.is_empty() {
+      expect result.exit_code == 0 and result.stderr == ""
+      check_card(said, result.stdout)
+    } else {
+      expect result.exit_code == 1 and result.stdout == ""
+      check_conflicts(clashes, result.stderr)
+    }
+  })
 }
 
-// Long lists of orders nearly always conflict, so this drops the protections that do.
-test "orders with no conflict give the right coat" (orders: List<Order>) with scenarios {
-  broken = conflicting_lines(orders).map(pair => pair.1)
-  var kept = List<Order>()
-  for at, order in orders {
-    if not broken.has(2 * at + 2) { kept.push(order) }
-  }
+test "any notes give the right coat, or the right conflicts" (shape: Shape, steps: List<Step>)
+    with scenarios {
+  groom(notes.write(shape, steps))
+}
 
-  groom(kept)
+test "notes with no conflict give the right coat" (shape: Shape, steps: List<Step>) with scenarios {
+  groom(notes.write_without_clashes(shape, steps))
 }

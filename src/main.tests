@@ -58,6 +58,15 @@ test "a conflict points to both lines, once for each area, and prints no card" w
   })
 }
 
+test "a conflict isn't repeated for a part, even past a region that's left" with scenarios {
+  with_notes("clip dog, ear tips: #7\nleave ears\nprotect dog: 2 cm\n", () => {
+    result = run_command("breed rex")
+    expect result.exit_code == 1
+    expect result.stderr.lines().filter(line => line.starts_with("Conflict"))
+      == [`Conflict: "dog" must keep at least 2 cm, but guard #7 leaves 3 mm`]
+  })
+}
+
 test "mistakes are quoted safely, and print no card" with scenarios {
   expected = """
     Mistake: guard "#7" is already 3 mm long

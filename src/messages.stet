@@ -21,16 +21,16 @@ pub fn for_problems(problems: [Problem]) -> Text {
   "{text}{no_card}"
 }
 
-// A part isn't mentioned if it only repeats a conflict of the region around it.
+// A part isn't mentioned if it only repeats a conflict of a region around it.
 pub fn for_conflicts(dog: Dog, conflicts: [Conflict]) -> Text {
-  var text = "", seen = Set<(Size, Source, Source)>()
+  var text = "", areas_by_lines = Map<(Source, Source), Set<Size>>()
   for conflict in conflicts {
     Conflict { area, guard, chosen_at, protection } = conflict
     region = dog.regions[area]
-    is_new = seen.add((area, chosen_at, protection.source))
-    is_inherited =
-      region.parent is some(parent) and seen.has((parent, chosen_at, protection.source))
-    if not is_new or is_inherited { continue }
+    edit seen = areas_by_lines.get_or_insert((chosen_at, protection.source), Set())
+    is_repeat = is_within_any(dog, area, seen)
+    _ = seen.add(area)
+    if is_repeat { continue }
 
     minimum = protection.minimum.written
     text.add("Conflict: \"{region.name}\" must keep at least {minimum}, ")
@@ -42,6 +42,14 @@ pub fn for_conflicts(dog: Dog, conflicts: [Conflict]) -> Text {
   }
 
   "{text}{no_card}"
+}
+
+fn is_within_any(dog: Dog, area: Size, others: Set<Size>) -> Bool {
+  if others.is_empty() { return false }
+
+  var outer = area
+  while not others.has(outer) { outer = dog.regions[outer].parent else return false }
+  true
 }
 
 fn quote(source: Source) -> Text {

@@ -1,0 +1,192 @@
+// Writes files of instructions from generated steps, and works out from the spec alone what they
+// ask for. It calls nothing of the program's.
+
+// Lengths are in tenths of a millimeter. Two guards tie, and one minimum is exactly their length.
+pub table Comb | written: Str | tenths: Int {
+  short        | "3 mm"       | 30
+  blue         | "1/2 in"     | 127
+  steel        | "12.7 mm"    | 127
+  long         | "2.5 cm"     | 250
+}
+
+pub table Minimum | written: Str | tenths: Int {
+  low             | "2 mm"       | 20
+  exact           | "1.27 cm"    | 127
+  high            | "12.8 mm"    | 128
+}
+
+// A pick counts back from the newest region, so small numbers make deep nests.
+pub type Pick = Int where 0 <= it <= 11
+pub type Picks = List<Pick> where 1 <= it.size <= 3
+
+pub type Step =
+  | next_file
+  | next_layer
+  | comment
+  | add_regions(inside: Pick, is_pair: Bool)
+  | clip(Picks, Comb)
+  | leave(Picks)
+  | protect(Picks, Minimum)
+
+// A region's path lists the regions around it, from the whole dog down to itself.
+pub data Area { name: Text, path: List<Int> }
+
+pub fn Area.contains(self, other: Area) -> Bool { other.path.first_items(@path.size) == @path }
+
+pub data Line { place: Text, text: Text }
+
+// What a line says about one of its regions. An order with no comb leaves its region alone.
+pub data Order { area: Area, comb: Comb?, layer: Int, line: Line }
+pub data Limit { area: Area, minimum: Minimum, line: Line }
+pub data Clash { area: Area, comb: Comb, chosen_at: Line, limit: Limit }
+
+pub data Notes {
+  files: List<List<Text>> = [[]],  // each file's lines
+  layers: List<Text> = [],
+  file_has_layer: Bool = false,
+  areas: List<Area> = [],
+  orders: List<Order> = [],
+  limits: List<Limit> = [],
+}
+
+pub fn file_name(index: Int) -> Text { "notes{index}" }
+
+// `shape` gives the regions that are declared before the steps begin.
+pub fn write(shape: [Pick], steps: [Step]) -> Notes {
+  var notes = Notes {}
+  for comb in Comb.all { _ = notes.say("guard {comb.name}: {comb.written}") }
+  _ = notes.say("region dog")
+  notes.areas.push(Area { name: "dog", path: [0] })
+  for inside in shape { notes.add_regions(notes.picked(inside), 1) }
+  for step in steps { notes.follow(step) }
+  notes
+}
+
+fn Notes.follow(edit self, step: Step) {
+  match step {
+    :next_file => {
+      @files.push([])
+      @file_has_layer = false
+    }
+    :next_layer => @start_layer()
+    :comment => _ = @add_line("// clip dog: short")
+    :add_regions(inside, is_pair) => @add_regions(@picked(inside), if is_pair { 2 } else { 1 })
+    :clip(picks, comb) => @order(picks.map(pick => @picked(pick)), comb)
+    :leave(picks) => @order(picks.map(pick => @picked(pick)), none)
+    :protect(picks, minimum) => {
+      areas = picks.map(pick => @picked(pick))
+      line = @say("protect {listed(areas)}: {minimum.written}")
+      for area in areas { @limits.push(Limit { area, minimum, line }) }
+    }
+  }
+}
+
+fn Notes.picked(self, pick: Pick) -> Area { @areas[@areas.size - 1 - pick % @areas.size] }
+
+// Every other name is in capitals, which mustn't matter.
+fn listed(areas: [Area]) -> Text {
+  List
+    .filled_by(areas.size, at => if at % 2 == 0 {
+      copy areas[at].name
+    } else {
+      areas[at].name.upper_ascii()
+    })
+    .join(", ")
+}
+
+fn Notes.add_line(edit self, text: Str) -> Line {
+  last = @files.size - 1
+  @files[last].push(text)
+  Line { place: "{file_name(last)}:{@files[last].size}", text }
+}
+
+// An instruction that comes before its file's first `layer` line is in a layer named for the file.
+fn Notes.say(edit self, text: Str) -> Line {
+  if not @file_has_layer { @layers.push(file_name(@files.size - 1)) }
+  @file_has_layer = true
+  @add_line(text)
+}
+
+fn Notes.start_layer(edit self) {
+  name = "Style {@layers.size}"
+  _ = @add_line("layer {name}")
+  @layers.push(name)
+  @file_has_layer = true
+}
+
+fn Notes.add_regions(edit self, around: Area, count: Size) {
+  added = List.filled_by(count, n => Area {
+    name: "part {@areas.size + n}",
+    path: around.path + [@areas.size + n],
+  })
+
+  _ = @say("region {added.map(area => area.name).join(", ")} in {around.name}")
+  @areas.append(added)
+}
+
+// A layer can't contradict itself, so an order that would starts a new one.
+fn Notes.order(edit self, areas: [Area], comb: Comb?) {
+  if areas.any(area => @contradicted(area, comb) is not none) { @start_layer() }
+  names = listed(areas)
+  line = @say(if comb is some(chosen) { "clip {names}: {chosen.name}" } else { "leave {names}" })
+  for area in areas {
+    @orders.push(Order { area, comb, layer: @layers.size, line })
+  }
+}
+
+fn Notes.contradicted(self, area: Area, comb: Comb?) -> Order? {
+  if not @file_has_layer { return none }
+  @orders.last_where(
+    order => order.area == area and order.layer == @layers.size and order.comb != comb
+  )
+}
+
+// The most specific order decides, and among those the latest.
+pub fn Notes.deciding(self, area: Area) -> Order? {
+  var decided: Order? = none
+  for order in @orders {
+    if order.area.contains(area) and order.area.path.size >= (decided?.area.path.size else 0) {
+      decided = order
+    }
+  }
+
+  decided
+}
+
+pub fn Notes.comb_for(self, area: Area) -> Comb? { (try @deciding(area)).comb }
+
+pub fn Notes.minimum_for(self, area: Area) -> Minimum? {
+  @limits
+    .filter(limit => limit.area.contains(area))
+    .map(limit => limit.minimum)
+    .max_by(minimum => minimum.tenths)
+}
+
+// Each region that would be too short, with each protection that it would break.
+pub fn Notes.clashes(self) -> List<Clash> {
+  var clashes = List<Clash>()
+  for area in @areas {
+    order = @deciding(area) else continue
+    comb = order.comb else continue
+    for limit in @limits {
+      if limit.area.contains(area) and comb.tenths < limit.minimum.tenths {
+        clashes.push(Clash { area, comb, chosen_at: order.line, limit })
+      }
+    }
+  }
+
+  clashes
+}
+
+// Long lists of steps nearly always conflict, so this lowers the protections that do.
+pub fn write_without_clashes(shape: [Pick], steps: [Step]) -> Notes {
+  var calm =
+    steps.map(step => if step is :protect(picks, _) { Step.protect(picks, :low) } else { step })
+  for at, step in steps {
+    if step is not :protect(_, _) { continue }
+    lowered = replace(edit calm[at], step)
+    if not write(shape, calm).clashes().is_empty() { calm[at] = lowered }
+  }
+
+  write(shape, calm)
+}
