@@ -2,7 +2,7 @@
 // for. The model calls nothing of the program's but main.
 import server/scenarios { run_command }
 import ./main
-import ./notes { Area, Clash, Comb, Line, Notes, Pick, Step }
+import ./notes { Area, Clash, Comb, Line, Notes, Pick, Risk, Step }
 
 const full_coat = 1000
 
@@ -134,6 +134,15 @@ fn check_conflicts(clashes: [Clash], message: Str) {
   expect message.split_text("\n\n").map(part => copy part).sorted() == expected.sorted()
 }
 
+// Each mistake ends with its own line, and they come in the order of the files.
+fn check_mistakes(mistakes: [Line], message: Str) {
+  parts = message.split_text("\n\n").list()
+  expect parts.size == mistakes.size + 1 and parts.last() == "No card was printed.\n"
+  for at, line in mistakes {
+    expect parts[at].starts_with("Mistake: ") and "{parts[at]}\n".ends_with(quoted(line))
+  }
+}
+
 fn groom(said: Notes) {
   names = List.filled_by(said.files.size, notes.file_name)
   texts = said.files.map(lines => lines.join("\n"))
@@ -141,7 +150,10 @@ fn groom(said: Notes) {
   scenarios.run(main.main, autostart: false, files: files, () => {
     result = run_command(names.join(" "))
     clashes = said.clashes()
-    if clashes.is_empty() {
+    if not said.mistakes.is_empty() {
+      expect result.exit_code == 1 and result.stdout == ""
+      check_mistakes(said.mistakes, result.stderr)
+    } else if clashes.is_empty() {
       expect result.exit_code == 0 and result.stderr == ""
       check_card(said, result.stdout)
     } else {
@@ -158,4 +170,11 @@ test "any notes give the right coat, or the right conflicts" (shape: Shape, step
 
 test "notes with no conflict give the right coat" (shape: Shape, steps: List<Step>) with scenarios {
   groom(notes.write_without_clashes(shape, steps))
+}
+
+test "exactly the lines that can't be used are reported" (shape: Shape, risks: List<Risk>)
+    with scenarios {
+  var said = notes.write(shape, [])
+  for risk in risks { said.risk(risk) }
+  groom(said)
 }

@@ -28,6 +28,25 @@ pub type Step =
   | leave(Picks)
   | protect(Picks, Minimum)
 
+// A step that may make a line that can't be used.
+pub type Risk =
+  | safe(Step)
+  | guard_again(Comb, as_long_as: Comb)
+  | region_again(Pick, inside: Pick)
+  | order_in_same_layer(Picks, Comb?)
+  | garble(Garble)
+
+pub table Garble | text: Str {
+  keyword        | "protcet dog: 2 mm"
+  length         | "protect dog: 2"
+  protected      | "protect dog, fins: 2 mm"
+  clipped        | "clip fins: long"
+  left           | "leave fins"
+  guard          | "clip dog: rake"
+  parent         | "region gills in fins"
+  no_parent      | "region gills"
+}
+
 // A region's path lists the regions around it, from the whole dog down to itself.
 pub data Area { name: Text, path: List<Int> }
 
@@ -47,6 +66,7 @@ pub data Notes {
   areas: List<Area> = [],
   orders: List<Order> = [],
   limits: List<Limit> = [],
+  mistakes: List<Line> = [],
 }
 
 pub fn file_name(index: Int) -> Text { "notes{index}" }
@@ -60,6 +80,28 @@ pub fn write(shape: [Pick], steps: [Step]) -> Notes {
   for inside in shape { notes.add_regions(notes.picked(inside), 1) }
   for step in steps { notes.follow(step) }
   notes
+}
+
+pub fn Notes.risk(edit self, risk: Risk) {
+  match risk {
+    :safe(step) => @follow(step)
+    :guard_again(comb, other) => {
+      line = @say("guard {comb.name.upper_ascii()}: {other.written}")
+      if comb.tenths != other.tenths { @mistakes.push(line) }
+    }
+    :region_again(pick, inside) => {
+      area = @picked(pick)
+      around = @picked(inside)
+      line = @say("region {area.name.upper_ascii()} in {around.name}")
+      if area.path[..area.path.size - 1] != around.path { @mistakes.push(line) }
+    }
+    :order_in_same_layer(picks, comb) => @order_here(picks.map(pick => @picked(pick)), comb)
+    :garble(garble) => {
+      // A line that isn't in the notation at all doesn't start its file's layer.
+      line = if garble is :keyword | :length { @add_line(garble.text) } else { @say(garble.text) }
+      @mistakes.push(line)
+    }
+  }
 }
 
 fn Notes.follow(edit self, step: Step) {
@@ -126,19 +168,24 @@ fn Notes.add_regions(edit self, around: Area, count: Size) {
 
 // A layer can't contradict itself, so an order that would starts a new one.
 fn Notes.order(edit self, areas: [Area], comb: Comb?) {
-  if areas.any(area => @contradicted(area, comb) is not none) { @start_layer() }
+  if areas.any(area => @is_contradiction(area, comb)) { @start_layer() }
+  @order_here(areas, comb)
+}
+
+fn Notes.order_here(edit self, areas: [Area], comb: Comb?) {
   names = listed(areas)
   line = @say(if comb is some(chosen) { "clip {names}: {chosen.name}" } else { "leave {names}" })
   for area in areas {
+    if @is_contradiction(area, comb) { return @mistakes.push(line) }
     @orders.push(Order { area, comb, layer: @layers.size, line })
   }
 }
 
-fn Notes.contradicted(self, area: Area, comb: Comb?) -> Order? {
-  if not @file_has_layer { return none }
-  @orders.last_where(
-    order => order.area == area and order.layer == @layers.size and order.comb != comb
-  )
+fn Notes.is_contradiction(self, area: Area, comb: Comb?) -> Bool {
+  @file_has_layer
+    and @orders.any(
+      order => order.area == area and order.layer == @layers.size and order.comb != comb
+    )
 }
 
 // The most specific order decides, and among those the latest.
