@@ -48,7 +48,7 @@ fn read_strokes(said: Notes, lines: [Str]) -> List<Stroke> {
   strokes
 }
 
-// Each pass is needed, and so is each area that it steers around.
+// A pass is listed once, and steers around only the parts in its way that it mustn't touch.
 fn check_stroke(said: Notes, strokes: [Stroke], stroke: Stroke) {
   expect said.comb_for(stroke.area) == stroke.comb
   expect strokes.count(other => other.comb == stroke.comb and other.area == stroke.area) == 1

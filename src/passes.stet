@@ -30,6 +30,30 @@ spec fn is_well_steered(regions: [Region], pass: Pass) -> Bool {
   }) and every avoided in pass.avoid { not ends_no_longer(regions, avoided, pass.guard) }
 }
 
+// A pass starts at a region that ends with its guard, and that isn't in one with the same guard.
+spec fn is_well_started(regions: [Region], pass: Pass) -> Bool {
+  regions.get(pass.region) is some(top)
+    and has_guard(regions, pass.region, pass.guard)
+    and not (top.parent is some(parent) and has_guard(regions, parent, pass.guard))
+}
+
+spec fn has_guard(regions: [Region], at: Int, guard: Guard) -> Bool {
+  choice_for(regions, at) is some(choice) and choice.cut == :clip(guard)
+}
+
+// Each area to steer around is listed once, and is directly in a region that the pass clips. So
+// it's inside the pass, and not inside another of those areas.
+spec fn avoids_only_its_parts(regions: [Region], pass: Pass) -> Bool {
+  (every avoided in pass.avoid {
+    regions.get(avoided) is some(part)
+      and part.parent is some(parent)
+      and reaches(regions, pass, parent)
+  })
+    and every later in 0..pass.avoid.size {
+      every earlier in 0..later { pass.avoid[earlier] < pass.avoid[later] }
+    }
+}
+
 // If a region has a guard, some pass clips it with that guard.
 spec fn gets_its_guard(regions: [Region], passes: [Pass], at: Int) -> Bool {
   if choice_for(regions, at) is some(choice) and choice.cut is :clip(own) {
@@ -73,6 +97,19 @@ pub fn plan(dog: Dog) -> List<Pass> {
     }
   }
 
+  // No pass is listed twice, and none names an area that has nothing to do with it.
+  claim if succeeds {
+    every later in 0..result.size {
+      every earlier in 0..later { result[earlier].region != result[later].region }
+    }
+  }
+
+  claim if succeeds {
+    every pass in result {
+      is_well_started(dog.regions, pass) and avoids_only_its_parts(dog.regions, pass)
+    }
+  }
+
   found = conflicts.find(dog)
   if not found.is_empty() { fail Refused { conflicts: found } }
 
@@ -85,12 +122,20 @@ pub fn plan(dog: Dog) -> List<Pass> {
 fn unordered_passes(dog: Dog) -> List<Pass> {
   claim every pass in result { is_well_steered(dog.regions, pass) }
   claim every at in 0..dog.regions.size { gets_its_guard(dog.regions, result, at) }
+  claim every pass in result {
+    is_well_started(dog.regions, pass) and avoids_only_its_parts(dog.regions, pass)
+  }
+
+  claim every later in 0..result.size {
+    every earlier in 0..later { result[earlier].region != result[later].region }
+  }
 
   choices = dog.choices()
   var passes = List<Pass>()
   for at, region in dog.regions {
     invariant every pass in passes { is_well_steered(dog.regions, pass) }
     invariant every done in 0..at { gets_its_guard(dog.regions, passes, done) }
+    invariant every pass in passes { pass.region < at }
 
     choice = choices[at] else continue
     :clip(guard) = choice.cut else continue
@@ -110,8 +155,8 @@ fn pass_over(dog: Dog, choices: [Choice?], top: Size, guard: Guard) -> Pass {
   proved require choices.size == dog.regions.size and top < dog.regions.size
   proved require every at, choice in choices { choice == choice_for(dog.regions, at) }
   proved require ends_no_longer(dog.regions, top, guard)
-  claim result.guard == guard and reaches(dog.regions, result, top)
-  claim is_well_steered(dog.regions, result)
+  claim result.region == top and result.guard == guard and reaches(dog.regions, result, top)
+  claim is_well_steered(dog.regions, result) and avoids_only_its_parts(dog.regions, result)
 
   var pass = Pass { region: top, guard, avoid: [] }
   var is_reached = List.filled(top, false)
@@ -122,6 +167,7 @@ fn pass_over(dog: Dog, choices: [Choice?], top: Size, guard: Guard) -> Pass {
       top < avoided < at and not ends_no_longer(dog.regions, avoided, guard)
     }
 
+    invariant avoids_only_its_parts(dog.regions, pass)
     invariant every done in 0..at { is_reached[done] == reaches(dog.regions, pass, done) }
     invariant every done in 0..at {
       if is_reached[done] { ends_no_longer(dog.regions, done, guard) }
