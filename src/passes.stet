@@ -2,7 +2,7 @@
 //
 // The longest guard goes first. It's harmless to run it over a part that will be cut shorter later,
 // so a pass only steers around the parts that have to keep their hair.
-import ./conflicts { Conflict, has_conflict, is_allowed }
+import ./conflicts { Conflict, are_all_conflicts, has_conflict, is_allowed }
 import ./dog { Choice, Dog, Guard, Region, choice_for, is_within }
 
 // A pass clips a region with all its parts, except those in `avoid` and everything inside them.
@@ -72,6 +72,7 @@ spec fn may_precede(first: Guard, second: Guard) -> Bool {
 // Returns the passes in the order to make them.
 pub fn plan(dog: Dog) -> List<Pass> {
   claim fails == any at in 0..dog.regions.size { has_conflict(dog.regions, at) }
+  claim if fails Refused(refused) { are_all_conflicts(dog.regions, refused.conflicts) }
 
   // No pass cuts a protected area, or any part of one, below its minimum.
   claim if succeeds {
