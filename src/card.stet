@@ -1,7 +1,9 @@
 // Lays out the card: the passes under their guards, and then how each region ends up.
+part proofs/card
+
 import printf
 import unicode
-import ./dog { Choice, Dog }
+import ./dog { Choice, Dog, Region, choice_for, is_within }
 import ./instructions { Instructions }
 import ./length { Length }
 import ./passes { Pass }
@@ -26,11 +28,49 @@ pub fn render(instructions: Instructions, plan: [Pass]) -> Text {
   sections.join("\n")
 }
 
+// Whether this is the highest minimum that covers a region, or none if none does.
+spec fn is_highest_minimum(regions: [Region], at: Int, shown: Length?) -> Bool {
+  (every outer, region in regions {
+    if is_within(regions, at, outer) {
+      every protection in region.protections {
+        shown is some(minimum) and minimum.nanometers >= protection.minimum.nanometers
+      }
+    }
+  })
+    and (shown is none or any outer, region in regions {
+      is_within(regions, at, outer)
+        and any protection in region.protections { shown == protection.minimum }
+    })
+}
+
+// Whether a region has a protected part at any depth.
+spec fn has_protected_part(regions: [Region], at: Int) -> Bool {
+  any inner, region in regions {
+    inner != at and is_within(regions, inner, at) and not region.protections.is_empty()
+  }
+}
+
 fn summarize(dog: Dog, plan: [Pass]) -> List<Summary> {
+  claim result.size == dog.regions.size
+  claim every at, summary in result {
+    summary.choice == choice_for(dog.regions, at)
+      and is_highest_minimum(dog.regions, at, summary.minimum)
+      and summary.has_protected_part == has_protected_part(dog.regions, at)
+  }
+
   var summaries = dog.choices().map(choice => Summary { choice })
   for index, pass in plan { summaries[pass.region].pass_number = index + 1 }
 
   for at, region in dog.regions {
+    invariant summaries.size == dog.regions.size
+    invariant every other, summary in summaries {
+      summary.choice == choice_for(dog.regions, other) and not summary.has_protected_part
+    }
+
+    invariant every done in 0..at {
+      is_highest_minimum(dog.regions, done, summaries[done].minimum)
+    }
+
     var minimums = region.protections.map(protection => protection.minimum)
     if region.parent is some(parent) {
       around = summaries[parent]
@@ -44,10 +84,27 @@ fn summarize(dog: Dog, plan: [Pass]) -> List<Summary> {
   }
 
   for at, region in reverse dog.regions {
+    invariant summaries.size == dog.regions.size
+    invariant every other, summary in summaries {
+      summary.choice == choice_for(dog.regions, other)
+        and is_highest_minimum(dog.regions, other, summary.minimum)
+    }
+
+    invariant every outer, summary in summaries {
+      summary.has_protected_part == is_protected_through(dog.regions, outer, at)
+    }
+
+    proof protected_through_some_part(dog.regions, at)
     parent = region.parent else continue
     if summaries[at].has_protected_part or not region.protections.is_empty() {
       summaries[parent].has_protected_part = true
     }
+  }
+
+  prove every at in 0..dog.regions.size {
+    has_protected_part(dog.regions, at) == is_protected_through(dog.regions, at, 0)
+  } by {
+    protected_through_some_part(dog.regions, at)
   }
 
   summaries
