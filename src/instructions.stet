@@ -1,6 +1,11 @@
 // Reads the files of instructions, layer by layer, and looks up the names in them.
 import unicode
 import ./dog { Choice, Contradiction, Cut, Dog, Guard, Protection, Source }
+import ./length { Length }
+import ./meaning {
+  Item, are_usable, guard_named, has_regions, is_as_written, is_declared, items_of_statement,
+  key_if_any, key_of, may_follow, order_for, protections_for,
+}
 import ./notation { Mistake, Statement }
 
 pub data File { name: Text, text: Text }
@@ -18,7 +23,25 @@ type Reader {
   guards: Map<Text, (Guard, Source)> = Map(),
   layer: Int = 0,
   layer_names: List<Text> = [],
+  used: ProofOnly<List<Item>> = proof_only([]),
 }
+  claim are_usable(@used)
+  claim @layer_names == meaning.layer_names(@used) and @layer == @layer_names.size
+  claim every key: Text { @guards.has(key) == (guard_named(@used, key) is not none) }
+  claim every key, known in @guards { guard_named(@used, key) == known.0 }
+  claim every key: Text { @regions.has(key) == is_declared(@used, key) }
+  claim every key: Text {
+    @regions.has(key) or (order_for(@used, key) is none and protections_for(@used, key).is_empty())
+  }
+  claim has_regions(@used) == not @dog.regions.is_empty()
+  claim every key, at in @regions {
+    at < @dog.regions.size and key_of(@dog.regions[at].name) == key
+  }
+  claim every at, region in @dog.regions { @regions.get(key_of(region.name)) == at }
+  claim every region in @dog.regions { is_as_written(@dog.regions, region, @used) }
+  claim every region in @dog.regions {
+    if region.choice is some(choice) { choice.layer <= @layer }
+  }
 
 // Each file starts a layer, and so does each `layer` line. If any line can't be used, this fails
 // with every such line.
@@ -50,22 +73,31 @@ fn Reader.apply(edit self, statement: Statement, source: Source) {
     :layer(name) => @start_layer(name)
     :guard(name, length) => @declare_guard(Guard { name, length }, source)
     :region(names, parent) => for name in names { @declare_region(name, parent, source) }
-    :clip(names, guard) => @choose(names, :clip(@find_guard(guard, source)), source)
-    :leave(names) => @choose(names, :leave, source)
-    :protect(names, minimum) => for name in names {
-      at = @find_region(name, source)
-      @dog.protect(at, Protection { minimum, source })
-    }
+    :clip(names, guard) => for name in names { @choose(name, guard, source) }
+    :leave(names) => for name in names { @choose(name, none, source) }
+    :protect(names, minimum) => for name in names { @protect(name, minimum, source) }
   }
 }
 
-fn Reader.start_layer(edit self, name: Str) {
+// Whether a step was taken just if its item may follow those that were used before it.
+spec fn is_step(before: [Item], item: Item, has_succeeded: Bool, after: [Item]) -> Bool {
+  has_succeeded == may_follow(before, item)
+    and after == if has_succeeded { before + [item] } else { before }
+}
+
+fn Reader.start_layer(edit self, name: Text) {
+  claim @used == old @used + [:layer(name)]
+
   @layer += 1
   @layer_names.push(name)
+  @used = proof_only(@used + [:layer(name)])
 }
 
 // A guard is a real comb, so no layer can change its length.
 fn Reader.declare_guard(edit self, guard: Guard, source: Source) {
+  spec item = Item.guard(key_of(guard.name), guard)
+  claim is_step(old @used, item, succeeds, @used)
+
   (known, earlier) = @guards.get_or_insert(unicode.name_key(guard.name), (guard, source))
   if known.length.nanometers != guard.length.nanometers {
     fail Problem {
@@ -74,14 +106,23 @@ fn Reader.declare_guard(edit self, guard: Guard, source: Source) {
       earlier,
     }
   }
+
+  @used = proof_only(@used + [item])
 }
 
-fn Reader.declare_region(edit self, name: Str, parent_name: Text?, source: Source) {
+fn Reader.declare_region(edit self, name: Text, parent_name: Text?, source: Source) {
+  spec item = Item.region(key_of(name), key_if_any(parent_name))
+  claim is_step(old @used, item, succeeds, @used)
+
   parent: Size? = if parent_name is some(outer) { @find_region(outer, source) } else { none }
   key = unicode.name_key(name)
   if @regions.get(key) is some(at) {
     known = @dog.regions[at]
-    if known.parent == parent { return }
+    if known.parent == parent {
+      @used = proof_only(@used + [item])
+      return
+    }
+
     fail Problem {
       message: "region \"{known.name}\" is already somewhere else",
       source,
@@ -99,19 +140,34 @@ fn Reader.declare_region(edit self, name: Str, parent_name: Text?, source: Sourc
 
   @regions[key] = @dog.regions.size
   @dog.add_region(name, parent, source)
+  @used = proof_only(@used + [item])
 }
 
-fn Reader.choose(edit self, names: [Text], cut: Cut, source: Source) {
-  for name in names {
-    at = @find_region(name, source)
-    @dog.choose(at, Choice { cut, layer: @layer, source }) catch Contradiction(contradiction) {
-      fail Problem {
-        message: "this layer already has a different cut for \"{name}\"",
-        source,
-        earlier: contradiction.earlier,
-      }
+// With no guard, the region is left.
+fn Reader.choose(edit self, name: Text, guard_name: Text?, source: Source) {
+  spec item = Item.choose(key_of(name), key_if_any(guard_name), source)
+  claim is_step(old @used, item, succeeds, @used)
+
+  cut: Cut = if guard_name is some(guard) { :clip(@find_guard(guard, source)) } else { :leave }
+  at = @find_region(name, source)
+  @dog.choose(at, Choice { cut, layer: @layer, source }) catch Contradiction(contradiction) {
+    fail Problem {
+      message: "this layer already has a different cut for \"{name}\"",
+      source,
+      earlier: contradiction.earlier,
     }
   }
+
+  @used = proof_only(@used + [item])
+}
+
+fn Reader.protect(edit self, name: Text, minimum: Length, source: Source) {
+  spec item = Item.protect(key_of(name), Protection { minimum, source })
+  claim is_step(old @used, item, succeeds, @used)
+
+  at = @find_region(name, source)
+  @dog.protect(at, Protection { minimum, source })
+  @used = proof_only(@used + [item])
 }
 
 fn Reader.find_region(self, name: Str, source: Source) -> Size {

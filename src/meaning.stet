@@ -1,0 +1,140 @@
+// What files of instructions mean, for the claims that tie a dog to its files. None of this runs.
+// It takes the parser's word for each line, and unicode's for which names are the same.
+import unicode
+import ./dog { Cut, Guard, Protection, Region, Source }
+import ./notation { Statement }
+
+// One thing that a line says. A line that names three regions makes three items. Regions and guards
+// are known by their keys.
+pub spec type Item =
+  | mistake
+  | layer(name: Text)
+  | guard(key: Text, guard: Guard)
+  | region(key: Text, parent: Text?)
+  | choose(key: Text, guard: Text?, source: Source)  // With no guard, it leaves the region.
+  | protect(key: Text, protection: Protection)
+
+pub spec data Declaration { parent: Text? }
+pub spec data Order { cut: Cut, layer: Int, source: Source }
+
+pub spec fn key_of(name: Text) -> Text {
+  opaque
+  unicode.name_key(name)
+}
+
+pub spec fn key_if_any(name: Text?) -> Text? {
+  if name is some(given) { key_of(given) } else { none }
+}
+
+pub spec fn items_of_statement(statement: Statement, source: Source) -> [Item] {
+  match statement {
+    :layer(name) => [:layer(name)]
+    :guard(name, length) => [:guard(key_of(name), Guard { name, length })]
+    :region(names, parent) => names.map(name => Item.region(key_of(name), key_if_any(parent)))
+    :clip(names, guard) => names.map(name => Item.choose(key_of(name), key_of(guard), source))
+    :leave(names) => names.map(name => Item.choose(key_of(name), none, source))
+    :protect(names, minimum) =>
+      names.map(name => Item.protect(key_of(name), Protection { minimum, source }))
+  }
+}
+
+pub spec fn layer_names(items: [Item]) -> [Text] {
+  last = items.last() else return []
+  earlier = layer_names(items[..items.size - 1])
+  if last is :layer(name) { earlier + [name] } else { earlier }
+}
+
+// A guard's first declaration is the one that counts.
+pub spec fn guard_named(items: [Item], key: Text) -> Guard? {
+  last = try items.last()
+  if guard_named(items[..items.size - 1], key) is some(earlier) { return earlier }
+  if last is :guard(named, guard) and named == key { guard } else { none }
+}
+
+pub spec fn declaration_of(items: [Item], key: Text) -> Declaration? {
+  last = try items.last()
+  if last is :region(named, parent) and named == key { return Declaration { parent } }
+  declaration_of(items[..items.size - 1], key)
+}
+
+pub spec fn cut_with(items: [Item], guard: Text?) -> Cut? {
+  key = guard else return Cut.leave
+  Cut.clip(try guard_named(items, key))
+}
+
+// The last `clip` or `leave` that names this very region.
+pub spec fn order_for(items: [Item], key: Text) -> Order? {
+  last = try items.last()
+  earlier = items[..items.size - 1]
+  if last is :choose(named, guard, source) and named == key {
+    Order { cut: try cut_with(earlier, guard), layer: layer_names(earlier).size, source }
+  } else {
+    order_for(earlier, key)
+  }
+}
+
+pub spec fn protections_for(items: [Item], key: Text) -> [Protection] {
+  last = items.last() else return []
+  earlier = protections_for(items[..items.size - 1], key)
+  if last is :protect(named, protection) and named == key {
+    earlier + [protection]
+  } else {
+    earlier
+  }
+}
+
+pub spec fn is_declared(items: [Item], key: Text) -> Bool { declaration_of(items, key) is not none }
+
+// Whether an item can be used after the earlier ones.
+pub spec fn may_follow(earlier: [Item], item: Item) -> Bool {
+  match item {
+    :mistake => false
+    :layer(_) => true
+    :guard(key, guard) => if guard_named(earlier, key) is some(known) {
+      known.length.nanometers == guard.length.nanometers
+    } else {
+      true
+    }
+    :region(key, parent) => if declaration_of(earlier, key) is some(known) {
+      known.parent == parent
+    } else if parent is some(outer) {
+      is_declared(earlier, outer)
+    } else {
+      not has_regions(earlier)
+    }
+    :choose(key, guard, _) => is_declared(earlier, key)
+      and cut_with(earlier, guard) is some(cut)
+      and not (order_for(earlier, key) is some(order)
+        and order.layer == layer_names(earlier).size
+        and order.cut != cut)
+    :protect(key, _) => is_declared(earlier, key)
+  }
+}
+
+pub spec fn has_regions(items: [Item]) -> Bool {
+  any item in items { item is :region(_, _) }
+}
+
+pub spec fn are_usable(items: [Item]) -> Bool {
+  last = items.last() else return true
+  are_usable(items[..items.size - 1]) and may_follow(items[..items.size - 1], last)
+}
+
+// Whether a region has the place, the choice and the protections that the items give its name.
+pub spec fn is_as_written(regions: [Region], region: Region, items: [Item]) -> Bool {
+  key = key_of(region.name)
+  is_placed = declaration_of(items, key) is some(declared)
+    and if region.parent is some(parent) {
+      regions.get(parent) is some(outer) and declared.parent == key_of(outer.name)
+    } else {
+      declared.parent is none
+    }
+
+  is_chosen = if region.choice is some(choice) {
+    order_for(items, key) == Order { cut: choice.cut, layer: choice.layer, source: choice.source }
+  } else {
+    order_for(items, key) is none
+  }
+
+  is_placed and is_chosen and region.protections == protections_for(items, key)
+}
