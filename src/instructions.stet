@@ -3,8 +3,9 @@ import unicode
 import ./dog { Choice, Contradiction, Cut, Dog, Guard, Protection, Source }
 import ./length { Length }
 import ./meaning {
-  Item, are_usable, guard_named, has_regions, is_as_written, is_declared, items_of_statement,
-  key_if_any, key_of, may_follow, order_for, protections_for,
+  Item, are_as_written, are_usable, items_of, items_of_file, items_of_statement, guard_named,
+  has_regions, is_as_written, is_declared, items_of_statement, key_if_any, key_of, may_follow,
+  order_for, protections_for,
 }
 import ./notation { Mistake, Statement }
 
@@ -46,10 +47,28 @@ type Reader {
 // Each file starts a layer, and so does each `layer` line. If any line can't be used, this fails
 // with every such line.
 pub fn read(files: [File]) -> Instructions {
+  spec items = items_of(files)
+  claim succeeds == (are_usable(items) and has_regions(items))
+  claim if succeeds {
+    are_as_written(result.dog.regions, items) and result.layer_names == meaning.layer_names(items)
+  }
+
   var reader = Reader {}, problems = List<Problem>()
-  for file in files {
+  for file_index, file in files {
+    spec done = items_of(files[..file_index])
+
+    invariant problems.is_empty() == are_usable(done)
+    invariant if problems.is_empty() { reader.used == done }
+
     var has_layer = false
     for index, line in file.text.lines() {
+      spec so_far = done + items_of_file(file, index)
+
+      invariant problems.is_empty() == are_usable(so_far)
+      invariant if problems.is_empty() {
+        reader.used == so_far and has_layer == not items_of_file(file, index).is_empty()
+      }
+
       source = Source { file: file.name, line_number: index + 1, text: line.trim() }
       parsed = notation.parse(line) catch Mistake(mistake) {
         problems.push(Problem { message: mistake.message, source })
@@ -57,6 +76,9 @@ pub fn read(files: [File]) -> Instructions {
       }
 
       statement = parsed else continue
+      spec added = items_of_file(file, index + 1)[items_of_file(file, index).size..]
+      prove done + items_of_file(file, index + 1) == so_far + added
+      proof meaning.stays_unusable(so_far, added)
       if not has_layer and statement is not :layer(_) { reader.start_layer(file.name) }
       has_layer = true
       reader.apply(statement, source) catch problem { problems.push(problem) }
@@ -69,13 +91,34 @@ pub fn read(files: [File]) -> Instructions {
 }
 
 fn Reader.apply(edit self, statement: Statement, source: Source) {
+  spec items = items_of_statement(statement, source)
+  claim succeeds == are_usable(old @used + items)
+  claim if succeeds { @used == old @used + items }
+
+  proof meaning.each_may_follow(@used, items)
   match statement {
     :layer(name) => @start_layer(name)
     :guard(name, length) => @declare_guard(Guard { name, length }, source)
-    :region(names, parent) => for name in names { @declare_region(name, parent, source) }
-    :clip(names, guard) => for name in names { @choose(name, guard, source) }
-    :leave(names) => for name in names { @choose(name, none, source) }
-    :protect(names, minimum) => for name in names { @protect(name, minimum, source) }
+    :region(names, parent) => for at, name in names {
+      invariant @used == old @used + items[..at]
+
+      @declare_region(name, parent, source)
+    }
+    :clip(names, guard) => for at, name in names {
+      invariant @used == old @used + items[..at]
+
+      @choose(name, guard, source)
+    }
+    :leave(names) => for at, name in names {
+      invariant @used == old @used + items[..at]
+
+      @choose(name, none, source)
+    }
+    :protect(names, minimum) => for at, name in names {
+      invariant @used == old @used + items[..at]
+
+      @protect(name, minimum, source)
+    }
   }
 }
 

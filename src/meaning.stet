@@ -2,6 +2,7 @@
 // It takes the parser's word for each line, and unicode's for which names are the same.
 import unicode
 import ./dog { Cut, Guard, Protection, Region, Source }
+import ./instructions { File }
 import ./notation { Statement }
 
 // One thing that a line says. A line that names three regions makes three items. Regions and guards
@@ -36,6 +37,31 @@ pub spec fn items_of_statement(statement: Statement, source: Source) -> [Item] {
     :protect(names, minimum) =>
       names.map(name => Item.protect(key_of(name), Protection { minimum, source }))
   }
+}
+
+pub spec fn source_of(file: File, index: Int) -> Source {
+  Source { file: file.name, line_number: index + 1, text: file.text.lines()[index].trim() }
+}
+
+// The items of a file's first lines. Unless its first statement starts a layer, the file does.
+pub spec fn items_of_file(file: File, count: Int) -> [Item] {
+  decreases max(count, 0)
+
+  line = file.text.lines().get(count - 1) else return []
+  earlier = items_of_file(file, count - 1)
+  parsed = notation.parse(line) catch _ { return earlier + [:mistake] }
+  statement = parsed else return earlier
+  items = items_of_statement(statement, source_of(file, count - 1))
+  if earlier.is_empty() and statement is not :layer(_) {
+    [Item.layer(file.name)] + items
+  } else {
+    earlier + items
+  }
+}
+
+pub spec fn items_of(files: [File]) -> [Item] {
+  last = files.last() else return []
+  items_of(files[..files.size - 1]) + items_of_file(last, last.text.lines().size)
 }
 
 pub spec fn layer_names(items: [Item]) -> [Text] {
@@ -120,6 +146,19 @@ pub spec fn are_usable(items: [Item]) -> Bool {
   are_usable(items[..items.size - 1]) and may_follow(items[..items.size - 1], last)
 }
 
+// Nothing that comes later makes up for an item that can't be used.
+pub proof fn stays_unusable(earlier: [Item], later: [Item]) {
+  claim if are_usable(earlier + later) { are_usable(earlier) }
+}
+
+pub proof fn each_may_follow(earlier: [Item], later: [Item]) {
+  claim if are_usable(earlier + later) {
+    every at in 0..later.size { may_follow(earlier + later[..at], later[at]) }
+  }
+
+  if later.size > 0 { each_may_follow(earlier, later[..later.size - 1]) }
+}
+
 // Whether a region has the place, the choice and the protections that the items give its name.
 pub spec fn is_as_written(regions: [Region], region: Region, items: [Item]) -> Bool {
   key = key_of(region.name)
@@ -137,4 +176,17 @@ pub spec fn is_as_written(regions: [Region], region: Region, items: [Item]) -> B
   }
 
   is_placed and is_chosen and region.protections == protections_for(items, key)
+}
+
+// Whether these are the regions that the items declare, each once and as written.
+pub spec fn are_as_written(regions: [Region], items: [Item]) -> Bool {
+  (every region in regions { is_as_written(regions, region, items) })
+    and (every key: Text {
+      if is_declared(items, key) {
+        any region in regions { key_of(region.name) == key }
+      }
+    })
+    and every later in 0..regions.size {
+      every earlier in 0..later { key_of(regions[earlier].name) != key_of(regions[later].name) }
+    }
 }
