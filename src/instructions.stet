@@ -1,6 +1,8 @@
 // Reads the files of instructions, layer by layer, and looks up the names in them.
+part proofs/instructions
+
 import unicode
-import ./dog { Choice, Contradiction, Cut, Dog, Guard, Protection, Source }
+import ./dog { Choice, Contradiction, Cut, Dog, Guard, Protection, Region, Source }
 import ./length { Length }
 import ./meaning {
   Item, are_as_written, are_usable, items_of, items_of_file, items_of_statement, guard_named,
@@ -44,6 +46,23 @@ type Reader {
     if region.choice is some(choice) { choice.layer <= @layer }
   }
 
+// Whether every line was understood, and each region that a `protect` line names has its minimum.
+pub spec fn has_protect_lines_of(regions: [Region], file: File) -> Bool {
+  every line in file.text.lines() {
+    notation.parse(line) succeeds
+      and if notation.parse(line) is some(:protect(names, minimum)) {
+        every name in names { is_protected(regions, key_of(name), minimum) }
+      }
+  }
+}
+
+spec fn is_protected(regions: [Region], key: Text, minimum: Length) -> Bool {
+  any region in regions {
+    key_of(region.name) == key
+      and any protection in region.protections { protection.minimum == minimum }
+  }
+}
+
 // Each file starts a layer, and so does each `layer` line. If any line can't be used, this fails
 // with every such line.
 pub fn read(files: [File]) -> Instructions {
@@ -51,6 +70,11 @@ pub fn read(files: [File]) -> Instructions {
   claim succeeds == (are_usable(items) and has_regions(items))
   claim if succeeds {
     are_as_written(result.dog.regions, items) and result.layer_names == meaning.layer_names(items)
+  }
+
+  // No protection is lost, whatever comes before or after it.
+  claim if succeeds {
+    every file in files { has_protect_lines_of(result.dog.regions, file) }
   }
 
   var reader = Reader {}, problems = List<Problem>()
@@ -87,6 +111,7 @@ pub fn read(files: [File]) -> Instructions {
 
   if not problems.is_empty() { fail Unusable { problems } }
   if reader.dog.regions.is_empty() { fail NoRegions {} }
+  proof no_protect_line_is_lost(reader.dog.regions, files)
   Instructions { dog: reader.dog, layer_names: reader.layer_names }
 }
 

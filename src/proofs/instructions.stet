@@ -1,0 +1,72 @@
+// Why a dog that's as written has every `protect` line of its files.
+part of instructions
+
+proof fn no_protect_line_is_lost(regions: [Region], files: [File]) {
+  require are_usable(items_of(files)), are_as_written(regions, items_of(files))
+  claim every file in files { has_protect_lines_of(regions, file) }
+
+  files_have_their_items(files)
+  prove every file in files { has_protect_lines_of(regions, file) } by {
+    lines_have_their_items(file, file.text.lines().size)
+    file_is_kept(regions, file, items_of(files))
+  }
+}
+
+proof fn file_is_kept(regions: [Region], file: File, items: [Item]) {
+  require are_usable(items), are_as_written(regions, items)
+  require every index in 0..file.text.lines().size { has_items_of_line(items, file, index) }
+  claim has_protect_lines_of(regions, file)
+
+  usable_items_are_kept(items)
+  prove every name: Text {
+    every protection: Protection {
+      if items.has(:protect(key_of(name), protection)) {
+        is_protected(regions, key_of(name), protection.minimum)
+      }
+    }
+  }
+}
+
+proof fn usable_items_are_kept(items: [Item]) {
+  claim if are_usable(items) {
+    every item in items {
+      item is not :mistake
+        and if item is :protect(key, protection) {
+          is_declared(items, key) and protections_for(items, key).has(protection)
+        }
+    }
+  }
+
+  if items.size > 0 { usable_items_are_kept(items[..items.size - 1]) }
+}
+
+proof fn files_have_their_items(files: [File]) {
+  claim every file in files {
+    every item in items_of_file(file, file.text.lines().size) { items_of(files).has(item) }
+  }
+
+  if files.size > 0 { files_have_their_items(files[..files.size - 1]) }
+}
+
+spec fn has_items_of_line(items: [Item], file: File, index: Int) -> Bool {
+  line = file.text.lines().get(index) else return true
+  parsed = notation.parse(line) catch _ { return items.has(:mistake) }
+  if parsed is some(:protect(names, minimum)) {
+    every name in names {
+      items.has(:protect(key_of(name), Protection {
+        minimum,
+        source: meaning.source_of(file, index),
+      }))
+    }
+  } else {
+    true
+  }
+}
+
+proof fn lines_have_their_items(file: File, count: Int) {
+  require 0 <= count <= file.text.lines().size
+  decreases count
+  claim every index in 0..count { has_items_of_line(items_of_file(file, count), file, index) }
+
+  if count > 0 { lines_have_their_items(file, count - 1) }
+}
