@@ -4,9 +4,13 @@
 import cli
 import io
 import ./card
+import ./dog { Region, is_within }
 import ./instructions { File, NoRegions, Unusable }
+import ./length { Length }
+import ./meaning { key_of }
 import ./messages
-import ./passes { Refused }
+import ./notation
+import ./passes { Pass, Refused, reaches }
 
 const exit_no_card: u8 = 1
 const exit_unreadable: u8 = 2
@@ -30,7 +34,36 @@ type Files = List<cli.File> where it.size > 0
 
 Options is cli.Cli { files as "FILE" }
 
+// The only card that's printed is the one for the plan of the files on the command line.
+claim before io.write_stdout(text) {
+  io.write_stdout never called and any cli.read<Options>(_, _, _, _, _) returned options {
+    any read_files(named) returned files { named == options.files and is_card_for(files, text) }
+  }
+}
+
+// Nothing else is printed there, except for --help.
+claim never uses Stdout except [io.write_stdout, cli.read, cli.report]
+
+spec fn is_card_for(files: [File], text: [u8]) -> Bool {
+  any instructions.read(given) returned read {
+    given == files and any passes.plan(dog) returned plan {
+      dog == read.dog and any card.render(shown, listed) returned rendered {
+        shown == read and listed == plan and text == rendered.bytes
+      }
+    }
+  }
+}
+
 fn read_files(files: [cli.File]) -> List<File> {
+  // Every file is read, and they keep their order.
+  claim if succeeds {
+    result.size == files.size and every at, file in result {
+      file.name == files[at].text() and any io.read_text(path, _) returned text {
+        path == files[at].path() and text == file.text
+      }
+    }
+  }
+
   files.map(file => File { name: file.text(), text: io.read_text(file.path()) })
 }
 
@@ -39,9 +72,37 @@ fn refuse(explanation: Str) -> u8 {
   exit_no_card
 }
 
+// Whether there's a region of this name, and no pass cuts it or any part of it below the minimum.
+spec fn spares(regions: [Region], plan: [Pass], name: Text, minimum: Length) -> Bool {
+  any outer, region in regions {
+    key_of(region.name) == key_of(name) and every pass in plan {
+      every at in 0..regions.size {
+        if is_within(regions, at, outer) and reaches(regions, pass, at) {
+          pass.guard.length.nanometers >= minimum.nanometers
+        }
+      }
+    }
+  }
+}
+
 fn print_card(files: [File]) -> u8 {
+  // The passes that go on a card obey every `protect` line of every file.
+  claim before card.render(shown, listed) {
+    every file in files {
+      every line in file.text.lines() {
+        if notation.parse(line) returns some(:protect(names, minimum)) {
+          every name in names { spares(shown.dog.regions, listed, name, minimum) }
+        }
+      }
+    }
+  }
+
   // A card is only printed for instructions that were understood and have no conflict.
   claim before io.write_stdout(_) { instructions.read returned _ and passes.plan returned _ }
+
+  // Such instructions always get one, and the exit code is 0 only if it was written.
+  claim io.write_stdout called or instructions.read failed _ or passes.plan failed _
+  claim (result == 0) == (io.write_stdout returned _)
 
   read = instructions.read(files) catch failure {
     return refuse(match failure {
