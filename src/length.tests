@@ -50,3 +50,22 @@ test "hundredths of a millimeter read back" (hundredths: u32) {
   expect parse("{hundredths / 100}.{Int(hundredths % 100).zero_pad(2)} mm").nanometers
     == Int(hundredths) * 10_000
 }
+
+test "a decimal in any unit is exact, and is shown as it was written" (whole: u16, part: u16) {
+  (unit, nanometers) = each(("mm", 1_000_000), ("cm", 10_000_000), ("in", 25_400_000))
+  written = "{whole}.{Int(part).zero_pad(5)} {unit}"
+  expect parse(written)
+    == Length { nanometers: (Int(whole) * 100_000 + part) * nanometers / 100_000, written }
+}
+
+test "a fraction of an inch is exact, or else refused" (whole: u8, above: u8, below: u8) {
+  written = "{whole} {above}/{below} in"
+  scaled = (Int(whole) * below + above) * 25_400_000
+  if above >= below {
+    expect parse(written) fails LengthError.malformed
+  } else if scaled % below != 0 {
+    expect parse(written) fails LengthError.inexact
+  } else {
+    expect parse(written) == Length { nanometers: scaled / below, written }
+  }
+}

@@ -49,6 +49,13 @@ pub fn parse(line: Str) -> Statement? {
   statement else fail Mistake { message: "expected \"{keyword.form}\"" }
 }
 
+// A line with any word outside its comment is either a statement or a mistake.
+pub proof fn only_blank_lines_are_skipped(line: Str) {
+  claim if parse(line) returns parsed {
+    (parsed is none) == unicode.words(line.cut_text("//").0).is_empty()
+  }
+}
+
 // Returns none if the words don't have the keyword's form.
 fn parse_rest(keyword: Keyword, words: [Str]) -> Statement? {
   if words.is_empty() { return none }

@@ -39,3 +39,40 @@ test "a comment can't swallow a line that ends in an unusual way" {
 
   expect parse("// ears\u{2028}protect ears: 25 mm") fails Mistake { .. }
 }
+
+// Some of these look like a keyword, a unit or the word "in".
+table Word | text: Str {
+  paw      | "paw"
+  inner    | "inner"
+  chin     | "Chin"
+  clip     | "clip"
+  number   | "#4"
+  half     | "1/2"
+  unit     | "mm"
+  crest    | "crête"
+}
+
+type Name = List<Word> where 1 <= it.size <= 3
+type Names = List<Name> where 1 <= it.size <= 8
+
+fn spelled(name: Name, gap: Str = " ") -> Text { name.map(word => word.text).join(gap) }
+
+test "every name on a line reads back" (names: Names, other: Name) {
+  gap = each(" ", " \t\u{a0}")
+  comment = each("", "// leave a, b: 1 in")
+  written = names.map(name => spelled(name, gap)).join(each(",", " , "))
+  wanted = names.map(name => spelled(name))
+  last = spelled(other, gap) + comment
+  expect parse("protect{gap}{written}:1 1/4{gap}in{comment}")
+    == :protect(wanted, length.parse("1 1/4 in"))
+  expect parse("clip{gap}{written}{gap}:{last}") == :clip(wanted, spelled(other))
+  expect parse("leave{gap}{written}{comment}") == :leave(wanted)
+  expect parse("region{gap}{written}{gap}IN{gap}{last}") == :region(wanted, spelled(other))
+}
+
+test "a guard's or a protection's length can't be left out, or have more after it" {
+  start = each("guard blue", "protect ears")
+  expect parse(
+    start + each("", ":", " 5 mm", ": 5 mm: 9 mm", ": 5 mm, 9 mm", ": 5 mm tail")
+  ) fails Mistake { .. }
+}
