@@ -84,7 +84,6 @@ fn summarize(dog: Dog, plan: [Pass]) -> List<Summary> {
   }
 
   for at, region in reverse dog.regions {
-    invariant summaries.size == dog.regions.size
     invariant every other, summary in summaries {
       summary.choice == choice_for(dog.regions, other)
         and is_highest_minimum(dog.regions, other, summary.minimum)
@@ -101,6 +100,7 @@ fn summarize(dog: Dog, plan: [Pass]) -> List<Summary> {
     }
   }
 
+  // Any protected part is in a region directly inside this one, and that region has marked it.
   prove every at in 0..dog.regions.size {
     has_protected_part(dog.regions, at) == is_protected_through(dog.regions, at, 0)
   } by {

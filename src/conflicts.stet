@@ -86,8 +86,6 @@ fn broken_protections(dog: Dog, at: Size, guard: Guard) -> List<Protection> {
 
   var broken = List<Protection>(), outer = at
   loop {
-    invariant is_allowed(dog.regions, at, guard)
-      == (broken.is_empty() and is_allowed(dog.regions, outer, guard))
     invariant every protection: Protection {
       forbids(dog.regions, protection, at, guard)
         == (broken.has(protection) or forbids(dog.regions, protection, outer, guard))

@@ -168,7 +168,6 @@ fn pass_over(dog: Dog, choices: [Choice?], top: Size, guard: Guard) -> Pass {
       top < avoided < at and not ends_no_longer(dog.regions, avoided, guard)
     }
 
-    invariant avoids_only_its_parts(dog.regions, pass)
     invariant every done in 0..at { is_reached[done] == reaches(dog.regions, pass, done) }
     invariant every done in 0..at {
       if is_reached[done] { ends_no_longer(dog.regions, done, guard) }

@@ -26,8 +26,6 @@ proof fn protected_through_some_part(regions: [Region], outer: Int) {
   claim has_protected_part(regions, outer) == is_protected_through(regions, outer, 0)
   claim has_protected_part(regions, outer) == is_protected_through(regions, outer, outer + 1)
 
-  any_part_leads(regions, outer, 0)
-  any_part_leads(regions, outer, outer + 1)
   prove every inner, region in regions {
     if inner != outer and is_within(regions, inner, outer) and not region.protections.is_empty() {
       any part, piece in regions {
@@ -45,16 +43,6 @@ proof fn protected_through_some_part(regions: [Region], outer: Int) {
   } by {
     within_parent(regions, part, outer)
   }
-}
-
-proof fn any_part_leads(regions: [Region], outer: Int, first: Int) {
-  require first >= 0
-  decreases max(regions.size - first, 0)
-  claim is_protected_through(regions, outer, first) == any part in first..regions.size {
-    regions[part].parent is some(parent) and parent == outer and leads_to_protection(regions, part)
-  }
-
-  if first < regions.size { any_part_leads(regions, outer, first + 1) }
 }
 
 proof fn within_parent(regions: [Region], part: Int, outer: Int) {

@@ -18,13 +18,6 @@ proof fn file_is_kept(regions: [Region], file: File, items: [Item]) {
   claim has_protect_lines_of(regions, file)
 
   usable_items_are_kept(items)
-  prove every name: Text {
-    every protection: Protection {
-      if items.has(:protect(key_of(name), protection)) {
-        is_protected(regions, key_of(name), protection.minimum)
-      }
-    }
-  }
 }
 
 proof fn usable_items_are_kept(items: [Item]) {
