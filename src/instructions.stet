@@ -5,9 +5,8 @@ import unicode
 import ./dog { Choice, Contradiction, Cut, Dog, Guard, Protection, Region, Source }
 import ./length { Length }
 import ./meaning {
-  Item, are_as_written, are_usable, items_of, items_of_file, items_of_statement, guard_named,
-  has_regions, is_as_written, is_declared, items_of_statement, key_if_any, key_of, may_follow,
-  order_for, protections_for,
+  Item, are_as_written, are_usable, guard_named, has_regions, is_as_written, is_declared, items_of,
+  items_of_file, items_of_statement, key_if_any, key_of, may_follow, order_for, protections_for,
 }
 import ./notation { Mistake, Statement }
 
@@ -26,12 +25,15 @@ type Reader {
   guards: Map<Text, (Guard, Source)> = Map(),
   layer: Int = 0,
   layer_names: List<Text> = [],
-  used: ProofOnly<List<Item>> = proof_only([]),
+  used: ProofOnly<List<Item>> = proof_only([]),  // the items that weren't refused
 }
+  // Every field holds just what those items give it.
   claim are_usable(@used)
   claim @layer_names == meaning.layer_names(@used) and @layer == @layer_names.size
   claim every key: Text { @guards.has(key) == (guard_named(@used, key) is not none) }
   claim every key, known in @guards { guard_named(@used, key) == known.0 }
+
+  // Each declared name leads to the one region that has it.
   claim every key: Text { @regions.has(key) == is_declared(@used, key) }
   claim every key: Text {
     @regions.has(key) or (order_for(@used, key) is none and protections_for(@used, key).is_empty())
@@ -41,6 +43,8 @@ type Reader {
     at < @dog.regions.size and key_of(@dog.regions[at].name) == key
   }
   claim every at, region in @dog.regions { @regions.get(key_of(region.name)) == at }
+
+  // Each region is as written, and no choice is from a layer that's still to come.
   claim every region in @dog.regions { is_as_written(@dog.regions, region, @used) }
   claim every region in @dog.regions {
     if region.choice is some(choice) { choice.layer <= @layer }

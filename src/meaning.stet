@@ -18,6 +18,7 @@ pub spec type Item =
 pub spec data Declaration { parent: Text? }
 pub spec data Order { cut: Cut, layer: Int, source: Source }
 
+// Two names are the same if they have the same key.
 pub spec fn key_of(name: Text) -> Text {
   opaque
   unicode.name_key(name)
@@ -111,7 +112,9 @@ pub spec fn protections_for(items: [Item], key: Text) -> [Protection] {
 
 pub spec fn is_declared(items: [Item], key: Text) -> Bool { declaration_of(items, key) is not none }
 
-// Whether an item can be used after the earlier ones.
+// Whether an item can be used after the earlier ones. A name is declared before it's used, a
+// declaration can't be changed, only the first region stands alone, and a layer has one cut for a
+// region.
 pub spec fn may_follow(earlier: [Item], item: Item) -> Bool {
   match item {
     :mistake => false
