@@ -123,6 +123,10 @@ fn print_card(files: [File]) -> u8 {
 }
 
 fn main() -> u8 {
+  claim cli.read failed _
+    or read_files failed _
+    or any print_card(_) returned code { code == result }
+
   options = cli.read<Options>("clipcard") catch e { return cli.report(e) }
   files = read_files(options.files) catch e { return io.report(exit_unreadable, "clipcard: {e}") }
   print_card(files)
