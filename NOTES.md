@@ -24,6 +24,8 @@
 
 ## Other rules
 - Every line that can't be used is reported in one run. Conflicts are looked for once there are none.
+- A line is reported once, for its first mistake. The regions that it names after that mistake are
+  ignored, so what's reported of later lines may change once it's mended.
 - A choice that a later layer has replaced can't cause a conflict.
 - A conflict is shown for the outermost area that it affects, and not again for that area's parts.
 - A guard or a region may be declared again, but only with the same length or the same parent.

@@ -94,23 +94,56 @@ cuts shorter.
 
 ## What's proved
 
-These hold for the planned passes, for any regions, choices and protections:
+The proofs hold for any files. They start from what the parser makes of each line, and stop at the
+plan and the facts that the card's text is laid out from.
 
-- No pass touches a protected area, or a part of one, with a guard shorter than its minimum.
-- The plan is refused exactly when some region's guard is shorter than a minimum that covers it, and
-  then no card is printed.
+**From the files to the dog**
+- A line is passed over only if it's blank or a comment. Any other is used, or there's no card.
+- The dog has just the regions that the lines declare, each inside the one that they say. A region
+  has all of its `protect` lines and no others, and the last `clip` or `leave` that names it.
+- The files are refused exactly when a line doesn't parse, uses a name that no earlier line declares,
+  changes a declaration, leaves a second region standing alone or contradicts its own layer, or when
+  there are no regions. Each file starts a layer, and so does each `layer` line.
+
+**From the dog to the plan**
 - A region's own choice beats an inherited one, and otherwise it takes its parent's.
+- No pass touches a protected area, or a part of one, with a guard shorter than its minimum.
+- The plan is refused exactly when some region's guard is shorter than a minimum that covers it. The
+  refusal lists every such case and no other, with the line that chose the guard and the `protect` line.
 - Each region that has a guard gets a pass with it, and any other guard that touches it is longer. No
   pass touches a region that has no guard.
+- No two passes start at the same region, and none starts directly inside a region with its guard.
+- Each area to steer around is listed once, lies inside its pass and outside that pass's other such
+  areas, and has no guard or another one that's at least as long.
 - Passes go from the longest guard to the shortest, and by name among guards of one length.
-- For the same region, a later layer's choice replaces an earlier one's, and a new protection leaves
-  the earlier ones in place.
+
+**From the plan to the card**
+- At most one card is printed. It's laid out from the plan for all the files on the command line, in
+  their order, and that plan obeys every `protect` line in them.
+- If the files can be read, aren't refused and have no conflict, the card is written out. Once they're
+  read, the exit code is 0 exactly when that write succeeds.
+- For each region, the layout is given the choice that applies, the highest minimum that covers it,
+  and whether it has a protected part at any depth.
+
+src/meaning.stet says what the lines mean, for the first group. It's worth reading beside the rules in
+NOTES.md, since a proof is only as right as that description.
 
 ## What's only tested
 
-Reading the files (the notation, lengths, names and where layers start), the card's text, and which
-lines a conflict quotes. One test grooms a model dog by following the printed card for random
-instructions, and compares its coat with a separate model of the rules.
+- **What one line says:** its keyword, its names and its length, and which names count as the same.
+  The proofs take the parser's word for those. Turning a fraction into nanometers is proved exact,
+  but reading its digits and its unit isn't.
+- **The card's text:** that it shows each pass and each area to steer around under the right guard,
+  and the table, including its pass numbers.
+- **The messages:** that each line that can't be used is reported, and that the conflicts that were
+  found are quoted, once for the outermost area.
+
+Three tests run the program on generated regions, files, layers and mistakes, against a separate model
+of the rules. They groom a model dog by following the printed card, and check each line of the card
+and each conflict's wording.
+
+Some indexes and sums are checked at run time, and not proved. If one failed, the program would stop
+with exit code 101 before it printed a card.
 
 Planning time grows with the square of the number of regions: about a second for 20,000 regions that
 each have a pass, and 25 seconds for 100,000.
