@@ -67,6 +67,22 @@ test "a conflict isn't repeated for a part, even past a region that's left" with
   })
 }
 
+test "a name that was pasted with a zero-width space still protects its region" with scenarios {
+  notes = "region ears\u{200b} in dog\nprotect ears\u{200b}: 2 cm\nleave dog\nclip ears: #7\n"
+  expected = """
+    Conflict: "ears" must keep at least 2 cm, but guard #7 leaves 3 mm
+      rex:4: clip ears: #7
+      rex:2: protect ears\u{200b}: 2 cm
+      Give "ears" a guard of 2 cm or more, or write "leave ears".
+
+    No card was printed.
+
+    """
+  with_notes(notes, () => {
+    expect run_command("breed rex") == CommandResult { exit_code: 1, stderr: expected }
+  })
+}
+
 test "mistakes are quoted safely, and print no card" with scenarios {
   expected = """
     Mistake: guard "#7" is already 3 mm long
