@@ -45,6 +45,22 @@ test "names match whatever their case, and however an accent was typed" {
   expect guard_names(read_notes(notes).dog) == ["-", "Blue", "-", "Blue"]
 }
 
+test "names that read differently stay apart, and keep their spelling" {
+  // The last is Persian for "ears", which needs its non-joiner.
+  names: List<Text> = [
+    "côte",
+    "côté",
+    "ear tip",
+    "eartip",
+    "ear-tip",
+    "toe 1",
+    "toe 2",
+    "گوش\u{200c}ها",
+  ]
+  dog = read_notes("region {names.join(", ")} in dog").dog
+  expect dog.regions[3..].map(region => region.name) == names
+}
+
 test "a file saved on Windows reads the same" {
   expect guard_names(read_notes("\u{feff}clip legs: #4\r\nclip tail: #7\r\n").dog)
     == ["-", "#4", "#7"]

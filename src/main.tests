@@ -150,3 +150,74 @@ test "damaged instructions give a card or a reason, never both" (position: u16, 
     }
   })
 }
+
+// Characters that can't be seen, and that come along with text from a web page or a document.
+table Unseen         | char: Char {
+  soft_hyphen        | '\u{ad}'
+  zero_width_space   | '\u{200b}'
+  non_joiner         | '\u{200c}'
+  joiner             | '\u{200d}'
+  word_joiner        | '\u{2060}'
+  variation_selector | '\u{fe0f}'
+  byte_order_mark    | '\u{feff}'
+  tag                | '\u{e0041}'
+}
+
+// A change to how a name is stored, after which it still reads the same.
+type Disguise =
+  | hidden(Unseen, position: u8)
+  | hidden_between_spaces(Unseen)
+  | ligature
+  | full_width
+  | split_accent
+  | capitals
+
+fn Disguise.applied_to(self, name: Str) -> Text {
+  match self {
+    :hidden(unseen, position) => {
+      var chars = name.char_list(), changed = ""
+      chars.insert(Int(position) % (chars.size + 1), unseen.char)
+      for char in chars { changed.push_char(char) }
+      changed
+    }
+    :hidden_between_spaces(unseen) => {
+      (first, rest) = name.cut(' ')
+      "{first} {unseen.char} {rest else ""}"
+    }
+    :ligature => name.replace("fl", "\u{fb02}")
+    :full_width => name.replace("#1", "\u{ff03}\u{ff11}").replace("a", "\u{ff41}")
+    :split_accent => name.replace("é", "e\u{301}")
+    :capitals => name.upper_ascii()
+  }
+}
+
+// The last layer declares each name again, so a name that isn't recognized would make a twin.
+fn notes_naming(region: Str, guard: Str) -> Text {
+  """
+    region flanc rasé in dog
+    clip flanc rasé: #7
+    layer Rex
+    guard {guard}: 25 mm
+    region {region} in dog
+    region scar in {region}
+    protect {region}: 2 cm
+    clip {region}: {guard}
+    """
+}
+
+test "names that read the same give the same card" (disguises: List<Disguise>) with scenarios {
+  var region = "flanc rasé", guard = "#1"
+  plain = notes_naming(region, guard)
+  for disguise in disguises {
+    region = disguise.applied_to(region)
+    guard = disguise.applied_to(guard)
+  }
+
+  with_notes(plain, () => {
+    expected = run_command("breed rex")
+    expect expected.stdout.contains("steer around flanc rasé (PROTECTED, at least 2 cm)")
+
+    scenarios.write_file("rex", notes_naming(region, guard))
+    expect run_command("breed rex") == expected
+  })
+}
