@@ -78,6 +78,7 @@ line or a file that can't be read as UTF-8 text, and 3 if the card couldn't be w
 | `// she mats easily` | A comment, to the end of the line. |
 
 Declare a guard or a region before you use it. Names may have spaces, and their case doesn't matter.
+Nor do the invisible characters, ligatures or full-width letters that can come with pasted text.
 Write lengths as `13 mm`, `1.5 cm`, `3/8 in` or `1 1/4 in`.
 
 - **The most specific `clip` or `leave` wins,** whichever layer it's in. The "Chosen at" column shows

@@ -1,7 +1,6 @@
 // Reads the files of instructions, layer by layer, and looks up the names in them.
 part proofs/instructions
 
-import unicode
 import ./dog { Choice, Contradiction, Cut, Dog, Guard, Protection, Region, Source }
 import ./length { Length }
 import ./meaning {
@@ -18,7 +17,7 @@ pub data Problem { message: Text, source: Source, earlier: Source? = none }
 pub data Unusable { problems: List<Problem> }
 pub data NoRegions {}
 
-// Both maps are keyed by `unicode.name_key`, so "Ears" and "ears" are one region.
+// Both maps are keyed by `notation.name_key`, so "Ears" and "ears" are one region.
 type Reader {
   dog: Dog = Dog.new(),
   regions: Map<Text, Size> = Map(),
@@ -170,7 +169,7 @@ fn Reader.declare_guard(edit self, guard: Guard, source: Source) {
   spec item = Item.guard(key_of(guard.name), guard)
   claim is_step(old @used, item, succeeds, @used)
 
-  (known, earlier) = @guards.get_or_insert(unicode.name_key(guard.name), (guard, source))
+  (known, earlier) = @guards.get_or_insert(notation.name_key(guard.name), (guard, source))
   if known.length.nanometers != guard.length.nanometers {
     fail Problem {
       message: "guard \"{known.name}\" is already {known.length.written} long",
@@ -187,7 +186,7 @@ fn Reader.declare_region(edit self, name: Text, parent_name: Text?, source: Sour
   claim is_step(old @used, item, succeeds, @used)
 
   parent: Size? = if parent_name is some(outer) { @find_region(outer, source) } else { none }
-  key = unicode.name_key(name)
+  key = notation.name_key(name)
   if @regions.get(key) is some(at) {
     known = @dog.regions[at]
     if known.parent == parent {
@@ -243,12 +242,12 @@ fn Reader.protect(edit self, name: Text, minimum: Length, source: Source) {
 }
 
 fn Reader.find_region(self, name: Str, source: Source) -> Size {
-  @regions.get(unicode.name_key(name))
+  @regions.get(notation.name_key(name))
     else fail Problem { message: "no earlier line declares a region \"{name}\"", source }
 }
 
 fn Reader.find_guard(self, name: Str, source: Source) -> Guard {
-  (guard, _) = @guards.get(unicode.name_key(name))
+  (guard, _) = @guards.get(notation.name_key(name))
     else fail Problem { message: "no earlier line declares a guard \"{name}\"", source }
   guard
 }

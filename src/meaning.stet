@@ -1,6 +1,5 @@
 // What files of instructions mean, for the claims that tie a dog to its files. None of this runs.
-// It takes the parser's word for each line, and unicode's for which names are the same.
-import unicode
+// It takes the parser's word for each line, and for which names are the same.
 import ./dog { Cut, Guard, Protection, Region, Source }
 import ./instructions { File }
 import ./notation { Statement }
@@ -21,7 +20,7 @@ pub spec data Order { cut: Cut, layer: Int, source: Source }
 // Two names are the same if they have the same key.
 pub spec fn key_of(name: Text) -> Text {
   opaque
-  unicode.name_key(name)
+  notation.name_key(name)
 }
 
 pub spec fn key_if_any(name: Text?) -> Text? {

@@ -56,6 +56,18 @@ pub proof fn only_blank_lines_are_skipped(line: Str) {
   }
 }
 
+// Two names are the same if they have the same key. A name may be declared again, so a difference
+// that the groomer can't see mustn't count: it would make a twin, and the twin would be protected.
+// So beside case, a key ignores invisible characters, spacing, and forms such as ligatures.
+pub fn name_key(name: Str) -> Text {
+  var visible = ""
+  for char in name.chars {
+    if not unicode.is_default_ignorable(char) { visible.push_char(char) }
+  }
+
+  unicode.name_key(unicode.words(unicode.nfkc(visible)).join(" "))
+}
+
 // Returns none if the words don't have the keyword's form.
 fn parse_rest(keyword: Keyword, words: [Str]) -> Statement? {
   if words.is_empty() { return none }
