@@ -64,6 +64,9 @@ fn read_files(files: [cli.File]) -> List<File> {
     }
   }
 
+  // It fails only if a read does.
+  claim if fails { io.read_text failed _ }
+
   files.map(file => File { name: file.text(), text: io.read_text(file.path()) })
 }
 
@@ -123,9 +126,15 @@ fn print_card(files: [File]) -> u8 {
 }
 
 fn main() -> u8 {
+  // Whether there's a card, and the exit code, are decided by the files on the command line.
   claim cli.read failed _
     or read_files failed _
-    or any print_card(_) returned code { code == result }
+    or any cli.read<Options>(_, _, _, _, _) returned options {
+      any read_files(named) returned files {
+        named == options.files
+          and any print_card(given) returned code { given == files and code == result }
+      }
+    }
 
   options = cli.read<Options>("clipcard") catch e { return cli.report(e) }
   files = read_files(options.files) catch e { return io.report(exit_unreadable, "clipcard: {e}") }
