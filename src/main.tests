@@ -83,6 +83,15 @@ test "a name that was pasted with a zero-width space still protects its region" 
   })
 }
 
+test "a name whose apostrophe an editor has curled still protects its region" with scenarios {
+  typed = "region Rex's scar in dog\nleave dog\nclip Rex's scar: #7\n"
+  with_notes(typed + "region Rex\u{2019}s scar in dog\nprotect Rex\u{2019}s scar: 2 cm\n", () => {
+    result = run_command("breed rex")
+    expect result is CommandResult { exit_code: 1, stdout: "", .. }
+    expect result.stderr.starts_with(`Conflict: "Rex's scar" must keep at least 2 cm`)
+  })
+}
+
 test "mistakes are quoted safely, and print no card" with scenarios {
   expected = """
     Mistake: guard "#7" is already 3 mm long
@@ -163,6 +172,14 @@ table Unseen         | char: Char {
   tag                | '\u{e0041}'
 }
 
+table Dash | text: Str {
+  hyphen   | "\u{2010}"
+  no_break | "\u{2011}"
+  en       | "\u{2013}"
+  em       | "\u{2014}"
+  minus    | "\u{2212}"
+}
+
 // A change to how a name is stored, after which it still reads the same.
 type Disguise =
   | hidden(Unseen, position: u8)
@@ -171,6 +188,8 @@ type Disguise =
   | full_width
   | split_accent
   | capitals
+  | curly_quotes(is_opening: Bool)
+  | dash(Dash)
 
 fn Disguise.applied_to(self, name: Str) -> Text {
   match self {
@@ -188,14 +207,19 @@ fn Disguise.applied_to(self, name: Str) -> Text {
     :full_width => name.replace("#1", "\u{ff03}\u{ff11}").replace("a", "\u{ff41}")
     :split_accent => name.replace("é", "e\u{301}")
     :capitals => name.upper_ascii()
+    :curly_quotes(true) => name.replace("'", "\u{2018}").replace("\"", "\u{201c}")
+    :curly_quotes(false) => name.replace("'", "\u{2019}").replace("\"", "\u{201d}")
+    :dash(dash) => name.replace("-", dash.text)
   }
 }
+
+const flank = `flanc "mi-rasé" d'Ugo`
 
 // The last layer declares each name again, so a name that isn't recognized would make a twin.
 fn notes_naming(region: Str, guard: Str) -> Text {
   """
-    region flanc rasé in dog
-    clip flanc rasé: #7
+    region {flank} in dog
+    clip {flank}: #7
     layer Rex
     guard {guard}: 25 mm
     region {region} in dog
@@ -206,7 +230,7 @@ fn notes_naming(region: Str, guard: Str) -> Text {
 }
 
 test "names that read the same give the same card" (disguises: List<Disguise>) with scenarios {
-  var region = "flanc rasé", guard = "#1"
+  var region: Text = flank, guard = "#1"
   plain = notes_naming(region, guard)
   for disguise in disguises {
     region = disguise.applied_to(region)
@@ -215,7 +239,7 @@ test "names that read the same give the same card" (disguises: List<Disguise>) w
 
   with_notes(plain, () => {
     expected = run_command("breed rex")
-    expect expected.stdout.contains("steer around flanc rasé (PROTECTED, at least 2 cm)")
+    expect expected.stdout.contains("steer around {flank} (PROTECTED, at least 2 cm)")
 
     scenarios.write_file("rex", notes_naming(region, guard))
     expect run_command("breed rex") == expected
