@@ -78,8 +78,8 @@ line or a file that can't be read as UTF-8 text, and 3 if the card couldn't be w
 | `// she mats easily` | A comment, to the end of the line. |
 
 Declare a guard or a region before you use it. Names may have spaces, and their case doesn't matter.
-Nor do the invisible characters, ligatures or full-width letters that can come with pasted text.
-Write lengths as `13 mm`, `1.5 cm`, `3/8 in` or `1 1/4 in`.
+Nor does what pasted text can bring: invisible characters, ligatures, full-width letters, curly quotes
+or another kind of dash. Write lengths as `13 mm`, `1.5 cm`, `3/8 in` or `1 1/4 in`.
 
 - **The most specific `clip` or `leave` wins,** whichever layer it's in. The "Chosen at" column shows
   which line won. A region with neither isn't clipped.

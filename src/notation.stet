@@ -58,14 +58,22 @@ pub proof fn only_blank_lines_are_skipped(line: Str) {
 
 // Two names are the same if they have the same key. A name may be declared again, so a difference
 // that the groomer can't see mustn't count: it would make a twin, and the twin would be protected.
-// So beside case, a key ignores invisible characters, spacing, and forms such as ligatures.
+// So a key ignores case, spacing, invisible characters, and typesetting such as ligatures.
 pub fn name_key(name: Str) -> Text {
-  var visible = ""
-  for char in name.chars {
-    if not unicode.is_default_ignorable(char) { visible.push_char(char) }
+  var plain = ""
+  for char in unicode.nfkc(name).chars {
+    if not unicode.is_default_ignorable(char) { plain.push_char(as_typed(char)) }
   }
 
-  unicode.name_key(unicode.words(unicode.nfkc(visible)).join(" "))
+  unicode.name_key(unicode.words(plain).join(" "))
+}
+
+// Undoes an editor's curly quotes and its dashes.
+table as_typed(char: Char) -> Char {
+  '\u{2018}' or '\u{2019}'              => '\''
+  '\u{201c}' or '\u{201d}'              => '"'
+  '\u{2010}'..='\u{2015}' or '\u{2212}' => '-'
+  else                                  => char
 }
 
 // Returns none if the words don't have the keyword's form.
