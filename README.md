@@ -74,7 +74,7 @@ line or a file that can't be read as UTF-8 text, and 3 if the card couldn't be w
 | `clip head, legs: #1` | The guard for these regions and their parts. |
 | `leave tail` | Don't clip these regions or their parts. |
 | `protect ears: 20 mm` | Never cut these regions, or any part of them, shorter than this. |
-| `layer Bella` | Starts a new layer, with a name for the card. Each file starts one too. |
+| `layer Bella` | Starts a new layer, with a name for the card. So does a file's first instruction. |
 | `// she mats easily` | A comment, to the end of the line. |
 
 Declare a guard or a region before you use it. Names may have spaces, and their case doesn't matter.
@@ -104,7 +104,7 @@ plan and the facts that the card's text is laid out from.
   has all of its `protect` lines and no others, and the last `clip` or `leave` that names it.
 - The files are refused exactly when a line doesn't parse, uses a name that no earlier line declares,
   changes a declaration, leaves a second region standing alone or contradicts its own layer, or when
-  there are no regions. Each file starts a layer, and so does each `layer` line.
+  there are no regions. Each `layer` line starts a layer, and so does each file's first instruction.
 
 **From the dog to the plan**
 - A region's own choice beats an inherited one, and otherwise it takes its parent's.
@@ -123,8 +123,8 @@ plan and the facts that the card's text is laid out from.
   their order, and that plan obeys every `protect` line in them.
 - If the files can be read, aren't refused and have no conflict, the card is written out. Once they're
   read, the exit code is 0 exactly when that write succeeds.
-- For each region, the layout is given the choice that applies, the highest minimum that covers it,
-  and whether it has a protected part at any depth.
+- These are worked out rightly for each region: the choice that applies, the highest minimum that
+  covers it, and whether it has a protected part at any depth.
 
 src/meaning.stet says what the lines mean, for the first group. It's worth reading beside the rules in
 NOTES.md, since a proof is only as right as that description.
@@ -133,9 +133,9 @@ NOTES.md, since a proof is only as right as that description.
 
 - **What one line says:** its keyword, its names and its length, and which names count as the same.
   The proofs take the parser's word for those. Turning a fraction into nanometers is proved exact,
-  but reading its digits and its unit isn't.
+  but reading its digits, adding its whole part and the size of each unit aren't.
 - **The card's text:** that it shows each pass and each area to steer around under the right guard,
-  and the table, including its pass numbers.
+  the PROTECTED warnings, and the table, including its pass numbers.
 - **The messages:** that each line that can't be used is reported, and that the conflicts that were
   found are quoted, once for the outermost area.
 
@@ -147,4 +147,5 @@ Some indexes and sums are checked at run time, and not proved. If one failed, th
 with exit code 101 before it printed a card.
 
 Planning time grows with the square of the number of regions: about a second for 20,000 regions that
-each have a pass, and 25 seconds for 100,000.
+each have a pass, and 25 seconds for 100,000. Memory grows that way too if nested protections are all
+broken: about 730 MB for 2,000 regions that are each inside the last.
