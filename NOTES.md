@@ -1,27 +1,9 @@
 # Notes
 
 ## Open questions
-- **Is it a conflict when a protected area only inherits a guard that's too short?** Say the legs
-  get 6 mm, the paws are protected at 10 mm, and no line gives the paws a guard. The program could
-  steer around the paws, but it would have to guess what length they should get. It takes this as a
-  conflict, prints no card, and says how to settle it.
-- **Does a broad instruction in a later layer beat a specific one in an earlier layer?** No, since
-  the spec says that the specific one "always" wins. That goes for `leave` too, so a dog's
-  `leave legs` doesn't cancel the breed's `clip paws`. Only `protect` binds a region's parts.
-- **Should a new name that's nearly an old one be refused?** Today `region ear in head` makes a new
-  region beside `ears`, and protecting one doesn't protect the other. So does a look-alike letter
-  from another alphabet, or Turkish `SIRT` beside `sırt`. Refusing near misses would catch those, but
-  could also refuse `toe 2` beside `toe 1`.
 - **Should a file with no instructions stop the card?** Today it's accepted, and the only sign is
   that the card's "Layers" line leaves it out. So if a dog's notes are emptied by accident, its card
-  has none of their protections. Refusing it would also refuse a new dog's blank notes. A file that's
-  cut short can go unnoticed too, unless every file has to end with a closing line.
-- **Should a pass that cuts nothing new be left off the card?** With the dog and its paws at 1 in and
-  the legs shorter, "Clip dog" already finishes the paws, but "Clip paws" follows with the same guard.
-  The coat comes out right. The card could drop that step, or have the first pass avoid the legs.
-- **Should a layer's name need a colon or quotes?** Today any line that starts with "layer" and a
-  name starts one, even a note such as `Layer the topknot by hand`. It shows in the card's "Layers"
-  line, and a cut after it replaces one before it instead of being called a mistake.
+  has none of their protections. Refusing it would also refuse a new dog's blank notes.
 
 ## Rules that must always hold
 1. No pass on a card cuts a protected area, or any part of it, shorter than its minimum. That
@@ -40,12 +22,14 @@
 - Every line that can't be used is reported in one run. Conflicts are looked for once there are none.
 - A line is reported once, even if it has several mistakes. The regions that it names after a wrong
   one are ignored, so what's reported of later lines may change once it's mended.
+- A protected area that only inherits too short a guard is a conflict. No guard is guessed for it.
 - A choice that a later layer has replaced can't cause a conflict.
 - A conflict is shown for the outermost area that it affects, and not again for that area's parts.
 - A guard or a region may be declared again, but only with the same length or the same parent.
   The card spells its name as it was first declared.
 - Instructions with no regions are a mistake. With regions but no passes, the card says so.
 - A pass also steers around a part that has a different guard of the same length.
+- A pass stays on the card even if an earlier one has already cut its region to that length.
 - A region's name can't have a comma, a colon or the word "in", and a guard's can't have a colon.
 - A length is never rounded, so one that isn't a whole number of nanometers, such as `1/3 in`, is
   refused. So is `11/4 in`, which is likely a slip for `1 1/4 in`.

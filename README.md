@@ -82,10 +82,20 @@ Nor does what pasted text can bring: invisible characters, ligatures, full-width
 or another kind of dash. Write lengths as `13 mm`, `1.5 cm`, `3/8 in` or `1 1/4 in`.
 
 - **The most specific `clip` or `leave` wins,** whichever layer it's in. The "Chosen at" column shows
-  which line won. A region with neither isn't clipped.
+  which line won. So a dog's `leave legs` doesn't cancel the breed's `clip paws`. A region with neither
+  isn't clipped.
 - **For the same region, the later layer wins.** Two different cuts in one layer are a mistake.
 - **Protections add up,** so no layer can lower one. A protection doesn't choose a guard: if the area
   inherits one that's too short, give it a longer one or `leave` it.
+
+Three slips aren't noticed, so look over the card's "Layers" line and its table:
+
+- **A name that's nearly an old one declares a separate region,** such as `ear` beside `ears`, or a
+  name with a look-alike letter from another alphabet. Protecting one doesn't protect the other.
+- **Any line that starts with "layer" and a name starts a layer,** even `Layer the topknot by hand`.
+  So a remark needs `//`.
+- **A file that's cut short, but still has an instruction, is read as it is.** No closing line is
+  required, so the card goes without any protections that were lost.
 
 ## Following the card
 
