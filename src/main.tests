@@ -117,6 +117,46 @@ test "instructions with no regions print no card" with scenarios {
   })
 }
 
+test "emptied notes are a mistake, and print no card" with scenarios {
+  expected = """
+    Mistake: rex has no instructions (if that's meant, give it a "layer NAME" line)
+
+    No card was printed.
+
+    """
+  with_notes(each("", "\u{feff}", " \t\r\n\n", "// protect ears: 2 cm\n"), () => {
+    expect run_command(each("breed rex", "rex breed", "rex"))
+      == CommandResult { exit_code: 1, stderr: expected }
+  })
+}
+
+test "empty files are named safely, in order among the other mistakes" with scenarios {
+  expected = """
+    Mistake: new has no instructions (if that's meant, give it a "layer NAME" line)
+
+    Mistake: expected "leave REGION, REGION"
+      rex:1: leave
+
+    Mistake: odd\u{fffd}[8m has no instructions (if that's meant, give it a "layer NAME" line)
+
+    No card was printed.
+
+    """
+  with_notes("leave\n", () => {
+    scenarios.write_file("new", "// to be written\n\n")
+    scenarios.write_file("odd\u{1b}[8m", "")
+    expect run_command("breed new rex odd\u{1b}[8m")
+      == CommandResult { exit_code: 1, stderr: expected }
+  })
+}
+
+test "a layer line is enough for a new dog" with scenarios {
+  with_notes("layer Rex\n", () => {
+    expected = run_command("breed").stdout.replace("Layers: breed\n", "Layers: breed, Rex\n")
+    expect run_command("breed rex") == CommandResult { stdout: expected }
+  })
+}
+
 test "a layer that can't be read prints no card" with scenarios {
   with_notes([0xff, 0xfe], () => {
     expect run_command("breed max")
