@@ -2,7 +2,7 @@
 // for. The model calls nothing of the program's but main.
 import server/scenarios { run_command }
 import ./main
-import ./notes { Area, Clash, Comb, Line, Notes, Pick, Risk, Step }
+import ./notes { Area, Clash, Comb, Fault, Line, Notes, Pick, Risk, Step }
 
 const full_coat = 1000
 
@@ -134,12 +134,20 @@ fn check_conflicts(clashes: [Clash], message: Str) {
   expect message.split_text("\n\n").map(part => copy part).sorted() == expected.sorted()
 }
 
-// Each mistake ends with its own line, and they come in the order of the files.
-fn check_mistakes(mistakes: [Line], message: Str) {
+// Each mistake ends with its own line or names its empty file, and they come in the files' order.
+fn check_mistakes(mistakes: [Fault], message: Str) {
   parts = message.split_text("\n\n").list()
   expect parts.size == mistakes.size + 1 and parts.last() == "No card was printed.\n"
-  for at, line in mistakes {
-    expect parts[at].starts_with("Mistake: ") and "{parts[at]}\n".ends_with(quoted(line))
+  for at, mistake in mistakes {
+    match mistake {
+      :line(line) => {
+        expect parts[at].starts_with("Mistake: ") and "{parts[at]}\n".ends_with(quoted(line))
+      }
+      :empty_file(name) => {
+        expect parts[at]
+          == "Mistake: {name} has no instructions (if that's meant, give it a \"layer NAME\" line)"
+      }
+    }
   }
 }
 
@@ -172,9 +180,10 @@ test "notes with no conflict give the right coat" (shape: Shape, steps: List<Ste
   groom(notes.write_without_clashes(shape, steps))
 }
 
-test "exactly the lines that can't be used are reported" (shape: Shape, risks: List<Risk>)
+test "exactly the lines and files that can't be used are reported" (shape: Shape, risks: List<Risk>)
     with scenarios {
   var said = notes.write(shape, [])
   for risk in risks { said.risk(risk) }
+  said.end_file()
   groom(said)
 }

@@ -100,6 +100,13 @@ fn print_card(files: [File]) -> u8 {
     }
   }
 
+  // There's no card if a file has no instructions, since it may have been emptied by accident.
+  claim before io.write_stdout(_) {
+    every file in files {
+      any line in file.text.lines() { notation.parse(line) returns some(_) }
+    }
+  }
+
   // A card is only printed for instructions that were understood and have no conflict.
   claim before io.write_stdout(_) { instructions.read returned _ and passes.plan returned _ }
 

@@ -35,6 +35,7 @@ pub type Risk =
   | region_again(Pick, inside: Pick)
   | order_in_same_layer(Picks, Comb?)
   | garble(Garble)
+  | next_file_even_if_empty
 
 pub table Garble | text: Str {
   keyword        | "protcet dog: 2 mm"
@@ -59,6 +60,8 @@ pub data Order { area: Area, comb: Comb?, layer: Int, line: Line }
 pub data Limit { area: Area, minimum: Minimum, line: Line }
 pub data Clash { area: Area, comb: Comb, chosen_at: Line, limit: Limit }
 
+pub type Fault = line(Line) | empty_file(name: Text)
+
 pub data Notes {
   files: List<List<Text>> = [[]],  // each file's lines
   layers: List<Text> = [],
@@ -66,7 +69,7 @@ pub data Notes {
   areas: List<Area> = [],
   orders: List<Order> = [],
   limits: List<Limit> = [],
-  mistakes: List<Line> = [],
+  mistakes: List<Fault> = [],
 }
 
 pub fn file_name(index: Int) -> Text { "notes{index}" }
@@ -79,6 +82,7 @@ pub fn write(shape: [Pick], steps: [Step]) -> Notes {
   notes.areas.push(Area { name: "dog", path: [0] })
   for inside in shape { notes.add_regions(notes.picked(inside), 1) }
   for step in steps { notes.follow(step) }
+  notes.fill_file()
   notes
 }
 
@@ -87,28 +91,48 @@ pub fn Notes.risk(edit self, risk: Risk) {
     :safe(step) => @follow(step)
     :guard_again(comb, other) => {
       line = @say("guard {comb.name.upper_ascii()}: {other.written}")
-      if comb.tenths != other.tenths { @mistakes.push(line) }
+      if comb.tenths != other.tenths { @mistakes.push(:line(line)) }
     }
     :region_again(pick, inside) => {
       area = @picked(pick)
       around = @picked(inside)
       line = @say("region {area.name.upper_ascii()} in {around.name}")
-      if area.path[..area.path.size - 1] != around.path { @mistakes.push(line) }
+      if area.path[..area.path.size - 1] != around.path { @mistakes.push(:line(line)) }
     }
     :order_in_same_layer(picks, comb) => @order_here(picks.map(pick => @picked(pick)), comb)
     :garble(garble) => {
       // A line that isn't in the notation at all doesn't start its file's layer.
       line = if garble is :keyword | :length { @add_line(garble.text) } else { @say(garble.text) }
-      @mistakes.push(line)
+      @mistakes.push(:line(line))
     }
+    :next_file_even_if_empty => @start_file()
   }
+}
+
+// A file that has nothing but comments is a mistake.
+pub fn Notes.end_file(edit self) {
+  last = @files.size - 1
+  if @files[last].all(text => text.starts_with("//")) {
+    @mistakes.push(:empty_file(file_name(last)))
+  }
+}
+
+fn Notes.start_file(edit self) {
+  @end_file()
+  @files.push([])
+  @file_has_layer = false
+}
+
+// A `layer` line is enough for a file that has nothing to say.
+fn Notes.fill_file(edit self) {
+  if not @file_has_layer { @start_layer() }
 }
 
 fn Notes.follow(edit self, step: Step) {
   match step {
     :next_file => {
-      @files.push([])
-      @file_has_layer = false
+      @fill_file()
+      @start_file()
     }
     :next_layer => @start_layer()
     :comment => _ = @add_line("// clip dog: short")
@@ -176,7 +200,7 @@ fn Notes.order_here(edit self, areas: [Area], comb: Comb?) {
   names = listed(areas)
   line = @say(if comb is some(chosen) { "clip {names}: {chosen.name}" } else { "leave {names}" })
   for area in areas {
-    if @is_contradiction(area, comb) { return @mistakes.push(line) }
+    if @is_contradiction(area, comb) { return @mistakes.push(:line(line)) }
     @orders.push(Order { area, comb, layer: @layers.size, line })
   }
 }
