@@ -1,10 +1,5 @@
 # Notes
 
-## Open questions
-- **Should a file with no instructions stop the card?** Today it's accepted, and the only sign is
-  that the card's "Layers" line leaves it out. So if a dog's notes are emptied by accident, its card
-  has none of their protections. Refusing it would also refuse a new dog's blank notes.
-
 ## Rules that must always hold
 1. No pass on a card cuts a protected area, or any part of it, shorter than its minimum. That
    includes a pass over a region that contains it.
@@ -17,9 +12,11 @@
 5. Between choices for the same region, the later layer wins. But no layer can lower a minimum.
 6. Passes come grouped by guard, longest first, so I put each guard on once.
 7. A line that the program doesn't understand stops the card. It's never skipped or guessed at.
+8. I never get a card if a file that I named has no instructions.
 
 ## Other rules
-- Every line that can't be used is reported in one run. Conflicts are looked for once there are none.
+- Every line that can't be used and every empty file is reported in one run, in order. Missing regions
+  and conflicts are looked for once there are none. A file with only mistakes isn't called empty.
 - A line is reported once, even if it has several mistakes. The regions that it names after a wrong
   one are ignored, so what's reported of later lines may change once it's mended.
 - A protected area that only inherits too short a guard is a conflict. No guard is guessed for it.

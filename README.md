@@ -77,6 +77,9 @@ line or a file that can't be read as UTF-8 text, and 3 if the card couldn't be w
 | `layer Bella` | Starts a new layer, with a name for the card. So does a file's first instruction. |
 | `// she mats easily` | A comment, to the end of the line. |
 
+A file with no instructions is a mistake, since it may have been emptied by accident. For a new dog, a
+`layer` line alone is enough.
+
 Declare a guard or a region before you use it. Names may have spaces, and their case doesn't matter.
 Nor does what pasted text can bring: invisible characters, ligatures, full-width letters, curly quotes
 or another kind of dash. Write lengths as `13 mm`, `1.5 cm`, `3/8 in` or `1 1/4 in`.
@@ -114,7 +117,8 @@ plan and the facts that the card's text is laid out from.
   has all of its `protect` lines and no others, and the last `clip` or `leave` that names it.
 - The files are refused exactly when a line doesn't parse, uses a name that no earlier line declares,
   changes a declaration, leaves a second region standing alone or contradicts its own layer, or when
-  there are no regions. Each `layer` line starts a layer, and so does each file's first instruction.
+  a file has no instructions or there are no regions.
+- Each `layer` line starts a layer, and so does each file's first instruction.
 
 **From the dog to the plan**
 - A region's own choice beats an inherited one, and otherwise it takes its parent's.
@@ -130,7 +134,7 @@ plan and the facts that the card's text is laid out from.
 
 **From the plan to the card**
 - At most one card is printed. It's laid out from the plan for all the files on the command line, in
-  their order, and that plan obeys every `protect` line in them.
+  their order, and that plan obeys every `protect` line in them. Each of those files has an instruction.
 - If the files can be read, aren't refused and have no conflict, the card is written out. Once they're
   read, the exit code is 0 exactly when that write succeeds.
 - These are worked out rightly for each region: the choice that applies, the highest minimum that
@@ -146,8 +150,8 @@ NOTES.md, since a proof is only as right as that description.
   but reading its digits, adding its whole part and the size of each unit aren't.
 - **The card's text:** that it shows each pass and each area to steer around under the right guard,
   the PROTECTED warnings, and the table, including its pass numbers.
-- **The messages:** that each line that can't be used is reported, and that the conflicts that were
-  found are quoted, once for the outermost area.
+- **The messages:** that each line or file that can't be used is reported, and that the conflicts that
+  were found are quoted, once for the outermost area.
 
 Three tests run the program on generated regions, files, layers and mistakes, against a separate model
 of the rules. They groom a model dog by following the printed card, and check each line of the card

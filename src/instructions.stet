@@ -12,8 +12,9 @@ import ./notation { Mistake, Statement }
 pub data File { name: Text, text: Text }
 pub data Instructions { dog: Dog, layer_names: List<Text> }
 
-// A line that can't be used, and the earlier line that it disagrees with, if there is one.
-pub data Problem { message: Text, source: Source, earlier: Source? = none }
+// A line that can't be used, and the earlier line that it disagrees with, if there is one. An
+// empty file has no line to point to.
+pub data Problem { message: Text, source: Source? = none, earlier: Source? = none }
 pub data Unusable { problems: List<Problem> }
 pub data NoRegions {}
 
@@ -59,6 +60,11 @@ pub spec fn has_protect_lines_of(regions: [Region], file: File) -> Bool {
   }
 }
 
+// Whether any of a file's first lines is an instruction.
+pub spec fn has_instruction(file: File, count: Int) -> Bool {
+  any index, line in file.text.lines() { index < count and notation.parse(line) returns some(_) }
+}
+
 spec fn is_protected(regions: [Region], key: Text, minimum: Length) -> Bool {
   any region in regions {
     key_of(region.name) == key
@@ -66,8 +72,8 @@ spec fn is_protected(regions: [Region], key: Text, minimum: Length) -> Bool {
   }
 }
 
-// Each file starts a layer, and so does each `layer` line. If any line can't be used, this fails
-// with every such line.
+// Each file starts a layer, and so does each `layer` line. If any line can't be used, or any file
+// has no instructions, this fails with every such line and file.
 pub fn read(files: [File]) -> Instructions {
   spec items = items_of(files)
   claim succeeds == (are_usable(items) and has_regions(items))
@@ -80,13 +86,22 @@ pub fn read(files: [File]) -> Instructions {
     every file in files { has_protect_lines_of(result.dog.regions, file) }
   }
 
+  // Each file has something to say.
+  claim if succeeds {
+    every file in files { has_instruction(file, file.text.lines().size) }
+  }
+
   var reader = Reader {}, problems = List<Problem>()
   for file_index, file in files {
     spec done = items_of(files[..file_index])
 
     invariant problems.is_empty() == are_usable(done)
     invariant if problems.is_empty() { reader.used == done }
+    invariant if problems.is_empty() {
+      every earlier in files[..file_index] { has_instruction(earlier, earlier.text.lines().size) }
+    }
 
+    problems_before = problems.size
     var has_layer = false
     for index, line in file.text.lines() {
       spec so_far = done + items_of_file(file, index)
@@ -95,6 +110,11 @@ pub fn read(files: [File]) -> Instructions {
       invariant if problems.is_empty() {
         reader.used == so_far and has_layer == not items_of_file(file, index).is_empty()
       }
+
+      invariant problems.size >= problems_before
+      invariant (has_layer or problems.size > problems_before)
+        == not items_of_file(file, index).is_empty()
+      invariant if has_layer { has_instruction(file, index) }
 
       source = Source { file: file.name, line_number: index + 1, text: line.trim() }
       parsed = notation.parse(line) catch Mistake(mistake) {
@@ -109,6 +129,12 @@ pub fn read(files: [File]) -> Instructions {
       if not has_layer and statement is not :layer(_) { reader.start_layer(file.name) }
       has_layer = true
       reader.apply(statement, source) catch problem { problems.push(problem) }
+    }
+
+    if not has_layer and problems.size == problems_before {
+      problems.push(Problem {
+        message: "{file.name} has no instructions (if that's meant, give it a \"layer NAME\" line)",
+      })
     }
   }
 

@@ -10,10 +10,10 @@ fn read_notes(notes: Str) -> Instructions {
 }
 
 // Each problem's line, message and earlier line.
-fn problems_in(notes: Str) -> List<(Int, Text, Int?)> {
+fn problems_in(notes: Str) -> List<(Int?, Text, Int?)> {
   _ = read_notes(notes) catch Unusable(unusable) {
     return unusable.problems.map(
-      problem => (problem.source.line_number, problem.message, problem.earlier?.line_number)
+      problem => (problem.source?.line_number, problem.message, problem.earlier?.line_number)
     )
   }
 
@@ -25,12 +25,18 @@ fn guard_names(dog: Dog) -> List<Text> {
 }
 
 test "a file is a layer, and a layer line starts another" {
-  expect read_notes("// nothing yet").layer_names == ["salon"]
+  expect read_notes("layer Bella // nothing yet").layer_names == ["salon", "Bella"]
   expect read_notes("layer Bella\nleave tail").layer_names == ["salon", "Bella"]
 
   layered = read_notes("clip dog: #4\nlayer Summer\nclip dog: #7\nleave tail")
   expect layered.layer_names == ["salon", "notes", "Summer"]
   expect guard_names(layered.dog) == ["#7", "#7", "-"]
+}
+
+test "a file with no instructions is a mistake, but one with only mistakes isn't called empty" {
+  expect problems_in("// nothing yet")
+    == [(none, `notes has no instructions (if that's meant, give it a "layer NAME" line)`, none)]
+  expect problems_in(each("protcet tail: 2 cm", "leave fins", "// \u{7}")) is [(some(1), _, none)]
 }
 
 test "a file with no layer line overrides the file before it" {

@@ -110,7 +110,7 @@ test "mistakes are quoted safely, and print no card" with scenarios {
 }
 
 test "instructions with no regions print no card" with scenarios {
-  with_notes("// to do\n", () => {
+  with_notes("layer Rex\n", () => {
     result = run_command("rex")
     expect result is CommandResult { exit_code: 1, stdout: "", .. }
     expect result.stderr.starts_with("Mistake: the instructions have no regions")
@@ -191,6 +191,9 @@ test "damaged instructions give a card or a reason, never both" (position: u16, 
     result = run_command("breed rex")
     if notes.utf8() is none {
       expect result is CommandResult { exit_code: 2, stdout: "", .. }
+    } else if notes.is_empty() {
+      expect result is CommandResult { exit_code: 1, stdout: "", .. }
+      expect result.stderr.starts_with("Mistake: rex has no instructions")
     } else if result.exit_code == 0 {
       expect result.stdout.starts_with("CLIP CARD\n") and result.stderr == ""
     } else {

@@ -59,9 +59,11 @@ pub spec fn items_of_file(file: File, count: Int) -> [Item] {
   }
 }
 
+// A file with no items is a mistake.
 pub spec fn items_of(files: [File]) -> [Item] {
   last = files.last() else return []
-  items_of(files[..files.size - 1]) + items_of_file(last, last.text.lines().size)
+  items = items_of_file(last, last.text.lines().size)
+  items_of(files[..files.size - 1]) + if items.is_empty() { [Item.mistake] } else { items }
 }
 
 pub spec fn layer_names(items: [Item]) -> [Text] {

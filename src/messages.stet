@@ -13,9 +13,10 @@ pub fn for_no_regions() -> Text {
 pub fn for_problems(problems: [Problem]) -> Text {
   var text = ""
   for problem in problems {
-    text.add("Mistake: {problem.message}\n")
+    text.add("Mistake: {printf.replace_control_chars(problem.message)}\n")
     if problem.earlier is some(earlier) { text.add(quote(earlier)) }
-    text.add("{quote(problem.source)}\n")
+    if problem.source is some(source) { text.add(quote(source)) }
+    text.add("\n")
   }
 
   "{text}{no_card}"
