@@ -3,7 +3,7 @@ part proofs/card
 
 import printf
 import unicode
-import ./dog { Choice, Dog, Region, choice_for, is_within }
+import ./dog { Choice, Dog, Region, choice_for, is_highest_minimum, is_within }
 import ./instructions { Instructions }
 import ./length { Length }
 import ./passes { Pass }
@@ -11,8 +11,8 @@ import ./passes { Pass }
 // What the card says about a region.
 data Summary {
   choice: Choice?,
+  minimum: Length?,          // the highest that covers it
   pass_number: Int? = none,  // the pass that finishes it
-  minimum: Length? = none,   // the highest that covers it
   has_protected_part: Bool = false,
 }
 
@@ -26,21 +26,6 @@ pub fn render(instructions: Instructions, plan: [Pass]) -> Text {
   ]
 
   sections.join("\n")
-}
-
-// Whether this is the highest minimum that covers a region, or none if none does.
-spec fn is_highest_minimum(regions: [Region], at: Int, shown: Length?) -> Bool {
-  (every outer, region in regions {
-    if is_within(regions, at, outer) {
-      every protection in region.protections {
-        shown is some(minimum) and minimum.nanometers >= protection.minimum.nanometers
-      }
-    }
-  })
-    and (shown is none or any outer, region in regions {
-      is_within(regions, at, outer)
-        and any protection in region.protections { shown == protection.minimum }
-    })
 }
 
 // Whether a region has a protected part at any depth.
@@ -58,29 +43,24 @@ fn summarize(dog: Dog, plan: [Pass]) -> List<Summary> {
       and summary.has_protected_part == has_protected_part(dog.regions, at)
   }
 
-  var summaries = dog.choices().map(choice => Summary { choice })
+  choices = dog.choices()
+  minimums = dog.minimums()
+  var summaries =
+    List.filled_by(dog.regions.size, at => Summary { choice: choices[at], minimum: minimums[at] })
   for index, pass in plan { summaries[pass.region].pass_number = index + 1 }
 
   for at, region in dog.regions {
     invariant summaries.size == dog.regions.size
     invariant every other, summary in summaries {
-      summary.choice == choice_for(dog.regions, other) and not summary.has_protected_part
+      summary.choice == choices[other]
+        and summary.minimum == minimums[other]
+        and not summary.has_protected_part
     }
 
-    invariant every done in 0..at {
-      is_highest_minimum(dog.regions, done, summaries[done].minimum)
+    parent = region.parent else continue
+    if summaries[at].choice?.cut is some(:clip(_)) and summaries[at].pass_number is none {
+      summaries[at].pass_number = summaries[parent].pass_number
     }
-
-    var minimums = region.protections.map(protection => protection.minimum)
-    if region.parent is some(parent) {
-      around = summaries[parent]
-      if around.minimum is some(minimum) { minimums.push(minimum) }
-      if summaries[at].choice?.cut is some(:clip(_)) and summaries[at].pass_number is none {
-        summaries[at].pass_number = around.pass_number
-      }
-    }
-
-    summaries[at].minimum = minimums.max_by(minimum => minimum.nanometers)
   }
 
   for at, region in reverse dog.regions {

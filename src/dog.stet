@@ -118,3 +118,34 @@ pub fn Dog.choices(self) -> List<Choice?> {
 
   choices
 }
+
+// Whether this is the highest minimum that covers a region, or none if none does.
+pub spec fn is_highest_minimum(regions: [Region], at: Int, shown: Length?) -> Bool {
+  (every outer, region in regions {
+    if is_within(regions, at, outer) {
+      every protection in region.protections {
+        shown is some(minimum) and minimum.nanometers >= protection.minimum.nanometers
+      }
+    }
+  })
+    and (shown is none or any outer, region in regions {
+      is_within(regions, at, outer)
+        and any protection in region.protections { shown == protection.minimum }
+    })
+}
+
+// Returns the highest minimum that covers each region. Equal ones may be written differently, and
+// then it's the innermost region's first.
+pub fn Dog.minimums(self) -> List<Length?> {
+  claim result.size == @regions.size
+  claim every at, minimum in result { is_highest_minimum(@regions, at, minimum) }
+
+  var minimums = List<Length?>()
+  for region in @regions {
+    var covering = region.protections.map(protection => protection.minimum)
+    if region.parent is some(parent) and minimums[parent] is some(around) { covering.push(around) }
+    minimums.push(covering.max_by(minimum => minimum.nanometers))
+  }
+
+  minimums
+}

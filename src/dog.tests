@@ -1,4 +1,4 @@
-import ./samples { body, chosen, comb, leg, line, paw, sample_dog }
+import ./samples { at_least, body, chosen, comb, leg, line, paw, sample_dog }
 
 fn Dog.cuts(self) -> List<Cut?> { @choices().map(choice => choice?.cut) }
 
@@ -31,4 +31,14 @@ test "a layer may repeat itself, but not contradict itself" {
   dog.choose(paw, chosen(comb(3), line_number: 6))
   expect dog.choose(paw, chosen(each(comb(6), Cut.leave))) fails Contradiction { earlier: line(6) }
   expect dog.cuts()[paw] == comb(3)
+}
+
+test "a region has the highest minimum that covers it, in the innermost wording" {
+  var dog = sample_dog()
+  dog.protect(leg, Protection { minimum: length.parse("2 cm"), source: line(5) })
+  dog.protect(paw, at_least(10))
+  expect dog.minimums().map(minimum => minimum?.written else "-") == ["-", "2 cm", "2 cm", "-"]
+
+  dog.protect(paw, at_least(20))
+  expect dog.minimums().map(minimum => minimum?.written else "-") == ["-", "2 cm", "20 mm", "-"]
 }
