@@ -58,12 +58,59 @@ test "a conflict points to both lines, once for each area, and prints no card" w
   })
 }
 
-test "a conflict isn't repeated for a part, even past a region that's left" with scenarios {
-  with_notes("clip dog, ear tips: #7\nleave ears\nprotect dog: 2 cm\n", () => {
-    result = run_command("breed rex")
-    expect result.exit_code == 1
-    expect result.stderr.lines().filter(line => line.starts_with("Conflict"))
-      == [`Conflict: "dog" must keep at least 2 cm, but guard #7 leaves 3 mm`]
+// Each conflict's first line and its advice, without the lines that it quotes.
+fn conflicts_of(command: Str) -> List<Text> {
+  result = run_command(command)
+  expect result is CommandResult { exit_code: 1, stdout: "", .. }
+  result.stderr.lines()
+    .filter(line => line.starts_with("Conflict") or line.starts_with("  Give"))
+    .map(line => copy line.trim())
+}
+
+test "an area's cut in the last layer has to be replaced" with scenarios {
+  with_notes("clip tail: #7\nprotect tail: 10 mm\n", () => {
+    expect conflicts_of("breed rex") == [
+      `Conflict: "tail" must keep at least 10 mm, but guard #7 leaves 3 mm`,
+      `Give "tail" a guard of 10 mm or more, or write "leave tail", in place of its cut in that layer.`,
+    ]
+  })
+}
+
+test "a cut that's inherited, or in an earlier layer, needn't be replaced" with scenarios {
+  notes = each(
+    "clip dog: #7\nprotect tail: 10 mm\n",
+    "clip tail: #7\nlayer Rex\nprotect tail: 10 mm\n",
+    "clip tail: #7\nprotect tail: 10 mm\nlayer Rex\n",
+  )
+  with_notes(notes, () => {
+    expect conflicts_of("breed rex") == [
+      `Conflict: "tail" must keep at least 10 mm, but guard #7 leaves 3 mm`,
+      `Give "tail" a guard of 10 mm or more, or write "leave tail".`,
+    ]
+  })
+}
+
+test "advice gives the highest minimum that covers the area" with scenarios {
+  with_notes("protect dog: 30 mm\nprotect ears: 20 mm\n", () => {
+    expect conflicts_of("breed rex") == [
+      `Conflict: "dog" must keep at least 30 mm, but guard #7 leaves 3 mm`,
+      `Give "dog" a guard of 30 mm or more, or write "leave dog".`,
+      `Conflict: "ears" must keep at least 20 mm, but guard #7 leaves 3 mm`,
+      `Give "ears" a guard of 30 mm or more, or write "leave ears".`,
+    ]
+  })
+}
+
+test "a part that the clip line names gets its own conflict, once" with scenarios {
+  left = each("", "leave ears\n")
+  protected = each("dog", "dog, ear tips, DOG")
+  with_notes("clip dog, ear tips: #7\n{left}layer Rex\nprotect {protected}: 2 cm\n", () => {
+    expect conflicts_of(each("breed rex", "breed rex rex")) == [
+      `Conflict: "dog" must keep at least 2 cm, but guard #7 leaves 3 mm`,
+      `Give "dog" a guard of 2 cm or more, or write "leave dog".`,
+      `Conflict: "ear tips" must keep at least 2 cm, but guard #7 leaves 3 mm`,
+      `Give "ear tips" a guard of 2 cm or more, or write "leave ear tips".`,
+    ]
   })
 }
 
