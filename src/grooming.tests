@@ -1,6 +1,6 @@
 // Grooms a model dog by following the printed card, and compares its coat with what the spec asks
 // for. The model calls nothing of the program's but main.
-import server/scenarios { run_command }
+import server/scenarios { CommandResult, run_command }
 import ./main
 import ./notes { Area, Clash, Comb, Fault, Line, Notes, Pick, Risk, Step }
 
@@ -151,12 +151,16 @@ fn check_mistakes(mistakes: [Fault], message: Str) {
   }
 }
 
+// Saves each file's lines, and runs the program on them all.
+fn run_on(files: [List<Text>]) -> CommandResult {
+  names = List.filled_by(files.size, notes.file_name)
+  for at, lines in files { scenarios.write_file("./{names[at]}", lines.join("\n")) }
+  run_command(names.join(" "))
+}
+
 fn groom(said: Notes) {
-  names = List.filled_by(said.files.size, notes.file_name)
-  texts = said.files.map(lines => lines.join("\n"))
-  files = List.filled_by(names.size, at => (names[at][..], texts[at].bytes))
-  scenarios.run(main.main, autostart: false, files: files, () => {
-    result = run_command(names.join(" "))
+  scenarios.run(main.main, autostart: false, () => {
+    result = run_on(said.files)
     clashes = said.clashes()
     if not said.mistakes.is_empty() {
       expect result.exit_code == 1 and result.stdout == ""
@@ -186,4 +190,51 @@ test "exactly the lines and files that can't be used are reported" (shape: Shape
   for risk in risks { said.risk(risk) }
   said.end_file()
   groom(said)
+}
+
+// The ways to follow a conflict's advice.
+type Way = leave | guard_as_advised | longer_guard
+type Ways = List<Way> where it.size > 0
+
+// Takes a region out of the last layer's `clip` lines, and comments out any that has no others.
+fn remove_cut(edit lines: List<Text>, name: Str) {
+  start = lines.find_last_where(line => line.starts_with("layer ")) else 0
+  for edit line in lines[start..] {
+    (names, some(guard)) = (line.strip_prefix("clip ") else continue).cut(':') else continue
+    others = names.split_text(", ").filter(other => other.lower_ascii() != name)
+    line = if others.is_empty() { "// {line}" } else { "clip {others.join(", ")}:{guard}" }
+  }
+}
+
+// Edits the last file as a groomer would who knows only what the message says.
+fn follow_advice(edit lines: List<Text>, message: Str, ways: Ways) {
+  var settled = Set<Text>()
+  for line in message.lines() {
+    ["  Give ", name, advice, _, ending] = line.split('"').list() else continue
+    if not settled.add(name) { continue }
+
+    if ending == ", in place of its cut in that layer." { remove_cut(edit lines, name) }
+    way = ways[(settled.size - 1) % ways.size]
+    if way == :leave {
+      lines.push("leave {name}")
+    } else {
+      (advised, _) = advice.trim_prefix(" a guard of ").cut_text(" or more")
+      lines.push("guard for {name}: {if way == :longer_guard { "2 in" } else { advised }}")
+      lines.push("clip {name}: for {name}")
+    }
+  }
+}
+
+test "following every conflict's advice gives a card" (shape: Shape, steps: List<Step>, ways: Ways)
+    with scenarios {
+  var files = notes.write(shape, steps).files
+  scenarios.run(main.main, autostart: false, () => {
+    refusal = run_on(files).stderr
+    last = files.size - 1
+    follow_advice(edit files[last], refusal, ways)
+
+    result = run_on(files)
+    expect result is CommandResult { exit_code: 0, stderr: "", .. }
+    expect result.stdout.starts_with("CLIP CARD\n")
+  })
 }
