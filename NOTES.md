@@ -13,6 +13,8 @@
 6. Passes come grouped by guard, longest first, so I put each guard on once.
 7. A line that the program doesn't understand stops the card. It's never skipped or guessed at.
 8. I never get a card if a file that I named has no instructions.
+9. If I follow the advice of every conflict shown, in the last layer, the next run gives a card,
+   whichever of the two ways I choose for each area.
 
 ## Other rules
 - Every line that can't be used and every empty file is reported in one run, in order. Missing regions
@@ -21,7 +23,10 @@
   one are ignored, so what's reported of later lines may change once it's mended.
 - A protected area that only inherits too short a guard is a conflict. No guard is guessed for it.
 - A choice that a later layer has replaced can't cause a conflict.
-- A conflict is shown for the outermost area that it affects, and not again for that area's parts.
+- An area is shown once for each two lines that conflict there. A part that only inherits its guard is
+  left out if the region around it has a conflict with the same two lines.
+- Advice gives the highest minimum that covers the area, as the card's Minimum column has it. Of equal
+  minimums that are written differently, that's the innermost region's first.
 - A guard or a region may be declared again, but only with the same length or the same parent.
   The card spells its name as it was first declared.
 - Instructions with no regions are a mistake. With regions but no passes, the card says so.

@@ -61,6 +61,10 @@ Conflict: "ears" must keep at least 20 mm, but guard #5 leaves 6 mm
 No card was printed.
 ```
 
+Follow each conflict's advice in the last layer, by either way, and the next run gives a card. If that
+layer already clips the area by name, the advice ends with "in place of its cut in that layer": take
+the area out of the layer's `clip` lines, and write the new cut instead.
+
 It exits with 0 for a card, 1 for a conflict or a mistake in the instructions, 2 for a wrong command
 line or a file that can't be read as UTF-8 text, and 3 if the card couldn't be written.
 
@@ -151,11 +155,11 @@ NOTES.md, since a proof is only as right as that description.
 - **The card's text:** that it shows each pass and each area to steer around under the right guard,
   the PROTECTED warnings, and the table, including its pass numbers.
 - **The messages:** that each line or file that can't be used is reported, and that the conflicts that
-  were found are quoted, once for the outermost area.
+  were found are quoted, with advice that settles them.
 
 Three tests run the program on generated regions, files, layers and mistakes, against a separate model
 of the rules. They groom a model dog by following the printed card, and check each line of the card
-and each conflict's wording.
+and each conflict's wording. A fourth follows the printed advice, and expects a card.
 
 Some indexes and sums are checked at run time, and not proved. If one failed, the program would stop
 with exit code 101 before it printed a card.

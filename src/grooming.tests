@@ -110,27 +110,31 @@ fn check_card(said: Notes, card: Str) {
 
 fn quoted(line: Line) -> Text { "  {line.place}: {line.text}\n" }
 
-fn explained(clash: Clash) -> Text {
+fn explained(said: Notes, clash: Clash) -> Text {
   name = clash.area.name
-  minimum = clash.limit.minimum.written
-  "Conflict: \"{name}\" must keep at least {minimum}, "
+  highest = said.minimum_for(clash.area) else panic("a clash has a limit")
+  is_cut_in_last_layer = clash.order.area == clash.area and clash.order.layer == said.layers.size
+  "Conflict: \"{name}\" must keep at least {clash.limit.minimum.written}, "
     + "but guard {clash.comb.name} leaves {clash.comb.written}\n"
-    + quoted(clash.chosen_at)
+    + quoted(clash.order.line)
     + quoted(clash.limit.line)
-    + "  Give \"{name}\" a guard of {minimum} or more, or write \"leave {name}\"."
+    + "  Give \"{name}\" a guard of {highest.written} or more, or write \"leave {name}\""
+    + if is_cut_in_last_layer { ", in place of its cut in that layer." } else { "." }
 }
 
-// Two lines that conflict are shown once for each outermost area where they do.
-fn check_conflicts(clashes: [Clash], message: Str) {
-  outermost = clashes.filter(
-    clash => not clashes.any(
-      other => other.area != clash.area
-        and other.area.contains(clash.area)
-        and other.chosen_at == clash.chosen_at
-        and other.limit.line == clash.limit.line
-    )
+// Two lines that conflict are shown once for each area that the `clip` line names, and for each
+// other area unless they also conflict in a region around it.
+fn check_conflicts(said: Notes, clashes: [Clash], message: Str) {
+  shown = clashes.filter(
+    clash => clash.order.area == clash.area
+      or not clashes.any(
+        other => other.area != clash.area
+          and other.area.contains(clash.area)
+          and other.order.line == clash.order.line
+          and other.limit.line == clash.limit.line
+      )
   )
-  expected = Set.of(outermost.map(explained)).keys() + ["No card was printed.\n"]
+  expected = Set.of(shown.map(clash => explained(said, clash))).keys() + ["No card was printed.\n"]
   expect message.split_text("\n\n").map(part => copy part).sorted() == expected.sorted()
 }
 
@@ -170,7 +174,7 @@ fn groom(said: Notes) {
       check_card(said, result.stdout)
     } else {
       expect result.exit_code == 1 and result.stdout == ""
-      check_conflicts(clashes, result.stderr)
+      check_conflicts(said, clashes, result.stderr)
     }
   })
 }

@@ -3,6 +3,7 @@
 // Reads layers of grooming instructions, and prints the card for the grooming table.
 import cli
 import io
+import ./advice
 import ./card
 import ./dog { Region, is_within }
 import ./instructions { File, NoRegions, Unusable }
@@ -122,7 +123,8 @@ fn print_card(files: [File]) -> u8 {
   }
 
   plan = passes.plan(read.dog) catch Refused(refused) {
-    return refuse(messages.for_conflicts(read.dog, refused.conflicts))
+    given = advice.give(read.dog, read.layer_names.size, refused.conflicts)
+    return refuse(messages.for_conflicts(read.dog, given))
   }
 
   io.write_stdout(card.render(read, plan)) catch e {

@@ -120,7 +120,7 @@ test "a name that was pasted with a zero-width space still protects its region" 
     Conflict: "ears" must keep at least 2 cm, but guard #7 leaves 3 mm
       rex:4: clip ears: #7
       rex:2: protect ears\u{200b}: 2 cm
-      Give "ears" a guard of 2 cm or more, or write "leave ears".
+      Give "ears" a guard of 2 cm or more, or write "leave ears", in place of its cut in that layer.
 
     No card was printed.
 

@@ -1,5 +1,6 @@
 // Explains why there's no card, by pointing to lines of the instructions.
 import printf
+import ./advice { Advice }
 import ./conflicts { Conflict }
 import ./dog { Dog, Source }
 import ./instructions { Problem }
@@ -22,35 +23,21 @@ pub fn for_problems(problems: [Problem]) -> Text {
   "{text}{no_card}"
 }
 
-// A part isn't mentioned if it only repeats a conflict of a region around it.
-pub fn for_conflicts(dog: Dog, conflicts: [Conflict]) -> Text {
-  var text = "", areas_by_lines = Map<(Source, Source), Set<Size>>()
-  for conflict in conflicts {
-    Conflict { area, guard, chosen_at, protection } = conflict
-    region = dog.regions[area]
-    edit seen = areas_by_lines.get_or_insert((chosen_at, protection.source), Set())
-    is_repeat = is_within_any(dog, area, seen)
-    _ = seen.add(area)
-    if is_repeat { continue }
-
-    minimum = protection.minimum.written
-    text.add("Conflict: \"{region.name}\" must keep at least {minimum}, ")
+pub fn for_conflicts(dog: Dog, given: [Advice]) -> Text {
+  var text = ""
+  for advice in given {
+    Conflict { area, guard, chosen_at, protection } = advice.conflict
+    name = dog.regions[area].name
+    text.add("Conflict: \"{name}\" must keep at least {protection.minimum.written}, ")
     text.add("but guard {guard.name} leaves {guard.length.written}\n")
     text.add(quote(chosen_at) + quote(protection.source))
-    text.add(
-      "  Give \"{region.name}\" a guard of {minimum} or more, or write \"leave {region.name}\".\n\n"
-    )
+    text.add("  Give \"{name}\" a guard of {advice.minimum.written} or more, ")
+    text.add("or write \"leave {name}\"")
+    if advice.replaces_cut { text.add(", in place of its cut in that layer") }
+    text.add(".\n\n")
   }
 
   "{text}{no_card}"
-}
-
-fn is_within_any(dog: Dog, area: Size, others: Set<Size>) -> Bool {
-  if others.is_empty() { return false }
-
-  var outer = area
-  while not others.has(outer) { outer = dog.regions[outer].parent else return false }
-  true
 }
 
 fn quote(source: Source) -> Text {

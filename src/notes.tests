@@ -1,7 +1,7 @@
 // Writes files of instructions from generated steps, and works out from the spec alone what they
 // ask for. It calls nothing of the program's.
 
-// Lengths are in tenths of a millimeter. Two guards tie, and one minimum is exactly their length.
+// Lengths are in tenths of a millimeter. Two guards tie, and two minimums are exactly their length.
 pub table Comb | written: Str | tenths: Int {
   short        | "3 mm"       | 30
   blue         | "1/2 in"     | 127
@@ -12,6 +12,7 @@ pub table Comb | written: Str | tenths: Int {
 pub table Minimum | written: Str | tenths: Int {
   low             | "2 mm"       | 20
   exact           | "1.27 cm"    | 127
+  exact_in_inches | "1/2 in"     | 127
   high            | "12.8 mm"    | 128
 }
 
@@ -58,7 +59,7 @@ pub data Line { place: Text, text: Text }
 // What a line says about one of its regions. An order with no comb leaves its region alone.
 pub data Order { area: Area, comb: Comb?, layer: Int, line: Line }
 pub data Limit { area: Area, minimum: Minimum, line: Line }
-pub data Clash { area: Area, comb: Comb, chosen_at: Line, limit: Limit }
+pub data Clash { area: Area, comb: Comb, order: Order, limit: Limit }
 
 pub type Fault = line(Line) | empty_file(name: Text)
 
@@ -226,11 +227,10 @@ pub fn Notes.deciding(self, area: Area) -> Order? {
 
 pub fn Notes.comb_for(self, area: Area) -> Comb? { (try @deciding(area)).comb }
 
+// Of equal minimums, it's the innermost region's first.
 pub fn Notes.minimum_for(self, area: Area) -> Minimum? {
-  @limits
-    .filter(limit => limit.area.contains(area))
-    .map(limit => limit.minimum)
-    .max_by(minimum => minimum.tenths)
+  covering = @limits.filter(limit => limit.area.contains(area))
+  covering.max_by(limit => (limit.minimum.tenths, limit.area.path.size))?.minimum
 }
 
 // Each region that would be too short, with each protection that it would break.
@@ -241,7 +241,7 @@ pub fn Notes.clashes(self) -> List<Clash> {
     comb = order.comb else continue
     for limit in @limits {
       if limit.area.contains(area) and comb.tenths < limit.minimum.tenths {
-        clashes.push(Clash { area, comb, chosen_at: order.line, limit })
+        clashes.push(Clash { area, comb, order, limit })
       }
     }
   }
