@@ -136,6 +136,11 @@ plan and the facts that the card's text is laid out from.
   areas, and has no guard or another one that's at least as long.
 - Passes go from the longest guard to the shortest, and by name among guards of one length.
 
+**From the conflicts to the advice**
+- Each conflict that's picked to be shown is real, and its advice has the highest minimum that covers
+  its area.
+- If each of those areas is left, or given a guard of at least that minimum, no conflict remains.
+
 **From the plan to the card**
 - At most one card is printed. It's laid out from the plan for all the files on the command line, in
   their order, and that plan obeys every `protect` line in them. Each of those files has an instruction.
@@ -154,8 +159,8 @@ NOTES.md, since a proof is only as right as that description.
   but reading its digits, adding its whole part and the size of each unit aren't.
 - **The card's text:** that it shows each pass and each area to steer around under the right guard,
   the PROTECTED warnings, and the table, including its pass numbers.
-- **The messages:** that each line or file that can't be used is reported, and that the conflicts that
-  were found are quoted, with advice that settles them.
+- **The messages:** that each line or file that can't be used is reported, that the advice is
+  printed as it was worked out, that it leaves out repeats, and when it says to replace a cut.
 
 Three tests run the program on generated regions, files, layers and mistakes, against a separate model
 of the rules. They groom a model dog by following the printed card, and check each line of the card

@@ -27,7 +27,7 @@ pub spec fn has_conflict(regions: [Region], at: Int) -> Bool {
 }
 
 // Whether a protection covers a region, and asks for more hair than a guard leaves.
-spec fn forbids(regions: [Region], protection: Protection, at: Int, guard: Guard) -> Bool {
+pub spec fn forbids(regions: [Region], protection: Protection, at: Int, guard: Guard) -> Bool {
   guard.length.nanometers < protection.minimum.nanometers and any outer, region in regions {
     is_within(regions, at, outer) and region.protections.has(protection)
   }
