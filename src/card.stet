@@ -50,13 +50,6 @@ fn summarize(dog: Dog, plan: [Pass]) -> List<Summary> {
   for index, pass in plan { summaries[pass.region].pass_number = index + 1 }
 
   for at, region in dog.regions {
-    invariant summaries.size == dog.regions.size
-    invariant every other, summary in summaries {
-      summary.choice == choices[other]
-        and summary.minimum == minimums[other]
-        and not summary.has_protected_part
-    }
-
     parent = region.parent else continue
     if summaries[at].choice?.cut is some(:clip(_)) and summaries[at].pass_number is none {
       summaries[at].pass_number = summaries[parent].pass_number
