@@ -139,6 +139,30 @@ test "a name whose apostrophe an editor has curled still protects its region" wi
   })
 }
 
+test "files that were joined with their byte-order marks give the same card" with scenarios {
+  notes = "layer Rex\nprotect ears: 2 cm\nclip ears: #1\n"
+  with_notes("{breed}\n{notes}", () => {
+    expected = run_command("rex")
+    expect expected.stdout.starts_with("CLIP CARD\nLayers: rex, Rex\n")
+
+    scenarios.write_file("rex", "\u{feff}{breed}\n\u{feff}{notes}")
+    expect run_command("rex") == expected
+  })
+}
+
+test "a line is quoted without its byte-order marks" with scenarios {
+  expected = """
+    Mistake: no earlier line declares a region "fins"
+      rex:2: leave fins
+
+    No card was printed.
+
+    """
+  with_notes("layer Rex\n\u{feff}\u{feff}  leave fins\n", () => {
+    expect run_command("breed rex") == CommandResult { exit_code: 1, stderr: expected }
+  })
+}
+
 test "mistakes are quoted safely, and print no card" with scenarios {
   expected = """
     Mistake: guard "#7" is already 3 mm long
