@@ -196,6 +196,27 @@ test "exactly the lines and files that can't be used are reported" (shape: Shape
   groom(said)
 }
 
+// Each of `marked` picks a line to put a mark before, so a line may get several.
+test "byte-order marks before lines change nothing" (risks: List<Risk>, marked: List<u8>)
+    with scenarios {
+  var said = notes.write([], [])
+  for risk in risks { said.risk(risk) }
+
+  // Each file's lines end with a blank one, which may get marks too.
+  var files = said.files.map(lines => lines + [""])
+  scenarios.run(main.main, autostart: false, () => {
+    expected = run_on(files)
+    for edit lines in files {
+      for pick in marked {
+        at = Int(pick) % lines.size
+        lines[at].insert(0, "\u{feff}")
+      }
+    }
+
+    expect run_on(files) == expected
+  })
+}
+
 // The ways to follow a conflict's advice.
 type Way = leave | guard_as_advised | longer_guard
 type Ways = List<Way> where it.size > 0
