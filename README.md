@@ -86,7 +86,8 @@ A file with no instructions is a mistake, since it may have been emptied by acci
 
 Declare a guard or a region before you use it. Names may have spaces, and their case doesn't matter.
 Nor does what pasted text can bring: invisible characters, ligatures, full-width letters, curly quotes
-or another kind of dash. Write lengths as `13 mm`, `1.5 cm`, `3/8 in` or `1 1/4 in`.
+or another kind of dash. Write lengths as `13 mm`, `1.5 cm`, `3/8 in` or `1 1/4 in`. Byte-order marks
+at the start of a line are ignored, so files can be joined, as long as each ends with a line break.
 
 - **The most specific `clip` or `leave` wins,** whichever layer it's in. The "Chosen at" column shows
   which line won. So a dog's `leave legs` doesn't cancel the breed's `clip paws`. A region with neither
@@ -116,7 +117,8 @@ The proofs hold for any files. They start from what the parser makes of each lin
 plan and the facts that the card's text is laid out from.
 
 **From the files to the dog**
-- A line is passed over only if it's blank or a comment. Any other is used, or there's no card.
+- A line is passed over only if it's blank or a comment, after any byte-order marks. Any other is
+  used, or there's no card.
 - The dog has just the regions that the lines declare, each inside the one that they say. A region
   has all of its `protect` lines and no others, and the last `clip` or `leave` that names it.
 - The files are refused exactly when a line doesn't parse, uses a name that no earlier line declares,
@@ -164,7 +166,8 @@ NOTES.md, since a proof is only as right as that description.
 
 Three tests run the program on generated regions, files, layers and mistakes, against a separate model
 of the rules. They groom a model dog by following the printed card, and check each line of the card
-and each conflict's wording. A fourth follows the printed advice, and expects a card.
+and each conflict's wording. A fourth follows the printed advice and expects a card, and a fifth checks
+that byte-order marks before lines change nothing.
 
 Some indexes and sums are checked at run time, and not proved. If one failed, the program would stop
 with exit code 101 before it printed a card.

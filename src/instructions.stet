@@ -116,7 +116,8 @@ pub fn read(files: [File]) -> Instructions {
         == not items_of_file(file, index).is_empty()
       invariant if has_layer { has_instruction(file, index) }
 
-      source = Source { file: file.name, line_number: index + 1, text: line.trim() }
+      text = notation.without_marks(line).trim()
+      source = Source { file: file.name, line_number: index + 1, text }
       parsed = notation.parse(line) catch Mistake(mistake) {
         problems.push(Problem { message: mistake.message, source })
         continue

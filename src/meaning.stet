@@ -40,7 +40,8 @@ pub spec fn items_of_statement(statement: Statement, source: Source) -> [Item] {
 }
 
 pub spec fn source_of(file: File, index: Int) -> Source {
-  Source { file: file.name, line_number: index + 1, text: file.text.lines()[index].trim() }
+  text = notation.without_marks(file.text.lines()[index]).trim()
+  Source { file: file.name, line_number: index + 1, text }
 }
 
 // The items of a file's first lines. Unless its first statement starts a layer, the file does.

@@ -35,7 +35,7 @@ pub fn parse(line: Str) -> Statement? {
   }
 
   // Comments don't start with #, since guards have names such as #4.
-  (content, _) = line.cut_text("//")
+  (content, _) = without_marks(line).cut_text("//")
   words = unicode.words(content)
   first = try words.first()
   keyword = Keyword.from_name(first.lower_ascii()) else fail Mistake {
@@ -52,8 +52,31 @@ pub fn parse(line: Str) -> Statement? {
 // A line with any word outside its comment is either a statement or a mistake.
 pub proof fn only_blank_lines_are_skipped(line: Str) {
   claim if parse(line) returns parsed {
-    (parsed is none) == unicode.words(line.cut_text("//").0).is_empty()
+    (parsed is none) == unicode.words(without_marks(line).cut_text("//").0).is_empty()
   }
+}
+
+const byte_order_mark = "\u{feff}"
+
+// Joining files leaves their byte-order marks at the start of a line, several if some were empty.
+pub fn without_marks(line: Str) -> Str {
+  // Nothing else is dropped.
+  claim line.ends_with(result) and are_marks(line.bytes[..line.size - result.size])
+  claim not result.starts_with(byte_order_mark)
+
+  var rest: Str = line
+  while rest.strip_prefix(byte_order_mark) is some(after) {
+    invariant line.ends_with(rest) and are_marks(line.bytes[..line.size - rest.size])
+
+    rest = after
+  }
+
+  rest
+}
+
+spec fn are_marks(bytes: [u8]) -> Bool {
+  bytes.is_empty()
+    or (bytes.ends_with(byte_order_mark) and are_marks(bytes[..bytes.size - byte_order_mark.size]))
 }
 
 // Two names are the same if they have the same key. A name may be declared again, so a difference
