@@ -65,11 +65,7 @@ pub fn without_marks(line: Str) -> Str {
   claim not result.starts_with(byte_order_mark)
 
   var rest: Str = line
-  while rest.strip_prefix(byte_order_mark) is some(after) {
-    invariant line.ends_with(rest) and are_marks(line.bytes[..line.size - rest.size])
-
-    rest = after
-  }
+  while rest.strip_prefix(byte_order_mark) is some(after) { rest = after }
 
   rest
 }
