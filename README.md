@@ -87,7 +87,7 @@ A file with no instructions is a mistake, since it may have been emptied by acci
 Declare a guard or a region before you use it. Names may have spaces, and their case doesn't matter.
 Nor does what pasted text can bring: invisible characters, ligatures, full-width letters, curly quotes
 or another kind of dash. Write lengths as `13 mm`, `1.5 cm`, `3/8 in` or `1 1/4 in`. Byte-order marks
-at the start of a line are ignored, so files can be joined, as long as each ends with a line break.
+at the start of a line are ignored. If you join files, check that each ends with a line break.
 
 - **The most specific `clip` or `leave` wins,** whichever layer it's in. The "Chosen at" column shows
   which line won. So a dog's `leave legs` doesn't cancel the breed's `clip paws`. A region with neither
@@ -114,7 +114,7 @@ cuts shorter.
 ## What's proved
 
 The proofs hold for any files. They start from what the parser makes of each line, and stop at the
-plan and the facts that the card's text is laid out from.
+plan and the facts that the card and the advice are laid out from.
 
 **From the files to the dog**
 - A line is passed over only if it's blank or a comment, after any byte-order marks. Any other is
@@ -145,7 +145,8 @@ plan and the facts that the card's text is laid out from.
 
 **From the plan to the card**
 - At most one card is printed. It's laid out from the plan for all the files on the command line, in
-  their order, and that plan obeys every `protect` line in them. Each of those files has an instruction.
+  their order, and that plan obeys every `protect` line in them.
+- No card is printed if any of those files has no instructions.
 - If the files can be read, aren't refused and have no conflict, the card is written out. Once they're
   read, the exit code is 0 exactly when that write succeeds.
 - These are worked out rightly for each region: the choice that applies, the highest minimum that
@@ -163,6 +164,7 @@ NOTES.md, since a proof is only as right as that description.
   the PROTECTED warnings, and the table, including its pass numbers.
 - **The messages:** that each line or file that can't be used is reported, that the advice is
   printed as it was worked out, that it leaves out repeats, and when it says to replace a cut.
+  Also that files which are edited as it says then give a card.
 
 Three tests run the program on generated regions, files, layers and mistakes, against a separate model
 of the rules. They groom a model dog by following the printed card, and check each line of the card
@@ -174,4 +176,5 @@ with exit code 101 before it printed a card.
 
 Planning time grows with the square of the number of regions: about a second for 20,000 regions that
 each have a pass, and 25 seconds for 100,000. Memory grows that way too if nested protections are all
-broken: about 730 MB for 2,000 regions that are each inside the last.
+broken: about 730 MB for 2,000 regions that are each inside the last. The conflicts' text does too if
+one `clip` line names many protected regions, since each quotes that line: 26 MB for 2,000.
