@@ -5,16 +5,22 @@
    includes a pass over a region that contains it.
 2. When the instructions demand such a cut, I'm shown the lines that conflict, and get no card. When
    they don't, they aren't called a conflict.
-3. A guard chosen for a specific region beats one inherited from a broader region, whichever layers
-   they're in.
+3. Of the cuts that no `reset` has withdrawn, one chosen for a specific region beats one inherited
+   from a broader region, whichever layers they're in.
 4. If I follow the card, each region ends at the length chosen for it, and a region that has no
    guard isn't touched.
-5. Between choices for the same region, the later layer wins. But no layer can lower a minimum.
+5. Between choices for the same region, the later layer wins. But no layer can lower a minimum, and
+   no change withdraws a protection.
 6. Passes come grouped by guard, longest first, so I put each guard on once.
 7. A line that the program doesn't understand stops the card. It's never skipped or guessed at.
 8. I never get a card if a file that I named has no instructions.
 9. If I follow the advice of every conflict shown, in the last layer, the next run gives a card,
    whichever of the two ways I choose for each area.
+10. A layer of only `longer` and `keep` lines leaves no region shorter than it was, and clips none
+    that was uncut.
+11. A layer's changes (`reset`, `longer`, `shorter` and `keep`) work from the cuts as the earlier
+    layers left them, wherever they stand in the layer. Each region follows only the innermost change
+    that covers it. They never alter or contradict their own layer's `clip` and `leave` lines.
 
 ## Other rules
 - Every line that can't be used and every empty file is reported in one run, in order. Missing regions
@@ -23,8 +29,9 @@
   one are ignored, so what's reported of later lines may change once it's mended.
 - A protected area that only inherits too short a guard is a conflict. No guard is guessed for it.
 - A choice that a later layer has replaced can't cause a conflict.
-- An area is shown once for each two lines that conflict there. A part that only inherits its guard is
-  left out if the region around it has a conflict with the same two lines.
+- An area is shown once for each `protect` line that its guard breaks. A part that only inherits its
+  guard is left out if the region around it breaks the same one. A part that a change has given a
+  choice of its own isn't left out.
 - Advice gives the highest minimum that covers the area, as the card's Minimum column has it. Of equal
   minimums that are written differently, that's the innermost region's first.
 - A guard or a region may be declared again, but only with the same length or the same parent.
@@ -36,3 +43,12 @@
 - A length is never rounded, so one that isn't a whole number of nanometers, such as `1/3 in`, is
   refused. So is `11/4 in`, which is likely a slip for `1 1/4 in`.
 - A control character other than a tab is a mistake, even in a comment, since it could hide a line.
+- STEPS is only digits, so `+1` and `1.0` are a wrong form, and `01` is 1.
+- Two `longer` or two `shorter` lines with different STEPS are different changes. The same change twice
+  for a region in one layer counts once, as the later line, which is the one that's shown or quoted.
+- A `longer` or `shorter` line is a mistake if the earlier layers left a region that it names with no
+  guard anywhere in it, even if its own layer clips or leaves that region. A guard that's inherited
+  counts, and so does one on a part that follows another change.
+- That mistake, and a move past the last guard, are looked for once there are no others, and only up to
+  the first layer that has any. Its lines are reported in order, once each: for a region with no guard
+  if there is one, and then for the first declared region, which is spelled as it was declared.
