@@ -28,9 +28,6 @@ pub type Dog { pub readonly regions: List<Region> = [] }
     if region.parent is some(parent) { parent < at }
   }
 
-// One layer chose two different cuts for a region.
-pub data Contradiction { earlier: Source }
-
 pub fn Dog.new() -> Dog { Dog {} }
 
 pub fn Dog.add_region(edit self, name: Str, parent: Size?, source: Source) {
@@ -40,30 +37,12 @@ pub fn Dog.add_region(edit self, name: Str, parent: Size?, source: Source) {
   @regions.push(Region { name, parent, source })
 }
 
-// Settles ties between choices for the same region. Layers have to be applied in order.
+// Replaces a region's own choice.
 pub fn Dog.choose(edit self, at: Size, choice: Choice) {
   require at < @regions.size
-  require if @regions[at].choice is some(earlier) { earlier.layer <= choice.layer }
-
-  // A later layer always wins, and only a layer that contradicts itself is refused.
-  claim fails
-    == ((old @regions[at].choice) is some(earlier)
-      and earlier.layer == choice.layer
-      and earlier.cut != choice.cut)
-  claim if succeeds {
-    @regions[at] == Region { ..old @regions[at], choice }
-  } else {
-    @regions == old @regions
-  }
-
+  claim @regions[at] == Region { ..old @regions[at], choice }
   claim @regions.size == old @regions.size
   claim every other, region in @regions { other == at or region == (old @regions)[other] }
-
-  if @regions[at].choice is some(earlier)
-      and earlier.layer == choice.layer
-      and earlier.cut != choice.cut {
-    fail Contradiction { earlier: earlier.source }
-  }
 
   @regions[at].choice = choice
 }

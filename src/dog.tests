@@ -18,21 +18,6 @@ test "a specific choice beats a broader one from a later layer" {
   expect dog.cuts() == [Cut.leave, Cut.leave, comb(3), Cut.leave]
 }
 
-test "for the same region, the later layer wins" {
-  var dog = sample_dog()
-  dog.choose(paw, chosen(comb(3), layer: 0))
-  dog.choose(paw, chosen(comb(6), layer: 1))
-  expect dog.cuts()[paw] == comb(6)
-}
-
-test "a layer may repeat itself, but not contradict itself" {
-  var dog = sample_dog()
-  dog.choose(paw, chosen(comb(3), line_number: 5))
-  dog.choose(paw, chosen(comb(3), line_number: 6))
-  expect dog.choose(paw, chosen(each(comb(6), Cut.leave))) fails Contradiction { earlier: line(6) }
-  expect dog.cuts()[paw] == comb(3)
-}
-
 test "a region has the highest minimum that covers it, in the innermost wording" {
   var dog = sample_dog()
   dog.protect(leg, Protection { minimum: length.parse("2 cm"), source: line(5) })

@@ -1,11 +1,13 @@
 // Reads the files of instructions, layer by layer, and looks up the names in them.
 part proofs/instructions
 
-import ./dog { Choice, Contradiction, Cut, Dog, Guard, Protection, Region, Source }
+import ./dog { Choice, Cut, Dog, Guard, Protection, Region, Source }
+import ./layers { Contradiction, Layer }
 import ./length { Length }
 import ./meaning {
-  Item, are_as_written, are_usable, guard_named, has_regions, is_as_written, is_declared, items_of,
-  items_of_file, items_of_statement, key_if_any, key_of, may_follow, order_for, protections_for,
+  Item, are_as_written, are_layers_as_written, are_usable, guard_named, has_regions, is_as_written,
+  is_declared, items_of, items_of_file, items_of_statement, key_if_any, key_of, may_follow,
+  order_for, protections_for,
 }
 import ./notation { Mistake, Statement }
 
@@ -20,35 +22,33 @@ pub data NoRegions {}
 
 // Both maps are keyed by `notation.name_key`, so "Ears" and "ears" are one region.
 type Reader {
-  dog: Dog = Dog.new(),
+  dog: Dog = Dog.new(),  // with no choices, until the layers are applied
   regions: Map<Text, Size> = Map(),
   guards: Map<Text, (Guard, Source)> = Map(),
-  layer: Int = 0,
+  layers: List<Layer> = [],
   layer_names: List<Text> = [],
   used: ProofOnly<List<Item>> = proof_only([]),  // the items that weren't refused
 }
   // Every field holds just what those items give it.
   claim are_usable(@used)
-  claim @layer_names == meaning.layer_names(@used) and @layer == @layer_names.size
+  claim @layer_names == meaning.layer_names(@used)
   claim every key: Text { @guards.has(key) == (guard_named(@used, key) is not none) }
   claim every key, known in @guards { guard_named(@used, key) == known.0 }
 
   // Each declared name leads to the one region that has it.
   claim every key: Text { @regions.has(key) == is_declared(@used, key) }
-  claim every key: Text {
-    @regions.has(key) or (order_for(@used, key) is none and protections_for(@used, key).is_empty())
-  }
+  claim every key: Text { @regions.has(key) or protections_for(@used, key).is_empty() }
   claim has_regions(@used) == not @dog.regions.is_empty()
   claim every key, at in @regions {
     at < @dog.regions.size and key_of(@dog.regions[at].name) == key
   }
   claim every at, region in @dog.regions { @regions.get(key_of(region.name)) == at }
 
-  // Each region is as written, and no choice is from a layer that's still to come.
-  claim every region in @dog.regions { is_as_written(@dog.regions, region, @used) }
+  // Each region and each layer is as written.
   claim every region in @dog.regions {
-    if region.choice is some(choice) { choice.layer <= @layer }
+    is_as_written(@dog.regions, region, @used) and region.choice is none
   }
+  claim are_layers_as_written(@dog.regions, @layers, @used)
 
 // Whether every line was understood, and each region that a `protect` line names has its minimum.
 pub spec fn has_protect_lines_of(regions: [Region], file: File) -> Bool {
@@ -79,6 +79,17 @@ pub fn read(files: [File]) -> Instructions {
   claim succeeds == (are_usable(items) and has_regions(items))
   claim if succeeds {
     are_as_written(result.dog.regions, items) and result.layer_names == meaning.layer_names(items)
+  }
+
+  // The choices come from applying the layers as they're written, to a dog that has none.
+  claim before layers.apply(dog, given) {
+    are_as_written(dog.regions, items)
+      and (every region in dog.regions { region.choice is none })
+      and are_layers_as_written(dog.regions, given, items)
+  }
+
+  claim if succeeds {
+    any layers.apply(_, _) returned dog { dog == result.dog }
   }
 
   // No protection is lost, whatever comes before or after it.
@@ -141,8 +152,10 @@ pub fn read(files: [File]) -> Instructions {
 
   if not problems.is_empty() { fail Unusable { problems } }
   if reader.dog.regions.is_empty() { fail NoRegions {} }
-  proof no_protect_line_is_lost(reader.dog.regions, files)
-  Instructions { dog: reader.dog, layer_names: reader.layer_names }
+
+  dog = layers.apply(reader.dog, reader.layers)
+  proof no_protect_line_is_lost(dog.regions, files)
+  Instructions { dog, layer_names: reader.layer_names }
 }
 
 fn Reader.apply(edit self, statement: Statement, source: Source) {
@@ -186,7 +199,7 @@ spec fn is_step(before: [Item], item: Item, has_succeeded: Bool, after: [Item]) 
 fn Reader.start_layer(edit self, name: Text) {
   claim @used == old @used + [:layer(name)]
 
-  @layer += 1
+  @layers.push(Layer { number: @layers.size + 1 })
   @layer_names.push(name)
   @used = proof_only(@used + [:layer(name)])
 }
@@ -248,7 +261,8 @@ fn Reader.choose(edit self, name: Text, guard_name: Text?, source: Source) {
 
   cut: Cut = if guard_name is some(guard) { :clip(@find_guard(guard, source)) } else { :leave }
   at = @find_region(name, source)
-  @dog.choose(at, Choice { cut, layer: @layer, source }) catch Contradiction(contradiction) {
+  edit layer = @layers[@layers.size - 1]
+  layer.choose(at, Choice { cut, layer: layer.number, source }) catch Contradiction(contradiction) {
     fail Problem {
       message: "this layer already has a different cut for \"{name}\"",
       source,

@@ -2,6 +2,7 @@
 // It takes the parser's word for each line, and for which names are the same.
 import ./dog { Cut, Guard, Protection, Region, Source }
 import ./instructions { File }
+import ./layers { Layer }
 import ./notation { Statement }
 
 // One thing that a line says. A line that names three regions makes three items. Regions and guards
@@ -91,14 +92,14 @@ pub spec fn cut_with(items: [Item], guard: Text?) -> Cut? {
   Cut.clip(try guard_named(items, key))
 }
 
-// The last `clip` or `leave` that names this very region.
-pub spec fn order_for(items: [Item], key: Text) -> Order? {
+// A layer's last `clip` or `leave` that names this very region. The first layer is 1.
+pub spec fn order_for(items: [Item], layer: Int, key: Text) -> Order? {
   last = try items.last()
   earlier = items[..items.size - 1]
-  if last is :choose(named, guard, source) and named == key {
-    Order { cut: try cut_with(earlier, guard), layer: layer_names(earlier).size, source }
+  if last is :choose(named, guard, source) and named == key and layer_names(earlier).size == layer {
+    Order { cut: try cut_with(earlier, guard), layer, source }
   } else {
-    order_for(earlier, key)
+    order_for(earlier, layer, key)
   }
 }
 
@@ -135,8 +136,7 @@ pub spec fn may_follow(earlier: [Item], item: Item) -> Bool {
     }
     :choose(key, guard, _) => is_declared(earlier, key)
       and cut_with(earlier, guard) is some(cut)
-      and not (order_for(earlier, key) is some(order)
-        and order.layer == layer_names(earlier).size
+      and not (order_for(earlier, layer_names(earlier).size, key) is some(order)
         and order.cut != cut)
     :protect(key, _) => is_declared(earlier, key)
   }
@@ -164,7 +164,7 @@ pub proof fn each_may_follow(earlier: [Item], later: [Item]) {
   if later.size > 0 { each_may_follow(earlier, later[..later.size - 1]) }
 }
 
-// Whether a region has the place, the choice and the protections that the items give its name.
+// Whether a region has the place and the protections that the items give its name.
 pub spec fn is_as_written(regions: [Region], region: Region, items: [Item]) -> Bool {
   key = key_of(region.name)
   is_placed = declaration_of(items, key) is some(declared)
@@ -174,13 +174,25 @@ pub spec fn is_as_written(regions: [Region], region: Region, items: [Item]) -> B
       declared.parent is none
     }
 
-  is_chosen = if region.choice is some(choice) {
-    order_for(items, key) == Order { cut: choice.cut, layer: choice.layer, source: choice.source }
-  } else {
-    order_for(items, key) is none
-  }
+  is_placed and region.protections == protections_for(items, key)
+}
 
-  is_placed and is_chosen and region.protections == protections_for(items, key)
+// Whether a layer has the cut that the items give each region in it, and no others.
+pub spec fn is_layer_as_written(regions: [Region], layer: Layer, items: [Item]) -> Bool {
+  (every at, _ in layer.cuts { at < regions.size }) and every at, region in regions {
+    order = order_for(items, layer.number, key_of(region.name))
+    if layer.cuts.get(at) is some(choice) {
+      order == Order { cut: choice.cut, layer: choice.layer, source: choice.source }
+    } else {
+      order is none
+    }
+  }
+}
+
+pub spec fn are_layers_as_written(regions: [Region], layers: [Layer], items: [Item]) -> Bool {
+  layers.size == layer_names(items).size and every index, layer in layers {
+    layer.number == index + 1 and is_layer_as_written(regions, layer, items)
+  }
 }
 
 // Whether these are the regions that the items declare, each once and as written.

@@ -1,0 +1,48 @@
+// What each layer says, and what the layers do to the dog's cuts, one after another.
+import ./dog { Choice, Dog, Region, Source }
+
+// Regions are known by their positions in the dog.
+pub data Layer {
+  number: Int,                      // The first is 1.
+  cuts: Map<Size, Choice> = Map(),  // from its own `clip` and `leave` lines
+}
+
+// One layer says two different things about a region.
+pub data Contradiction { earlier: Source }
+
+// A layer may repeat itself, and then the later line counts.
+pub fn Layer.choose(edit self, at: Size, choice: Choice) {
+  claim fails == ((old @cuts).get(at) is some(earlier) and earlier.cut != choice.cut)
+  claim if succeeds { @cuts.get(at) == choice } else { identical(self, old self) }
+
+  if @cuts.get(at) is some(earlier) and earlier.cut != choice.cut {
+    fail Contradiction { earlier: earlier.source }
+  }
+
+  @cuts[at] = choice
+}
+
+// Whether a layer turns the regions' choices into those of `after`, and leaves the rest alone.
+pub spec fn is_applied(before: [Region], layer: Layer, after: [Region]) -> Bool {
+  after.size == before.size and every at, region in before {
+    after[at] == Region { ..region, choice: layer.cuts.get(at) else region.choice }
+  }
+}
+
+pub spec fn are_applied(start: [Region], layers: [Layer], end: [Region]) -> Bool {
+  last = layers.last() else return end == start
+  any before: List<Region> {
+    are_applied(start, layers[..layers.size - 1], before) and is_applied(before, last, end)
+  }
+}
+
+// Gives the regions their choices. Each layer works from the result of those before it.
+pub fn apply(take dog: Dog, layers: [Layer]) -> Dog {
+  claim are_applied(old dog.regions, layers, result.regions)
+
+  for layer in layers {
+    for at, choice in layer.cuts { dog.choose(at, choice) }
+  }
+
+  dog
+}
