@@ -37,8 +37,8 @@ pub fn Dog.add_region(edit self, name: Str, parent: Size?, source: Source) {
   @regions.push(Region { name, parent, source })
 }
 
-// Replaces a region's own choice.
-pub fn Dog.choose(edit self, at: Size, choice: Choice) {
+// Replaces a region's own choice. With none, it inherits.
+pub fn Dog.choose(edit self, at: Size, choice: Choice?) {
   require at < @regions.size
   claim @regions[at] == Region { ..old @regions[at], choice }
   claim @regions.size == old @regions.size

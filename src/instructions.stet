@@ -1,6 +1,7 @@
 // Reads the files of instructions, layer by layer, and looks up the names in them.
 part proofs/instructions
 
+import ./changes { Change }
 import ./dog { Choice, Cut, Dog, Guard, Protection, Region, Source }
 import ./layers { Contradiction, Layer }
 import ./length { Length }
@@ -187,6 +188,11 @@ fn Reader.apply(edit self, statement: Statement, source: Source) {
 
       @protect(name, minimum, source)
     }
+    :change(names, action) => for at, name in names {
+      invariant @used == old @used + items[..at]
+
+      @change(name, Change { action, source })
+    }
   }
 }
 
@@ -279,6 +285,22 @@ fn Reader.protect(edit self, name: Text, minimum: Length, source: Source) {
 
   at = @find_region(name, source)
   @dog.protect(at, Protection { minimum, source })
+  @used = proof_only(@used + [item])
+}
+
+fn Reader.change(edit self, name: Text, change: Change) {
+  spec item = Item.change(key_of(name), change)
+  claim is_step(old @used, item, succeeds, @used)
+
+  at = @find_region(name, change.source)
+  @layers[@layers.size - 1].change(at, change) catch Contradiction(contradiction) {
+    fail Problem {
+      message: "this layer already has a different change for \"{name}\"",
+      source: change.source,
+      earlier: contradiction.earlier,
+    }
+  }
+
   @used = proof_only(@used + [item])
 }
 

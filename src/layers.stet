@@ -1,10 +1,12 @@
 // What each layer says, and what the layers do to the dog's cuts, one after another.
+import ./changes { Change, is_choice_after }
 import ./dog { Choice, Dog, Region, Source }
 
 // Regions are known by their positions in the dog.
 pub data Layer {
   number: Int,                      // The first is 1.
   cuts: Map<Size, Choice> = Map(),  // from its own `clip` and `leave` lines
+  changes: Map<Size, Change> = Map(),
 }
 
 // One layer says two different things about a region.
@@ -22,10 +24,22 @@ pub fn Layer.choose(edit self, at: Size, choice: Choice) {
   @cuts[at] = choice
 }
 
+pub fn Layer.change(edit self, at: Size, change: Change) {
+  claim fails == ((old @changes).get(at) is some(earlier) and earlier.action != change.action)
+  claim if succeeds { @changes.get(at) == change } else { identical(self, old self) }
+
+  if @changes.get(at) is some(earlier) and earlier.action != change.action {
+    fail Contradiction { earlier: earlier.source }
+  }
+
+  @changes[at] = change
+}
+
 // Whether a layer turns the regions' choices into those of `after`, and leaves the rest alone.
 pub spec fn is_applied(before: [Region], layer: Layer, after: [Region]) -> Bool {
   after.size == before.size and every at, region in before {
-    after[at] == Region { ..region, choice: layer.cuts.get(at) else region.choice }
+    after[at] == Region { ..region, choice: after[at].choice }
+      and is_choice_after(before, layer, at, after[at].choice)
   }
 }
 
@@ -41,7 +55,12 @@ pub fn apply(take dog: Dog, layers: [Layer]) -> Dog {
   claim are_applied(old dog.regions, layers, result.regions)
 
   for layer in layers {
-    for at, choice in layer.cuts { dog.choose(at, choice) }
+    // Only a layer that has changes needs to look at every region.
+    if layer.changes.is_empty() {
+      for at, choice in layer.cuts { dog.choose(at, choice) }
+    } else {
+      for at, choice in changes.choices_after(dog, layer) { dog.choose(at, choice) }
+    }
   }
 
   dog

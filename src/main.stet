@@ -29,6 +29,11 @@ const exit_output_lost: u8 = 3
 //   leave tail                 don't clip it
 //   protect tail: 1 1/2 in     never cut it shorter than this
 //   layer Summer cut           start a new layer, with a name
+//
+// These lines change the cuts from earlier layers, in regions and all their parts:
+//
+//   reset legs, tail           withdraw them, so that those regions inherit
+//   keep head                  keep them as they were
 data Options { files: Files }
 
 type Files = List<cli.File> where it.size > 0

@@ -1,6 +1,7 @@
 // What files of instructions mean, for the claims that tie a dog to its files. None of this runs.
 // It takes the parser's word for each line, and for which names are the same.
-import ./dog { Cut, Guard, Protection, Region, Source }
+import ./changes { Change }
+import ./dog { Choice, Cut, Guard, Protection, Region, Source }
 import ./instructions { File }
 import ./layers { Layer }
 import ./notation { Statement }
@@ -14,6 +15,7 @@ pub spec type Item =
   | region(key: Text, parent: Text?)
   | choose(key: Text, guard: Text?, source: Source)  // With no guard, it leaves the region.
   | protect(key: Text, protection: Protection)
+  | change(key: Text, change: Change)
 
 pub spec data Declaration { parent: Text? }
 pub spec data Order { cut: Cut, layer: Int, source: Source }
@@ -37,6 +39,8 @@ pub spec fn items_of_statement(statement: Statement, source: Source) -> [Item] {
     :leave(names) => names.map(name => Item.choose(key_of(name), none, source))
     :protect(names, minimum) =>
       names.map(name => Item.protect(key_of(name), Protection { minimum, source }))
+    :change(names, action) =>
+      names.map(name => Item.change(key_of(name), Change { action, source }))
   }
 }
 
@@ -103,6 +107,17 @@ pub spec fn order_for(items: [Item], layer: Int, key: Text) -> Order? {
   }
 }
 
+// A layer's last change that names this very region.
+pub spec fn change_for(items: [Item], layer: Int, key: Text) -> Change? {
+  last = try items.last()
+  earlier = items[..items.size - 1]
+  if last is :change(named, change) and named == key and layer_names(earlier).size == layer {
+    change
+  } else {
+    change_for(earlier, layer, key)
+  }
+}
+
 pub spec fn protections_for(items: [Item], key: Text) -> [Protection] {
   last = items.last() else return []
   earlier = protections_for(items[..items.size - 1], key)
@@ -116,8 +131,8 @@ pub spec fn protections_for(items: [Item], key: Text) -> [Protection] {
 pub spec fn is_declared(items: [Item], key: Text) -> Bool { declaration_of(items, key) is not none }
 
 // Whether an item can be used after the earlier ones. A name is declared before it's used, a
-// declaration can't be changed, only the first region stands alone, and a layer has one cut for a
-// region.
+// declaration can't be changed, only the first region stands alone, and a layer has one cut and
+// one change for a region.
 pub spec fn may_follow(earlier: [Item], item: Item) -> Bool {
   match item {
     :mistake => false
@@ -139,6 +154,9 @@ pub spec fn may_follow(earlier: [Item], item: Item) -> Bool {
       and not (order_for(earlier, layer_names(earlier).size, key) is some(order)
         and order.cut != cut)
     :protect(key, _) => is_declared(earlier, key)
+    :change(key, change) => is_declared(earlier, key)
+      and not (change_for(earlier, layer_names(earlier).size, key) is some(known)
+        and known.action != change.action)
   }
 }
 
@@ -177,16 +195,19 @@ pub spec fn is_as_written(regions: [Region], region: Region, items: [Item]) -> B
   is_placed and region.protections == protections_for(items, key)
 }
 
-// Whether a layer has the cut that the items give each region in it, and no others.
+spec fn order_of(choice: Choice?) -> Order? {
+  Choice { cut, layer, source } = try choice
+  Order { cut, layer, source }
+}
+
+// Whether a layer has the cut and the change that the items give each region in it, and no others.
 pub spec fn is_layer_as_written(regions: [Region], layer: Layer, items: [Item]) -> Bool {
-  (every at, _ in layer.cuts { at < regions.size }) and every at, region in regions {
-    order = order_for(items, layer.number, key_of(region.name))
-    if layer.cuts.get(at) is some(choice) {
-      order == Order { cut: choice.cut, layer: choice.layer, source: choice.source }
-    } else {
-      order is none
+  (every at, _ in layer.cuts { at < regions.size })
+    and (every at, _ in layer.changes { at < regions.size })
+    and every at, region in regions {
+      order_of(layer.cuts.get(at)) == order_for(items, layer.number, key_of(region.name))
+        and layer.changes.get(at) == change_for(items, layer.number, key_of(region.name))
     }
-  }
 }
 
 pub spec fn are_layers_as_written(regions: [Region], layers: [Layer], items: [Item]) -> Bool {

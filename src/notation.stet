@@ -1,5 +1,6 @@
 // Reads one line of instructions. It knows the notation, but not which names have been declared.
 import unicode
+import ./changes { Action }
 import ./length { Length, LengthError }
 
 pub type Statement =
@@ -9,6 +10,7 @@ pub type Statement =
   | clip(regions: List<Text>, guard: Text)
   | leave(regions: List<Text>)
   | protect(regions: List<Text>, minimum: Length)
+  | change(regions: List<Text>, action: Action)
 
 // What's wrong with a line, in words for the groomer.
 pub data Mistake { message: Text }
@@ -20,6 +22,8 @@ table Keyword | form: Str {
   clip        | "clip REGION, REGION: GUARD"
   leave       | "leave REGION, REGION"
   protect     | "protect REGION, REGION: LENGTH"
+  reset       | "reset REGION, REGION"
+  keep        | "keep REGION, REGION"
 }
 
 // Returns none for a line that's blank or only a comment.
@@ -115,6 +119,8 @@ fn parse_rest(keyword: Keyword, words: [Str]) -> Statement? {
       (regions, minimum) = try split_at_colon(rest)
       :protect(try parse_names(regions), length.parse(minimum))
     }
+    :reset => :change(try parse_names(rest), :reset)
+    :keep => :change(try parse_names(rest), :keep)
   }
 }
 

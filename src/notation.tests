@@ -7,6 +7,8 @@ test "each kind of line" {
   expect parse("clip neck, back: #4") == :clip(["neck", "back"], "#4")
   expect parse("leave tail") == :leave(["tail"])
   expect parse("protect ears: 25 mm") == :protect(["ears"], length.parse("25 mm"))
+  expect parse("reset legs, tail") == :change(["legs", "tail"], :reset)
+  expect parse("keep head") == :change(["head"], :keep)
 }
 
 test "spacing, comments and a keyword's case don't matter" {
@@ -22,11 +24,13 @@ test "a line in the wrong form is shown the right one" {
     each("region in dog", "region paw in", "region a in b in c", "region a in b, c", "region a: b")
   ) fails Mistake { message: "expected \"region NAME, NAME in REGION\"" }
   expect parse("leave tail: 5 mm") fails Mistake { message: "expected \"leave REGION, REGION\"" }
+  expect parse("reset tail: 1") fails Mistake { message: "expected \"reset REGION, REGION\"" }
+  expect parse("keep") fails Mistake { message: "expected \"keep REGION, REGION\"" }
 }
 
 test "a misspelled keyword or length is a mistake" {
   expect parse(each("protcet ears: 25 mm", "# ears")) fails Mistake {
-    message: "a line starts with one of: layer, guard, region, clip, leave, protect",
+    message: "a line starts with one of: layer, guard, region, clip, leave, protect, reset, keep",
   }
 
   expect parse("protect ears: 25") fails Mistake { message: LengthError.malformed.message }

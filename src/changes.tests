@@ -1,0 +1,131 @@
+// These tests run the real main on the ticket's salon and style, and on one visit's notes.
+import server/scenarios { CommandResult, run_command }
+import ./main
+
+const salon = """
+  guard #E: 1 in
+  guard #A: 3/4 in
+  guard #1: 1/2 in
+  guard steel: 12.7 mm
+  guard #4: 1/4 in
+  guard #7F: 3.2 mm
+  guard #10: 1.5 mm
+  region dog
+  region head, legs, tail in dog
+  region ears in head
+  region paws in legs
+  """
+
+const teddy = """
+  layer Teddy
+  clip dog: #4
+  clip head, legs: #A
+  clip paws: #10
+  leave tail
+  protect ears: 1/2 in
+  """
+
+fn with_style(scene: fn()) {
+  files = [("salon.txt", salon.bytes), ("teddy.txt", teddy.bytes)]
+  scenarios.run(main.main, autostart: false, files: files, scene)
+}
+
+fn visit(notes: Str, style: Str = "teddy.txt") -> CommandResult {
+  scenarios.write_file("rex.txt", notes)
+  run_command("salon.txt {style} rex.txt")
+}
+
+// A region's row in the card's table, without its pass and its minimum.
+fn ending(result: CommandResult, region: Str) -> Text {
+  expect result is CommandResult { exit_code: 0, stderr: "", .. }
+  rows = result.stdout.lines()
+    .map(line => line.split_text("  ").map(cell => copy cell.trim()).filter(cell => cell != ""))
+  row = rows.first_where(cells => cells.size == 5 and cells[0] == region) else panic("no such row")
+  "{row[1]} at {row[4]}"
+}
+
+fn refusal(message: Str) -> CommandResult {
+  CommandResult { exit_code: 1, stderr: "{message}\n\nNo card was printed.\n" }
+}
+
+test "a shave-down spares the head" with scenarios {
+  expected = """
+    CLIP CARD
+    Layers: salon.txt, Teddy, rex.txt
+
+    Guard #A (3/4 in)
+      [ ] 1. Clip head
+
+    Guard #7F (3.2 mm)
+      [ ] 2. Clip dog
+               steer around head (has a PROTECTED part)
+
+    Region    Ends at  Pass  Minimum  Chosen at
+    dog       3.2 mm   2     -        rex.txt:1
+      head    3/4 in   1     -        teddy.txt:3
+        ears  3/4 in   1     1/2 in   teddy.txt:3
+      legs    3.2 mm   2     -        rex.txt:1
+        paws  3.2 mm   2     -        rex.txt:1
+      tail    3.2 mm   2     -        rex.txt:1
+
+    """
+  with_style(() => {
+    expect visit("clip dog: #7F\nreset dog\nkeep head\n") == CommandResult { stdout: expected }
+  })
+}
+
+test "a reset withdraws no protection" with scenarios {
+  expected = """
+    Conflict: "ears" must keep at least 1/2 in, but guard #7F leaves 3.2 mm
+      rex.txt:2: clip dog: #7F
+      teddy.txt:6: protect ears: 1/2 in
+      Give "ears" a guard of 1/2 in or more, or write "leave ears".
+    """
+  with_style(() => {
+    expect visit("reset dog\nclip dog: #7F\n") == refusal(expected)
+  })
+}
+
+test "a region that's reset inherits, and its own layer's cuts stay" with scenarios {
+  with_style(() => {
+    expect ending(visit("reset legs, tail"), each("paws", "tail")) == "1/4 in at teddy.txt:2"
+    expect ending(visit("leave legs\nreset legs"), "paws") == "uncut at rex.txt:1"
+    expect ending(visit("clip paws: #E\nreset dog"), "paws") == "1 in at rex.txt:1"
+    expect ending(visit("reset dog"), "paws") == "uncut at -"
+  })
+}
+
+test "a region that's kept takes the cut that it had, and its parts go on inheriting"
+    with scenarios {
+  with_style(() => {
+    expect ending(visit("reset head\nkeep ears"), "ears") == "3/4 in at teddy.txt:3"
+    expect ending(visit("keep ears\nlayer Next\nclip head: #E"), "ears") == "3/4 in at teddy.txt:3"
+    expect ending(visit("keep head\nlayer Next\nclip head: #E"), "ears") == "1 in at rex.txt:3"
+    expect ending(visit("keep head\nclip head: #E"), "ears") == "1 in at rex.txt:2"
+    expect ending(visit("clip legs: #10\nregion scar in legs\nkeep scar"), "scar")
+      == "3/4 in at teddy.txt:3"
+  })
+}
+
+test "keeping a region that had no cut leaves it" with scenarios {
+  with_style(() => {
+    expect ending(visit("clip dog: #4\nkeep head", style: ""), "ears") == "uncut at rex.txt:2"
+    expect ending(visit("keep head\nkeep HEAD", style: ""), "head") == "uncut at rex.txt:2"
+    expect ending(visit("region tip in tail\nkeep tip"), "tip") == "uncut at teddy.txt:5"
+  })
+}
+
+test "a layer has one change for a region, which has to be declared" with scenarios {
+  expected = """
+    Mistake: this layer already has a different change for "legs"
+      rex.txt:1: keep legs
+      rex.txt:2: reset head, legs
+
+    Mistake: no earlier line declares a region "fins"
+      rex.txt:3: keep fins
+    """
+  with_style(() => {
+    expect visit("keep legs\nreset head, legs\nkeep fins\nlayer Next\nreset legs")
+      == refusal(expected)
+  })
+}
