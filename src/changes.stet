@@ -1,9 +1,14 @@
 // Changes work on the cuts that the earlier layers chose, over whole regions and all their parts.
-import ./dog { Choice, Dog, Region, Source, choice_for }
+import ./dog { Choice, Dog, Guard, Region, Source, choice_for }
 import ./layers { Layer }
+import ./moves { Move, guard_after }
 
-pub type Action = reset | keep
+pub type Action = reset | move(Move) | keep
 pub data Change { action: Action, source: Source }
+
+// A `longer` or `shorter` line would move a region's guard past the last one.
+pub data Misfit { area: Text, guard: Guard, move: Move, source: Source }
+pub data Misfits { by_line: List<Misfit> }
 
 // The innermost change that covers a region.
 pub spec fn change_over(regions: [Region], layer: Layer, at: Size) -> Change? {
@@ -18,55 +23,99 @@ pub spec fn change_over(regions: [Region], layer: Layer, at: Size) -> Change? {
   }
 }
 
-// The choice that a change keeps. A region that it names takes the cut that it had as its own, or
-// is left if it had none. Any other has only its own choice, so it may go on inheriting.
+// The choice that a change keeps or moves. A region that it names takes the cut that it had as its
+// own, or is left if it had none. Any other has only its own choice, so it may go on inheriting.
 spec fn held_choice(regions: [Region], layer: Layer, at: Size) -> Choice? {
   change = layer.changes.get(at) else return (try regions.get(at)).choice
   choice_for(regions, at) else Choice { cut: :leave, layer: layer.number, source: change.source }
 }
 
-// Whether this is a region's own choice after a layer.
-pub spec fn is_choice_after(regions: [Region], layer: Layer, at: Size, after: Choice?) -> Bool {
+// Whether this is a region's own choice after a layer. `guards` are those of the earlier layers.
+pub spec fn is_choice_after(
+  regions: [Region],
+  layer: Layer,
+  guards: [Guard],
+  at: Size,
+  after: Choice?,
+) -> Bool {
   if layer.cuts.has(at) { return after == layer.cuts.get(at) }
   change = change_over(regions, layer, at) else return after == regions.get(at)?.choice
+  held = held_choice(regions, layer, at)
   match change.action {
     :reset => after is none
-    :keep => after == held_choice(regions, layer, at)
+    :move(move) if held is some(choice) and choice.cut is :clip(guard) => guard_after(
+      guards, move.direction, guard, move.steps,
+    ) is some(next)
+      and after is some(moved)
+      and moved == Choice { ..choice, cut: :clip(next), moved_by: moved.moved_by }
+      and moved.moved_by == choice.moved_by + [change.source]
+    :move(_) | :keep => after == held
   }
 }
 
-// Returns each region's own choice after a layer that has changes.
-pub fn choices_after(dog: Dog, layer: Layer) -> List<Choice?> {
-  claim result.size == dog.regions.size
-  claim every at, choice in result { is_choice_after(dog.regions, layer, at, choice) }
+// Whether a layer would move a region's choice past the last guard, and doesn't replace it.
+spec fn goes_too_far(regions: [Region], layer: Layer, guards: [Guard], at: Size) -> Bool {
+  not layer.cuts.has(at)
+    and change_over(regions, layer, at)?.action is some(:move(move))
+    and held_choice(regions, layer, at)?.cut is some(:clip(guard))
+    and guard_after(guards, move.direction, guard, move.steps) is none
+}
+
+pub spec fn has_misfit(regions: [Region], layer: Layer, guards: [Guard]) -> Bool {
+  any at in 0..regions.size { goes_too_far(regions, layer, guards, at) }
+}
+
+// Returns each region's own choice after a layer. `guards` are those of the earlier layers.
+pub fn choices_after(dog: Dog, layer: Layer, guards: [Guard]) -> List<Choice?> {
+  claim fails == has_misfit(dog.regions, layer, guards)
+  claim if succeeds {
+    result.size == dog.regions.size
+      and every at, choice in result { is_choice_after(dog.regions, layer, guards, at, choice) }
+  }
 
   had = dog.choices()
-  var choices = List<Choice?>()
-  for at, change in innermost_changes(dog, layer) {
-    choices.push(
-      if layer.cuts.has(at) {
-        layer.cuts.get(at)
-      } else if change is some(followed) {
-        held = if layer.changes.has(at) {
-          had[at] else Choice { cut: :leave, layer: layer.number, source: followed.source }
-        } else {
-          dog.regions[at].choice
-        }
+  var choices = List<Choice?>(), misfits = Map<Int, Misfit>()
+  for at, innermost in innermost_changes(dog, layer) {
+    region = dog.regions[at]
+    if layer.cuts.get(at) is some(own) {
+      choices.push(own)
+      continue
+    }
 
-        followed.applied_to(held)
-      } else {
-        dog.regions[at].choice
-      }
-    )
+    change = innermost else {
+      choices.push(region.choice)
+      continue
+    }
+
+    held = if layer.changes.has(at) {
+      had[at] else Choice { cut: :leave, layer: layer.number, source: change.source }
+    } else {
+      region.choice
+    }
+
+    changed = change.applied_to(held, region.name, guards) catch misfit {
+      _ = misfits.get_or_insert(misfit.source.line_number, misfit)
+      continue
+    }
+
+    choices.push(changed)
+  }
+
+  if not misfits.is_empty() {
+    fail Misfits { by_line: misfits.values().sorted_by(misfit => misfit.source.line_number) }
   }
 
   choices
 }
 
-fn Change.applied_to(self, held: Choice?) -> Choice? {
+fn Change.applied_to(self, held: Choice?, area: Str, guards: [Guard]) -> Choice? {
   match @action {
     :reset => none
-    :keep => held
+    :move(move) if held is some(choice) and choice.cut is :clip(guard) => {
+      next = move.applied_to(guard, guards) else fail Misfit { area, guard, move, source: @source }
+      Choice { ..choice, cut: :clip(next), moved_by: choice.moved_by + [@source] }
+    }
+    :move(_) | :keep => held
   }
 }
 

@@ -118,14 +118,56 @@ test "keeping a region that had no cut leaves it" with scenarios {
 test "a layer has one change for a region, which has to be declared" with scenarios {
   expected = """
     Mistake: this layer already has a different change for "legs"
-      rex.txt:1: keep legs
+      rex.txt:1: longer legs: 1
       rex.txt:2: reset head, legs
 
     Mistake: no earlier line declares a region "fins"
       rex.txt:3: keep fins
     """
   with_style(() => {
-    expect visit("keep legs\nreset head, legs\nkeep fins\nlayer Next\nreset legs")
+    expect visit("longer legs: 1\nreset head, legs\nkeep fins\nlayer Next\nreset legs")
       == refusal(expected)
+  })
+}
+
+test "moves are the same change only if they go the same way and as far" with scenarios {
+  other = each("longer legs: 2", "shorter legs: 1", "keep legs")
+  expected = """
+    Mistake: this layer already has a different change for "legs"
+      rex.txt:1: longer legs: 1
+      rex.txt:2: {other}
+    """
+  with_style(() => { expect visit("longer legs: 1\n{other}") == refusal(expected) })
+}
+
+test "a move changes each guard in its regions, and what was uncut stays uncut" with scenarios {
+  with_style(() => {
+    result = visit("shorter dog: 1\nlonger paws: 2\nlonger PAWS: 2")
+    expect ending(result, "dog").starts_with("3.2 mm at ")
+    expect ending(result, "ears").starts_with("1/2 in at ")
+    expect ending(result, "paws").starts_with("1/4 in at ")
+    expect ending(result, "tail") == "uncut at teddy.txt:5"
+  })
+}
+
+test "a step ignores the guards that its own layer or a later one declares" with scenarios {
+  with_style(() => {
+    expect ending(visit("guard #5: 7 mm\nlonger dog: 1"), "dog").starts_with("1/2 in at ")
+    expect ending(visit("longer dog: 1\nlayer Next\nguard #5: 7 mm"), "dog")
+      .starts_with("1/2 in at ")
+    expect ending(visit("guard #5: 7 mm\nlayer Next\nlonger dog: 1"), "dog").starts_with("7 mm at ")
+  })
+}
+
+test "a move past the last guard is a mistake, unless the layer replaces that choice"
+    with scenarios {
+  expected = """
+    Mistake: "legs" has guard #A, and no earlier layer declares one that's 2 longer
+      rex.txt:1: longer dog: 2
+    """
+  with_style(() => {
+    expect visit("longer dog: 2\nclip head: #E\n") == refusal(expected)
+    expect ending(visit("longer dog: 2\nclip head: #E\nleave legs"), "dog")
+      .starts_with("3/4 in at ")
   })
 }

@@ -8,7 +8,14 @@ pub fn Source.place(self) -> Text { "{@file}:{@line_number}" }
 
 pub data Guard { name: Text, length: Length }
 pub type Cut = clip(Guard) | leave
-pub data Choice { cut: Cut, layer: Int, source: Source }
+
+// A change that keeps or moves a cut leaves its layer and its source as they were.
+pub data Choice {
+  cut: Cut,
+  layer: Int,
+  source: Source,
+  moved_by: List<Source> = [],  // the `longer` and `shorter` lines that led to this guard, in order
+}
 
 // A protection covers its region and everything inside it.
 pub data Protection { minimum: Length, source: Source }

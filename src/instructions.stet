@@ -1,7 +1,7 @@
 // Reads the files of instructions, layer by layer, and looks up the names in them.
 part proofs/instructions
 
-import ./changes { Change }
+import ./changes { Change, Misfit, Misfits }
 import ./dog { Choice, Cut, Dog, Guard, Protection, Region, Source }
 import ./layers { Contradiction, Layer }
 import ./length { Length }
@@ -74,10 +74,11 @@ spec fn is_protected(regions: [Region], key: Text, minimum: Length) -> Bool {
 }
 
 // Each file starts a layer, and so does each `layer` line. If any line can't be used, or any file
-// has no instructions, this fails with every such line and file.
+// has no instructions, this fails with every such line and file. Only if none does are the
+// changes tried.
 pub fn read(files: [File]) -> Instructions {
   spec items = items_of(files)
-  claim succeeds == (are_usable(items) and has_regions(items))
+  claim succeeds == (are_usable(items) and has_regions(items) and layers.apply never failed)
   claim if succeeds {
     are_as_written(result.dog.regions, items) and result.layer_names == meaning.layer_names(items)
   }
@@ -154,9 +155,20 @@ pub fn read(files: [File]) -> Instructions {
   if not problems.is_empty() { fail Unusable { problems } }
   if reader.dog.regions.is_empty() { fail NoRegions {} }
 
-  dog = layers.apply(reader.dog, reader.layers)
+  dog = layers.apply(reader.dog, reader.layers) catch Misfits(misfits) {
+    fail Unusable { problems: misfits.by_line.map(problem_with) }
+  }
+
   proof no_protect_line_is_lost(dog.regions, files)
   Instructions { dog, layer_names: reader.layer_names }
+}
+
+fn problem_with(misfit: Misfit) -> Problem {
+  Misfit { area, guard, move, source } = misfit
+  Problem {
+    message: "\"{area}\" has guard {guard.name}, and no earlier layer declares one that's {move.steps} {move.direction.name}",
+    source,
+  }
 }
 
 fn Reader.apply(edit self, statement: Statement, source: Source) {
@@ -224,6 +236,7 @@ fn Reader.declare_guard(edit self, guard: Guard, source: Source) {
     }
   }
 
+  @layers[@layers.size - 1].guards.push(guard)
   @used = proof_only(@used + [item])
 }
 

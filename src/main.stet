@@ -33,6 +33,8 @@ const exit_output_lost: u8 = 3
 // These lines change the cuts from earlier layers, in regions and all their parts:
 //
 //   reset legs, tail           withdraw them, so that those regions inherit
+//   longer dog, head: 1        move each guard that many steps longer
+//   shorter legs: 2            move each guard that many steps shorter
 //   keep head                  keep them as they were
 data Options { files: Files }
 

@@ -85,6 +85,17 @@ pub spec fn guard_named(items: [Item], key: Text) -> Guard? {
   if last is :guard(named, guard) and named == key { guard } else { none }
 }
 
+// What a layer's `guard` lines declare, in order.
+pub spec fn guards_for(items: [Item], layer: Int) -> [Guard] {
+  last = items.last() else return []
+  earlier = items[..items.size - 1]
+  if last is :guard(_, guard) and layer_names(earlier).size == layer {
+    guards_for(earlier, layer) + [guard]
+  } else {
+    guards_for(earlier, layer)
+  }
+}
+
 pub spec fn declaration_of(items: [Item], key: Text) -> Declaration? {
   last = try items.last()
   if last is :region(named, parent) and named == key { return Declaration { parent } }
@@ -196,13 +207,14 @@ pub spec fn is_as_written(regions: [Region], region: Region, items: [Item]) -> B
 }
 
 spec fn order_of(choice: Choice?) -> Order? {
-  Choice { cut, layer, source } = try choice
+  Choice { cut, layer, source, .. } = try choice
   Order { cut, layer, source }
 }
 
-// Whether a layer has the cut and the change that the items give each region in it, and no others.
+// Whether a layer has the guards, the cuts and the changes that the items give it, and no others.
 pub spec fn is_layer_as_written(regions: [Region], layer: Layer, items: [Item]) -> Bool {
-  (every at, _ in layer.cuts { at < regions.size })
+  layer.guards == guards_for(items, layer.number)
+    and (every at, choice in layer.cuts { at < regions.size and choice.moved_by.is_empty() })
     and (every at, _ in layer.changes { at < regions.size })
     and every at, region in regions {
       order_of(layer.cuts.get(at)) == order_for(items, layer.number, key_of(region.name))

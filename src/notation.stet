@@ -2,6 +2,7 @@
 import unicode
 import ./changes { Action }
 import ./length { Length, LengthError }
+import ./moves { Direction, Move, Steps }
 
 pub type Statement =
   | layer(name: Text)
@@ -23,6 +24,8 @@ table Keyword | form: Str {
   leave       | "leave REGION, REGION"
   protect     | "protect REGION, REGION: LENGTH"
   reset       | "reset REGION, REGION"
+  longer      | "longer REGION, REGION: STEPS"
+  shorter     | "shorter REGION, REGION: STEPS"
   keep        | "keep REGION, REGION"
 }
 
@@ -120,6 +123,8 @@ fn parse_rest(keyword: Keyword, words: [Str]) -> Statement? {
       :protect(try parse_names(regions), length.parse(minimum))
     }
     :reset => :change(try parse_names(rest), :reset)
+    :longer => parse_move(rest, :longer)
+    :shorter => parse_move(rest, :shorter)
     :keep => :change(try parse_names(rest), :keep)
   }
 }
@@ -130,6 +135,12 @@ fn parse_regions(words: [Str]) -> Statement? {
   parents = try parse_names(words[at + 1..].join(" "))
   [parent] = parents else return none
   :region(try parse_names(words[..at].join(" ")), parent)
+}
+
+fn parse_move(text: Str, direction: Direction) -> Statement? {
+  (regions, digits) = try split_at_colon(text)
+  steps = try Steps.of(try digits.parse_digits(10))
+  :change(try parse_names(regions), :move(Move { direction, steps }))
 }
 
 fn split_at_colon(text: Str) -> (Str, Str)? {

@@ -8,6 +8,10 @@ test "each kind of line" {
   expect parse("leave tail") == :leave(["tail"])
   expect parse("protect ears: 25 mm") == :protect(["ears"], length.parse("25 mm"))
   expect parse("reset legs, tail") == :change(["legs", "tail"], :reset)
+  expect parse("longer legs, tail: 1")
+    == :change(["legs", "tail"], :move(Move { direction: :longer, steps: 1 }))
+  expect parse("shorter dog: 99")
+    == :change(["dog"], :move(Move { direction: :shorter, steps: 99 }))
   expect parse("keep head") == :change(["head"], :keep)
 }
 
@@ -28,9 +32,19 @@ test "a line in the wrong form is shown the right one" {
   expect parse("keep") fails Mistake { message: "expected \"keep REGION, REGION\"" }
 }
 
+test "steps are a whole number from 1 to 99" {
+  keyword = each("longer", "shorter")
+  expect parse("{keyword} dog: 07") == parse("{keyword} dog:7")
+
+  steps = each("", "0", "100", "-1", "+1", "1.0", "1 2", "1: 2", "one", "#4", "9".repeat(30))
+  expect parse(each("{keyword} dog: {steps}", "{keyword} dog 1", "{keyword} : 1")) fails Mistake {
+    message: "expected \"{keyword} REGION, REGION: STEPS\"",
+  }
+}
+
 test "a misspelled keyword or length is a mistake" {
   expect parse(each("protcet ears: 25 mm", "# ears")) fails Mistake {
-    message: "a line starts with one of: layer, guard, region, clip, leave, protect, reset, keep",
+    message: "a line starts with one of: layer, guard, region, clip, leave, protect, reset, longer, shorter, keep",
   }
 
   expect parse("protect ears: 25") fails Mistake { message: LengthError.malformed.message }
