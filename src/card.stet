@@ -120,11 +120,15 @@ fn region_table(dog: Dog, summaries: [Summary]) -> Text {
       if summary.choice?.cut is some(:clip(guard)) { guard.length.written } else { "uncut" },
       if summary.pass_number is some(number) { "{number}" } else { "-" },
       summary.minimum?.written else "-",
-      if summary.choice is some(choice) { choice.source.place() } else { "-" },
+      if summary.choice is some(choice) { chosen_at(choice) } else { "-" },
     ])
   }
 
   unicode.format_table(rows, [])
+}
+
+fn chosen_at(choice: Choice) -> Text {
+  choice.source.place() + choice.moved_by.map(line => ", {line.place()}").join("")
 }
 
 // Lists each region with its depth, followed by its parts.

@@ -143,19 +143,21 @@ test "moves are the same change only if they go the same way and as far" with sc
 test "a move changes each guard in its regions, and what was uncut stays uncut" with scenarios {
   with_style(() => {
     result = visit("shorter dog: 1\nlonger paws: 2\nlonger PAWS: 2")
-    expect ending(result, "dog").starts_with("3.2 mm at ")
-    expect ending(result, "ears").starts_with("1/2 in at ")
-    expect ending(result, "paws").starts_with("1/4 in at ")
+    expect ending(result, "dog") == "3.2 mm at teddy.txt:2, rex.txt:1"
+    expect ending(result, "ears") == "1/2 in at teddy.txt:3, rex.txt:1"
+    expect ending(result, "paws") == "1/4 in at teddy.txt:4, rex.txt:3"
     expect ending(result, "tail") == "uncut at teddy.txt:5"
   })
 }
 
 test "a step ignores the guards that its own layer or a later one declares" with scenarios {
   with_style(() => {
-    expect ending(visit("guard #5: 7 mm\nlonger dog: 1"), "dog").starts_with("1/2 in at ")
+    expect ending(visit("guard #5: 7 mm\nlonger dog: 1"), "dog")
+      == "1/2 in at teddy.txt:2, rex.txt:2"
     expect ending(visit("longer dog: 1\nlayer Next\nguard #5: 7 mm"), "dog")
-      .starts_with("1/2 in at ")
-    expect ending(visit("guard #5: 7 mm\nlayer Next\nlonger dog: 1"), "dog").starts_with("7 mm at ")
+      == "1/2 in at teddy.txt:2, rex.txt:1"
+    expect ending(visit("guard #5: 7 mm\nlayer Next\nlonger dog: 1"), "dog")
+      == "7 mm at teddy.txt:2, rex.txt:3"
   })
 }
 
@@ -168,6 +170,118 @@ test "a move past the last guard is a mistake, unless the layer replaces that ch
   with_style(() => {
     expect visit("longer dog: 2\nclip head: #E\n") == refusal(expected)
     expect ending(visit("longer dog: 2\nclip head: #E\nleave legs"), "dog")
-      .starts_with("3/4 in at ")
+      == "3/4 in at teddy.txt:2, rex.txt:1"
+  })
+}
+
+test "the card shows the line that moved a guard, but not one that kept it" with scenarios {
+  expected = """
+    CLIP CARD
+    Layers: salon.txt, Teddy, rex.txt
+
+    Guard #E (1 in)
+      [ ] 1. Clip head
+      [ ] 2. Clip legs
+
+    Guard #A (3/4 in)
+      [ ] 3. Clip ears
+
+    Guard #1 (1/2 in)
+      [ ] 4. Clip dog
+               steer around head (has a PROTECTED part)
+               steer around legs
+               steer around tail
+
+    Guard #10 (1.5 mm)
+      [ ] 5. Clip paws
+
+    Region    Ends at  Pass  Minimum  Chosen at
+    dog       1/2 in   4     -        teddy.txt:2, rex.txt:2
+      head    1 in     1     -        teddy.txt:3, rex.txt:2
+        ears  3/4 in   3     1/2 in   teddy.txt:3
+      legs    1 in     2     -        teddy.txt:3, rex.txt:2
+        paws  1.5 mm   5     -        teddy.txt:4
+      tail    uncut    -     -        teddy.txt:5
+
+    """
+  with_style(() => {
+    expect visit("keep paws, ears\nlonger dog: 1\n") == CommandResult { stdout: expected }
+  })
+}
+
+test "a later layer works from the result of an earlier one's changes" with scenarios {
+  notes = """
+    region scar in legs
+    protect scar: 1 in
+    keep scar
+    shorter legs: 2
+    leave paws
+    shorter dog: 1
+    """
+  expected = """
+    CLIP CARD
+    Layers: salon.txt, Teddy, Winter, rex.txt
+
+    Guard #E (1 in)
+      [ ] 1. Clip scar
+
+    Guard #A (3/4 in)
+      [ ] 2. Clip head
+
+    Guard #1 (1/2 in)
+      [ ] 3. Clip legs
+               steer around paws
+               steer around scar (PROTECTED, at least 1 in)
+
+    Guard #4 (1/4 in)
+      [ ] 4. Clip dog
+               steer around head (has a PROTECTED part)
+               steer around legs (has a PROTECTED part)
+               steer around tail
+
+    Region    Ends at  Pass  Minimum  Chosen at
+    dog       1/4 in   4     -        teddy.txt:2, winter.txt:2, rex.txt:6
+      head    3/4 in   2     -        teddy.txt:3, winter.txt:2, rex.txt:6
+        ears  3/4 in   2     1/2 in   teddy.txt:3, winter.txt:2, rex.txt:6
+      legs    1/2 in   3     -        teddy.txt:3, winter.txt:2, rex.txt:4
+        paws  uncut    -     -        rex.txt:5
+        scar  1 in     1     1 in     teddy.txt:3, winter.txt:2
+      tail    uncut    -     -        teddy.txt:5
+
+    """
+  with_style(() => {
+    scenarios.write_file("winter.txt", "layer Winter\nlonger dog: 1\n")
+    expect visit(notes, style: "teddy.txt winter.txt") == CommandResult { stdout: expected }
+  })
+}
+
+test "a conflict quotes the lines that moved its guard, which needn't be replaced" with scenarios {
+  expected = """
+    Conflict: "ears" must keep at least 1/2 in, but guard #4 leaves 1/4 in
+      teddy.txt:3: clip head, legs: #A
+      rex.txt:1: shorter ears: 2
+      teddy.txt:6: protect ears: 1/2 in
+      Give "ears" a guard of 1/2 in or more, or write "leave ears".
+    """
+  with_style(() => {
+    expect visit("shorter ears: 2\n") == refusal(expected)
+    expect ending(visit("shorter ears: 2\nclip ears: #1"), "ears") == "1/2 in at rex.txt:2"
+  })
+}
+
+test "a part that's kept gets its own conflict, since it won't inherit the remedy" with scenarios {
+  expected = """
+    Conflict: "head" must keep at least 1 in, but guard #A leaves 3/4 in
+      teddy.txt:3: clip head, legs: #A
+      rex.txt:1: protect head: 1 in
+      Give "head" a guard of 1 in or more, or write "leave head".
+
+    Conflict: "ears" must keep at least 1 in, but guard #A leaves 3/4 in
+      teddy.txt:3: clip head, legs: #A
+      rex.txt:1: protect head: 1 in
+      Give "ears" a guard of 1 in or more, or write "leave ears".
+    """
+  with_style(() => {
+    expect visit("protect head: 1 in\nkeep ears") == refusal(expected)
   })
 }

@@ -5,6 +5,7 @@ pub data Conflict {
   area: Size,  // the region that would be too short
   guard: Guard,
   chosen_at: Source,
+  moved_by: List<Source>,
   protection: Protection,
 }
 
@@ -33,11 +34,12 @@ pub spec fn forbids(regions: [Region], protection: Protection, at: Int, guard: G
   }
 }
 
-// Whether a conflict names the line that decides its area's guard, and a line that forbids it.
+// Whether a conflict names the lines that decide its area's guard, and a line that forbids it.
 pub spec fn is_real(regions: [Region], conflict: Conflict) -> Bool {
   choice_for(regions, conflict.area) is some(choice)
     and choice.cut == :clip(conflict.guard)
     and choice.source == conflict.chosen_at
+    and choice.moved_by == conflict.moved_by
     and forbids(regions, conflict.protection, conflict.area, conflict.guard)
 }
 
@@ -68,8 +70,13 @@ pub fn find(dog: Dog) -> List<Conflict> {
     }
 
     if applied is some(choice) and choice.cut is :clip(guard) {
-      conflicts.append(broken_protections(dog, area, guard)
-        .map(protection => Conflict { area, guard, chosen_at: choice.source, protection }))
+      conflicts.append(broken_protections(dog, area, guard).map(protection => Conflict {
+        area,
+        guard,
+        chosen_at: choice.source,
+        moved_by: choice.moved_by,
+        protection,
+      }))
     }
   }
 
