@@ -1,13 +1,14 @@
 // Changes work on the cuts that the earlier layers chose, over whole regions and all their parts.
-import ./dog { Choice, Dog, Guard, Region, Source, choice_for }
+import ./dog { Choice, Dog, Guard, Region, Source, choice_for, is_within }
 import ./layers { Layer }
 import ./moves { Move, guard_after }
 
 pub type Action = reset | move(Move) | keep
 pub data Change { action: Action, source: Source }
 
-// A `longer` or `shorter` line would move a region's guard past the last one.
-pub data Misfit { area: Text, guard: Guard, move: Move, source: Source }
+// A `longer` or `shorter` line that can't be carried out in a region.
+pub data Misfit { area: Text, reason: Reason, source: Source }
+pub type Reason = no_guard | past_last_guard(Guard, Move)
 pub data Misfits { by_line: List<Misfit> }
 
 // The innermost change that covers a region.
@@ -61,8 +62,21 @@ spec fn goes_too_far(regions: [Region], layer: Layer, guards: [Guard], at: Size)
     and guard_after(guards, move.direction, guard, move.steps) is none
 }
 
+// Whether a region or any part of it has a guard, even an inherited one.
+spec fn has_guard_within(regions: [Region], outer: Int) -> Bool {
+  any at in 0..regions.size {
+    is_within(regions, at, outer) and choice_for(regions, at)?.cut is some(:clip(_))
+  }
+}
+
+spec fn has_nothing_to_move(regions: [Region], layer: Layer, at: Size) -> Bool {
+  layer.changes.get(at)?.action is some(:move(_)) and not has_guard_within(regions, at)
+}
+
 pub spec fn has_misfit(regions: [Region], layer: Layer, guards: [Guard]) -> Bool {
-  any at in 0..regions.size { goes_too_far(regions, layer, guards, at) }
+  any at in 0..regions.size {
+    has_nothing_to_move(regions, layer, at) or goes_too_far(regions, layer, guards, at)
+  }
 }
 
 // Returns each region's own choice after a layer. `guards` are those of the earlier layers.
@@ -74,7 +88,17 @@ pub fn choices_after(dog: Dog, layer: Layer, guards: [Guard]) -> List<Choice?> {
   }
 
   had = dog.choices()
-  var choices = List<Choice?>(), misfits = Map<Int, Misfit>()
+
+  // Each line keeps the first misfit that's found for it.
+  var misfits = Map<Int, Misfit>()
+  for at, has_guard in guarded_regions(dog, had) {
+    if not has_guard and layer.changes.get(at) is some(change) and change.action is :move(_) {
+      misfit = Misfit { area: dog.regions[at].name, reason: :no_guard, source: change.source }
+      _ = misfits.get_or_insert(change.source.line_number, misfit)
+    }
+  }
+
+  var choices = List<Choice?>()
   for at, innermost in innermost_changes(dog, layer) {
     region = dog.regions[at]
     if layer.cuts.get(at) is some(own) {
@@ -112,7 +136,8 @@ fn Change.applied_to(self, held: Choice?, area: Str, guards: [Guard]) -> Choice?
   match @action {
     :reset => none
     :move(move) if held is some(choice) and choice.cut is :clip(guard) => {
-      next = move.applied_to(guard, guards) else fail Misfit { area, guard, move, source: @source }
+      next = move.applied_to(guard, guards)
+        else fail Misfit { area, reason: :past_last_guard(guard, move), source: @source }
       Choice { ..choice, cut: :clip(next), moved_by: choice.moved_by + [@source] }
     }
     :move(_) | :keep => held
@@ -133,4 +158,19 @@ fn innermost_changes(dog: Dog, layer: Layer) -> List<Change?> {
   }
 
   innermost
+}
+
+// Returns whether each region, or any part of it, has a guard.
+fn guarded_regions(dog: Dog, choices: [Choice?]) -> List<Bool> {
+  proved require choices.size == dog.regions.size
+  proved require every at, choice in choices { choice == choice_for(dog.regions, at) }
+  claim result.size == dog.regions.size
+  claim every at, has_guard in result { has_guard == has_guard_within(dog.regions, at) }
+
+  var guarded = choices.map(choice => choice?.cut is some(:clip(_)))
+  for at, region in reverse dog.regions {
+    if guarded[at] and region.parent is some(parent) { guarded[parent] = true }
+  }
+
+  guarded
 }

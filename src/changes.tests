@@ -285,3 +285,65 @@ test "a part that's kept gets its own conflict, since it won't inherit the remed
     expect visit("protect head: 1 in\nkeep ears") == refusal(expected)
   })
 }
+
+test "a move that names a region with no guard is a mistake, whatever its own layer cuts"
+    with scenarios {
+  expected = """
+    Mistake: no earlier layer gives "tail" or any part of it a guard
+      rex.txt:1: shorter tail: 1
+    """
+  with_style(() => {
+    expect visit("shorter tail: 1\n" + each("", "clip tail: #4", "leave tail")) == refusal(expected)
+  })
+}
+
+test "a guard on any part is enough to move, and the region around it stays uncut" with scenarios {
+  with_style(() => {
+    result = visit("clip paws: #10\nlayer Next\nlonger dog: 1", style: "")
+    expect ending(result, "paws") == "3.2 mm at rex.txt:1, rex.txt:3"
+    expect ending(result, each("dog", "legs")) == "uncut at rex.txt:3"
+    expect ending(visit("clip paws: #10\nlayer Next\nlonger dog: 1\nkeep paws", style: ""), "paws")
+      == "1.5 mm at rex.txt:1"
+  })
+}
+
+test "moves that can't be made are reported once a line, and for one layer" with scenarios {
+  notes = """
+    region tip in tail
+    longer tail: 1
+    shorter PAWS, EARS: 9
+    longer head, TIP, TAIL: 1
+    longer legs, dog: 3
+    layer Next
+    longer dog: 99
+    """
+  expected = """
+    Mistake: "ears" has guard #A, and no earlier layer declares one that's 9 shorter
+      rex.txt:3: shorter PAWS, EARS: 9
+
+    Mistake: no earlier layer gives "tail" or any part of it a guard
+      rex.txt:4: longer head, TIP, TAIL: 1
+
+    Mistake: "legs" has guard #A, and no earlier layer declares one that's 3 longer
+      rex.txt:5: longer legs, dog: 3
+    """
+  with_style(() => { expect visit(notes) == refusal(expected) })
+}
+
+test "a region with no guard is reported before one that goes past the last" with scenarios {
+  expected = """
+    Mistake: no earlier layer gives "tail" or any part of it a guard
+      rex.txt:1: longer head, tail: 2
+    """
+  with_style(() => { expect visit("longer head, tail: 2") == refusal(expected) })
+}
+
+test "moves aren't tried while there's another mistake, even a later one" with scenarios {
+  expected = """
+    Mistake: expected "longer REGION, REGION: STEPS"
+      rex.txt:3: longer dog: 0
+    """
+  with_style(() => {
+    expect visit("longer dog, tail: 9\nlayer Next\nlonger dog: 0") == refusal(expected)
+  })
+}

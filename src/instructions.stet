@@ -164,11 +164,13 @@ pub fn read(files: [File]) -> Instructions {
 }
 
 fn problem_with(misfit: Misfit) -> Problem {
-  Misfit { area, guard, move, source } = misfit
-  Problem {
-    message: "\"{area}\" has guard {guard.name}, and no earlier layer declares one that's {move.steps} {move.direction.name}",
-    source,
+  message = match misfit.reason {
+    :no_guard => "no earlier layer gives \"{misfit.area}\" or any part of it a guard"
+    :past_last_guard(guard, move) => "\"{misfit.area}\" has guard {guard.name}, "
+      + "and no earlier layer declares one that's {move.steps} {move.direction.name}"
   }
+
+  Problem { message, source: misfit.source }
 }
 
 fn Reader.apply(edit self, statement: Statement, source: Source) {
