@@ -2,7 +2,7 @@
 // for. The model calls nothing of the program's but main.
 import server/scenarios { CommandResult, run_command }
 import ./main
-import ./notes { Area, Clash, Comb, Fault, Line, Notes, Pick, Risk, Step }
+import ./notes { Area, Clash, Comb, Fault, Line, Notes, Order, Pick, Picks, Risk, Step, Verb }
 
 const full_coat = 1000
 
@@ -72,6 +72,8 @@ fn check_stroke(said: Notes, strokes: [Stroke], stroke: Stroke) {
   }
 }
 
+fn lines_of(order: Order) -> List<Line> { [order.line] + order.moves }
+
 // Grooms one region, and checks that its row in the table says what happened to it.
 fn check_coat(said: Notes, strokes: [Stroke], area: Area, row: Str) {
   var coat = full_coat
@@ -90,7 +92,12 @@ fn check_coat(said: Notes, strokes: [Stroke], area: Area, row: Str) {
 
   ending = if last is some((number, comb)) { "{comb.written} {number}" } else { "uncut -" }
   minimum = said.minimum_for(area)?.written else "-"
-  place = said.deciding(area)?.line.place else "-"
+  place = if said.deciding(area) is some(order) {
+    lines_of(order).map(line => line.place).join(", ")
+  } else {
+    "-"
+  }
+
   expect row.starts_with("  ".repeat(area.path.size - 1) + area.name)
   expect row.words().list().join(" ") == "{area.name} {ending} {minimum} {place}"
 }
@@ -113,17 +120,18 @@ fn quoted(line: Line) -> Text { "  {line.place}: {line.text}\n" }
 fn explained(said: Notes, clash: Clash) -> Text {
   name = clash.area.name
   highest = said.minimum_for(clash.area) else panic("a clash has a limit")
-  is_cut_in_last_layer = clash.order.area == clash.area and clash.order.layer == said.layers.size
+  is_cut_in_last_layer =
+    said.orders.any(order => order.area == clash.area and order.layer == said.layers.size)
   "Conflict: \"{name}\" must keep at least {clash.limit.minimum.written}, "
     + "but guard {clash.comb.name} leaves {clash.comb.written}\n"
-    + quoted(clash.order.line)
+    + lines_of(clash.order).map(quoted).join("")
     + quoted(clash.limit.line)
     + "  Give \"{name}\" a guard of {highest.written} or more, or write \"leave {name}\""
     + if is_cut_in_last_layer { ", in place of its cut in that layer." } else { "." }
 }
 
-// Two lines that conflict are shown once for each area that the `clip` line names, and for each
-// other area unless they also conflict in a region around it.
+// Two lines that conflict are shown once for each area that has that choice as its own, and for
+// each other area unless they also conflict in a region around it.
 fn check_conflicts(said: Notes, clashes: [Clash], message: Str) {
   shown = clashes.filter(
     clash => clash.order.area == clash.area
@@ -169,6 +177,9 @@ fn groom(said: Notes) {
     if not said.mistakes.is_empty() {
       expect result.exit_code == 1 and result.stdout == ""
       check_mistakes(said.mistakes, result.stderr)
+    } else if not said.snags.is_empty() {
+      expected = said.snags.map(snag => "Mistake: {snag.message}\n{quoted(snag.line)}\n").join("")
+      expect result == CommandResult { exit_code: 1, stderr: "{expected}No card was printed.\n" }
     } else if clashes.is_empty() {
       expect result.exit_code == 0 and result.stderr == ""
       check_card(said, result.stdout)
@@ -193,6 +204,25 @@ test "exactly the lines and files that can't be used are reported" (shape: Shape
   var said = notes.write(shape, [])
   for risk in risks { said.risk(risk) }
   said.end_file()
+  groom(said)
+}
+
+// Each visit is a layer of changes, and then a step, on top of a style that has some cuts.
+data Visit { changes: List<(Picks, Verb)>, step: Step }
+
+test "any changes give the right coat, or the right moves are refused" (
+  shape: Shape,
+  style: List<(Picks, Comb)>,
+  visits: List<Visit>,
+) with scenarios {
+  var said = notes.write(shape, style.map(((picks, comb)) => Step.clip(picks, comb)))
+  for visit in visits {
+    said.risk(:safe(:next_layer))
+    for (picks, verb) in visit.changes { said.change_anyway(picks, verb) }
+    said.risk(:safe(visit.step))
+  }
+
+  said.fill_file()
   groom(said)
 }
 

@@ -7,7 +7,12 @@ pub table Comb | written: Str | tenths: Int {
   blue         | "1/2 in"     | 127
   steel        | "12.7 mm"    | 127
   long         | "2.5 cm"     | 250
+  medium       | "6 mm"       | 60
+  longest      | "3 cm"       | 300
 }
+
+// The others are declared later, if at all, so that steps depend on the layer.
+const first_combs: List<Comb> = [:short, :blue, :steel, :long]
 
 pub table Minimum | written: Str | tenths: Int {
   low             | "2 mm"       | 20
@@ -20,6 +25,9 @@ pub table Minimum | written: Str | tenths: Int {
 pub type Pick = Int where 0 <= it <= 11
 pub type Picks = List<Pick> where 1 <= it.size <= 3
 
+pub type Distance = Int where 1 <= it <= 3
+pub type Verb = reset | longer(Distance) | shorter(Distance) | keep
+
 pub type Step =
   | next_file
   | next_layer
@@ -28,6 +36,8 @@ pub type Step =
   | clip(Picks, Comb)
   | leave(Picks)
   | protect(Picks, Minimum)
+  | declare(Comb)
+  | change(Picks, Verb)
 
 // A step that may make a line that can't be used.
 pub type Risk =
@@ -35,6 +45,7 @@ pub type Risk =
   | guard_again(Comb, as_long_as: Comb)
   | region_again(Pick, inside: Pick)
   | order_in_same_layer(Picks, Comb?)
+  | change_in_same_layer(Picks, Verb)
   | garble(Garble)
   | next_file_even_if_empty
 
@@ -44,6 +55,8 @@ pub table Garble | text: Str {
   protected      | "protect dog, fins: 2 mm"
   clipped        | "clip fins: long"
   left           | "leave fins"
+  changed        | "keep fins"
+  steps          | "longer dog: 100"
   guard          | "clip dog: rake"
   parent         | "region gills in fins"
   no_parent      | "region gills"
@@ -54,12 +67,16 @@ pub data Area { name: Text, path: List<Int> }
 
 pub fn Area.contains(self, other: Area) -> Bool { other.path.first_items(@path.size) == @path }
 
-pub data Line { place: Text, text: Text }
+pub data Line { place: Text, number: Int, text: Text }
 
 // What a line says about one of its regions. An order with no comb leaves its region alone.
-pub data Order { area: Area, comb: Comb?, layer: Int, line: Line }
+pub data Order { area: Area, comb: Comb?, layer: Int, line: Line, moves: List<Line> = [] }
+pub data Change { area: Area, verb: Verb, line: Line }
 pub data Limit { area: Area, minimum: Minimum, line: Line }
 pub data Clash { area: Area, comb: Comb, order: Order, limit: Limit }
+
+// A `longer` or `shorter` line that can't be carried out.
+pub data Snag { message: Text, line: Line }
 
 pub type Fault = line(Line) | empty_file(name: Text)
 
@@ -68,9 +85,20 @@ pub data Notes {
   layers: List<Text> = [],
   file_has_layer: Bool = false,
   areas: List<Area> = [],
-  orders: List<Order> = [],
+  combs: List<Comb> = [],    // in the order that they're first declared
+  orders: List<Order> = [],  // as they're written
   limits: List<Limit> = [],
   mistakes: List<Fault> = [],
+
+  // What the layers before the last one left.
+  earlier_combs: List<Comb> = [],
+  earlier_cuts: List<Order> = [],
+  earlier_snags: List<Snag> = [],
+
+  // The last layer's changes, one for each region, and the result of that layer so far.
+  changes: List<Change> = [],
+  cuts: List<Order> = [],
+  snags: List<Snag> = [],
 }
 
 pub fn file_name(index: Int) -> Text { "notes{index}" }
@@ -78,7 +106,7 @@ pub fn file_name(index: Int) -> Text { "notes{index}" }
 // `shape` gives the regions that are declared before the steps begin.
 pub fn write(shape: [Pick], steps: [Step]) -> Notes {
   var notes = Notes {}
-  for comb in Comb.all { _ = notes.say("guard {comb.name}: {comb.written}") }
+  for comb in first_combs { notes.declare(comb) }
   _ = notes.say("region dog")
   notes.areas.push(Area { name: "dog", path: [0] })
   for inside in shape { notes.add_regions(notes.picked(inside), 1) }
@@ -91,6 +119,7 @@ pub fn Notes.risk(edit self, risk: Risk) {
   match risk {
     :safe(step) => @follow(step)
     :guard_again(comb, other) => {
+      if not @combs.has(comb) { @declare(comb) }
       line = @say("guard {comb.name.upper_ascii()}: {other.written}")
       if comb.tenths != other.tenths { @mistakes.push(:line(line)) }
     }
@@ -101,9 +130,15 @@ pub fn Notes.risk(edit self, risk: Risk) {
       if area.path[..area.path.size - 1] != around.path { @mistakes.push(:line(line)) }
     }
     :order_in_same_layer(picks, comb) => @order_here(picks.map(pick => @picked(pick)), comb)
+    :change_in_same_layer(picks, verb) => @change_here(picks.map(pick => @picked(pick)), verb)
     :garble(garble) => {
       // A line that isn't in the notation at all doesn't start its file's layer.
-      line = if garble is :keyword | :length { @add_line(garble.text) } else { @say(garble.text) }
+      line = if garble is :keyword | :length | :steps {
+        @add_line(garble.text)
+      } else {
+        @say(garble.text)
+      }
+
       @mistakes.push(:line(line))
     }
     :next_file_even_if_empty => @start_file()
@@ -125,7 +160,7 @@ fn Notes.start_file(edit self) {
 }
 
 // A `layer` line is enough for a file that has nothing to say.
-fn Notes.fill_file(edit self) {
+pub fn Notes.fill_file(edit self) {
   if not @file_has_layer { @start_layer() }
 }
 
@@ -145,6 +180,8 @@ fn Notes.follow(edit self, step: Step) {
       line = @say("protect {listed(areas)}: {minimum.written}")
       for area in areas { @limits.push(Limit { area, minimum, line }) }
     }
+    :declare(comb) => @declare(comb)
+    :change(picks, verb) => @change(picks.map(pick => @picked(pick)), verb)
   }
 }
 
@@ -164,21 +201,33 @@ fn listed(areas: [Area]) -> Text {
 fn Notes.add_line(edit self, text: Str) -> Line {
   last = @files.size - 1
   @files[last].push(text)
-  Line { place: "{file_name(last)}:{@files[last].size}", text }
+  Line { place: "{file_name(last)}:{@files[last].size}", number: @files[last].size, text }
 }
 
 // An instruction that comes before its file's first `layer` line is in a layer named for the file.
 fn Notes.say(edit self, text: Str) -> Line {
-  if not @file_has_layer { @layers.push(file_name(@files.size - 1)) }
-  @file_has_layer = true
+  if not @file_has_layer { @add_layer(file_name(@files.size - 1)) }
   @add_line(text)
 }
 
 fn Notes.start_layer(edit self) {
   name = "Style {@layers.size}"
   _ = @add_line("layer {name}")
+  @add_layer(name)
+}
+
+fn Notes.add_layer(edit self, name: Text) {
   @layers.push(name)
   @file_has_layer = true
+  @earlier_combs = @combs
+  @earlier_cuts = @cuts
+  @earlier_snags = @snags
+  @changes = []
+}
+
+fn Notes.declare(edit self, comb: Comb) {
+  _ = @say("guard {comb.name}: {comb.written}")
+  @combs.push_unique(comb)
 }
 
 fn Notes.add_regions(edit self, around: Area, count: Size) {
@@ -198,12 +247,15 @@ fn Notes.order(edit self, areas: [Area], comb: Comb?) {
 }
 
 fn Notes.order_here(edit self, areas: [Area], comb: Comb?) {
+  if comb is some(needed) and not @combs.has(needed) { @declare(needed) }
   names = listed(areas)
   line = @say(if comb is some(chosen) { "clip {names}: {chosen.name}" } else { "leave {names}" })
   for area in areas {
     if @is_contradiction(area, comb) { return @mistakes.push(:line(line)) }
     @orders.push(Order { area, comb, layer: @layers.size, line })
   }
+
+  @work_out_layer()
 }
 
 fn Notes.is_contradiction(self, area: Area, comb: Comb?) -> Bool {
@@ -213,17 +265,108 @@ fn Notes.is_contradiction(self, area: Area, comb: Comb?) -> Bool {
     )
 }
 
-// The most specific order decides, and among those the latest.
-pub fn Notes.deciding(self, area: Area) -> Order? {
-  var decided: Order? = none
-  for order in @orders {
-    if order.area.contains(area) and order.area.path.size >= (decided?.area.path.size else 0) {
-      decided = order
+// A change that would contradict its layer starts a new one. A move that can't be made is left out,
+// since it would hide the card.
+fn Notes.change(edit self, areas: [Area], verb: Verb) {
+  if areas.any(area => @has_other_change(area, verb)) { @start_layer() }
+  var tried = copy self
+  tried.change_here(areas, verb)
+  if tried.snags.is_empty() { self = tried }
+}
+
+pub fn Notes.change_anyway(edit self, picks: Picks, verb: Verb) {
+  areas = picks.map(pick => @picked(pick))
+  if areas.any(area => @has_other_change(area, verb)) { @start_layer() }
+  @change_here(areas, verb)
+}
+
+fn Notes.change_here(edit self, areas: [Area], verb: Verb) {
+  names = listed(areas)
+  line = @say(match verb {
+    :reset => "reset {names}"
+    :longer(steps) => "longer {names}: {steps}"
+    :shorter(steps) => "shorter {names}: {steps}"
+    :keep => "keep {names}"
+  })
+
+  for area in areas {
+    if @has_other_change(area, verb) { return @mistakes.push(:line(line)) }
+    @changes.retain(change => change.area != area)
+    @changes.push(Change { area, verb, line })
+  }
+
+  @work_out_layer()
+}
+
+fn Notes.has_other_change(self, area: Area, verb: Verb) -> Bool {
+  @file_has_layer and @changes.any(change => change.area == area and change.verb != verb)
+}
+
+fn Notes.work_out_layer(edit self) {
+  var cuts = List<Order>(), snags = List<Snag>()
+  for area in @areas {
+    if @changes.any(change => change.area == area and change.verb is :longer(_) | :shorter(_))
+        and not @areas.any(
+          part => area.contains(part) and most_specific(@earlier_cuts, part)?.comb is not none
+        ) {
+      change = @change_over(area) else panic("it has a change")
+      snags.push(Snag {
+        message: "no earlier layer gives \"{area.name}\" or any part of it a guard",
+        line: change.line,
+      })
     }
   }
 
-  decided
+  for area in @areas {
+    own = @orders.last_where(order => order.area == area and order.layer == @layers.size)
+    if (own else @changed_cut(area, edit snags)) is some(cut) { cuts.push(cut) }
+  }
+
+  @cuts = cuts
+  if @earlier_snags.is_empty() {
+    @snags = snags.sorted_by(snag => snag.line.number)
+    @snags.dedup_by(snag => snag.line.number)
+  }
 }
+
+fn Notes.change_over(self, area: Area) -> Change? {
+  @changes.filter(change => change.area.contains(area)).max_by(change => change.area.path.size)
+}
+
+// What the last layer's changes make of a region's own cut.
+fn Notes.changed_cut(self, area: Area, edit snags: List<Snag>) -> Order? {
+  own: Order? = @earlier_cuts.first_where(order => order.area == area)
+  change = @change_over(area) else return own
+  if change.verb == :reset { return none }
+
+  left = Order { area, comb: none, layer: @layers.size, line: change.line }
+  had = if change.area == area { most_specific(@earlier_cuts, area) else left } else { try own }
+  cut = Order { ..had, area }
+  comb = cut.comb else return cut
+  lengths = Set.of(@earlier_combs.map(known => known.tenths)).keys().sorted()
+  rung = lengths.find(comb.tenths) else panic("an earlier cut has an earlier comb")
+  (wanted, way) = match change.verb {
+    :longer(steps) => (rung + steps, "{steps} longer")
+    :shorter(steps) => (rung - steps, "{steps} shorter")
+    :reset | :keep => return cut
+  }
+
+  moved = @earlier_combs.first_where(known => known.tenths == lengths.get(wanted)) else {
+    message =
+      "\"{area.name}\" has guard {comb.name}, and no earlier layer declares one that's {way}"
+    snags.push(Snag { message, line: change.line })
+    return cut
+  }
+
+  Order { ..cut, comb: moved, moves: cut.moves + [change.line] }
+}
+
+fn most_specific(cuts: [Order], area: Area) -> Order? {
+  cuts.filter(order => order.area.contains(area)).max_by(order => order.area.path.size)
+}
+
+// Of the cuts that remain, the most specific decides.
+pub fn Notes.deciding(self, area: Area) -> Order? { most_specific(@cuts, area) }
 
 pub fn Notes.comb_for(self, area: Area) -> Comb? { (try @deciding(area)).comb }
 
