@@ -207,22 +207,38 @@ test "exactly the lines and files that can't be used are reported" (shape: Shape
   groom(said)
 }
 
-// Each visit is a layer of changes, and then a step, on top of a style that has some cuts.
-data Visit { changes: List<(Picks, Verb)>, step: Step }
+// Plain lists of steps seldom move a guard twice, so these begin with a guard, and have many moves.
+type Changes = List<(Picks, Verb)> where it.size <= 4
+data Visit { comb: Comb, nudged: Picks, is_longer: Bool, changes: Changes, step: Step }
+type Visits = List<Visit> where it.size <= 6
 
-test "any changes give the right coat, or the right moves are refused" (
-  shape: Shape,
-  style: List<(Picks, Comb)>,
-  visits: List<Visit>,
-) with scenarios {
-  var said = notes.write(shape, style.map(((picks, comb)) => Step.clip(picks, comb)))
+fn visit_steps(visits: Visits) -> List<Step> {
+  var steps: List<Step> = [:clip([0, 1], :blue), :clip([2, 3], :steel)]
   for visit in visits {
-    said.risk(:safe(:next_layer))
-    for (picks, verb) in visit.changes { said.change_anyway(picks, verb) }
-    said.risk(:safe(visit.step))
+    steps.append([:next_layer, :declare(visit.comb)])
+    steps.push(:change(visit.nudged, if visit.is_longer { :longer(1) } else { :shorter(1) }))
+    for (picks, verb) in visit.changes { steps.push(:change(picks, verb)) }
+    steps.push(visit.step)
   }
 
-  said.fill_file()
+  steps
+}
+
+test "layers of changes give the right coat, or the right conflicts" (shape: Shape, visits: Visits)
+    with scenarios {
+  steps = visit_steps(visits)
+  groom(
+    notes.write(shape, if each(false, true) { steps + [:protect([0, 2], :high)] } else { steps })
+  )
+}
+
+test "exactly the moves that can't be made are reported" (
+  shape: Shape,
+  visits: Visits,
+  changes: Changes,
+) with scenarios {
+  var said = notes.write(shape, visit_steps(visits) + [:next_layer])
+  for (picks, verb) in changes { said.change_anyway(picks, verb) }
   groom(said)
 }
 
@@ -280,9 +296,8 @@ fn follow_advice(edit lines: List<Text>, message: Str, ways: Ways) {
   }
 }
 
-test "following every conflict's advice gives a card" (shape: Shape, steps: List<Step>, ways: Ways)
-    with scenarios {
-  var files = notes.write(shape, steps).files
+fn check_advice(said: Notes, ways: Ways) {
+  var files = said.files
   scenarios.run(main.main, autostart: false, () => {
     refusal = run_on(files).stderr
     last = files.size - 1
@@ -292,4 +307,18 @@ test "following every conflict's advice gives a card" (shape: Shape, steps: List
     expect result is CommandResult { exit_code: 0, stderr: "", .. }
     expect result.stdout.starts_with("CLIP CARD\n")
   })
+}
+
+test "following every conflict's advice gives a card" (shape: Shape, steps: List<Step>, ways: Ways)
+    with scenarios {
+  check_advice(notes.write(shape, steps), ways)
+}
+
+test "following the advice gives a card after layers of changes" (
+  shape: Shape,
+  visits: Visits,
+  protected: Picks,
+  ways: Ways,
+) with scenarios {
+  check_advice(notes.write(shape, visit_steps(visits) + [:protect(protected, :high)]), ways)
 }

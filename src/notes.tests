@@ -160,7 +160,7 @@ fn Notes.start_file(edit self) {
 }
 
 // A `layer` line is enough for a file that has nothing to say.
-pub fn Notes.fill_file(edit self) {
+fn Notes.fill_file(edit self) {
   if not @file_has_layer { @start_layer() }
 }
 
