@@ -1,7 +1,11 @@
 // Moves a guard some steps longer or shorter, along the lengths of the guards that are declared.
 import ./dog { Guard }
 
-pub type Direction = longer | shorter
+pub table Direction | sign: Int {
+  longer            | 1
+  shorter           | -1
+}
+
 pub type Steps = Int where 1 <= it <= 99
 pub data Move { direction: Direction, steps: Steps }
 
@@ -41,13 +45,15 @@ pub fn Move.applied_to(self, from: Guard, guards: [Guard]) -> Guard? {
 fn step(guards: [Guard], direction: Direction, from: Guard) -> Guard? {
   claim result == guard_after_step(guards, direction, from)
 
-  length = from.length.nanometers
-  match direction {
-    :longer => guards
-      .filter(guard => guard.length.nanometers > length)
-      .min_by(guard => guard.length.nanometers)
-    :shorter => guards
-      .filter(guard => guard.length.nanometers < length)
-      .max_by(guard => guard.length.nanometers)
+  var nearest: Size? = none
+  for at, guard in guards {
+    if direction.rank(guard) <= direction.rank(from) { continue }
+    if nearest is some(best) and direction.rank(guards[best]) <= direction.rank(guard) { continue }
+    nearest = at
   }
+
+  guards[try nearest]
 }
+
+// A guard that's further in this direction has a higher rank.
+fn Direction.rank(self, guard: Guard) -> Int { @sign * guard.length.nanometers }
