@@ -1,4 +1,6 @@
 // Changes work on the cuts that the earlier layers chose, over whole regions and all their parts.
+part proofs/changes
+
 import ./dog { Choice, Dog, Guard, Region, Source, choice_for, is_within }
 import ./layers { Layer }
 import ./moves { Move, guard_after }
@@ -14,6 +16,9 @@ pub data Misfits { by_line: List<Misfit> }
 // The innermost change that covers a region.
 pub spec fn change_over(regions: [Region], layer: Layer, at: Size) -> Change? {
   decreases at
+  claim if result is some(change) {
+    any _, named in layer.changes { named == change }
+  }
 
   region = try regions.get(at)
   if layer.changes.has(at) { return layer.changes.get(at) }
@@ -44,14 +49,25 @@ pub spec fn is_choice_after(
   held = held_choice(regions, layer, at)
   match change.action {
     :reset => after is none
-    :move(move) if held is some(choice) and choice.cut is :clip(guard) => guard_after(
-      guards, move.direction, guard, move.steps,
-    ) is some(next)
-      and after is some(moved)
-      and moved == Choice { ..choice, cut: :clip(next), moved_by: moved.moved_by }
-      and moved.moved_by == choice.moved_by + [change.source]
-    :move(_) | :keep => after == held
+    :move(move) => is_moved(held, move, change.source, guards, after)
+    :keep => after == held
   }
+}
+
+// A moved guard remembers the line that moved it, and what was uncut stays as it was.
+spec fn is_moved(
+  held: Choice?,
+  move: Move,
+  source: Source,
+  guards: [Guard],
+  after: Choice?,
+) -> Bool {
+  choice = held else return after is none
+  :clip(guard) = choice.cut else return after == held
+  guard_after(guards, move.direction, guard, move.steps) is some(next)
+    and after is some(moved)
+    and moved == Choice { ..choice, cut: :clip(next), moved_by: moved.moved_by }
+    and moved.moved_by == choice.moved_by + [source]
 }
 
 // Whether a layer would move a region's choice past the last guard, and doesn't replace it.
@@ -79,6 +95,31 @@ pub spec fn has_misfit(regions: [Region], layer: Layer, guards: [Guard]) -> Bool
   }
 }
 
+// Advice is followed by adding or replacing cuts in the last layer. That leaves the choices of the
+// other regions as they were, and can't make one of the layer's moves a mistake.
+pub proof fn cuts_leave_changes_alone(
+  regions: [Region],
+  layer: Layer,
+  guards: [Guard],
+  edited: Layer,
+) {
+  require edited.number == layer.number, identical(edited.changes, layer.changes)
+  require every at, _ in layer.cuts { edited.cuts.has(at) }
+  claim if has_misfit(regions, edited, guards) { has_misfit(regions, layer, guards) }
+  claim every at in 0..regions.size {
+    every after: Choice? {
+      if edited.cuts.get(at) == layer.cuts.get(at) {
+        is_choice_after(regions, edited, guards, at, after)
+          == is_choice_after(regions, layer, guards, at, after)
+      }
+    }
+  }
+
+  prove every at in 0..regions.size {
+    change_over(regions, edited, at) == change_over(regions, layer, at)
+  }
+}
+
 // Returns each region's own choice after a layer. `guards` are those of the earlier layers.
 pub fn choices_after(dog: Dog, layer: Layer, guards: [Guard]) -> List<Choice?> {
   claim fails == has_misfit(dog.regions, layer, guards)
@@ -92,6 +133,9 @@ pub fn choices_after(dog: Dog, layer: Layer, guards: [Guard]) -> List<Choice?> {
   // Each line keeps the first misfit that's found for it.
   var misfits = Map<Int, Misfit>()
   for at, has_guard in guarded_regions(dog, had) {
+    invariant misfits.is_empty()
+      == every done in 0..at { not has_nothing_to_move(dog.regions, layer, done) }
+
     if not has_guard and layer.changes.get(at) is some(change) and change.action is :move(_) {
       misfit = Misfit { area: dog.regions[at].name, reason: :no_guard, source: change.source }
       _ = misfits.get_or_insert(change.source.line_number, misfit)
@@ -100,6 +144,20 @@ pub fn choices_after(dog: Dog, layer: Layer, guards: [Guard]) -> List<Choice?> {
 
   var choices = List<Choice?>()
   for at, innermost in innermost_changes(dog, layer) {
+    invariant if misfits.is_empty() {
+      choices.size == at
+        and every done in 0..dog.regions.size { not has_nothing_to_move(dog.regions, layer, done) }
+    } else {
+      has_misfit(dog.regions, layer, guards)
+    }
+
+    invariant if misfits.is_empty() {
+      every done, choice in choices {
+        is_choice_after(dog.regions, layer, guards, done, choice)
+          and not goes_too_far(dog.regions, layer, guards, done)
+      }
+    }
+
     region = dog.regions[at]
     if layer.cuts.get(at) is some(own) {
       choices.push(own)
@@ -117,7 +175,9 @@ pub fn choices_after(dog: Dog, layer: Layer, guards: [Guard]) -> List<Choice?> {
       region.choice
     }
 
+    prove held == held_choice(dog.regions, layer, at)
     changed = change.applied_to(held, region.name, guards) catch misfit {
+      prove goes_too_far(dog.regions, layer, guards, at)
       _ = misfits.get_or_insert(misfit.source.line_number, misfit)
       continue
     }
@@ -169,7 +229,33 @@ fn guarded_regions(dog: Dog, choices: [Choice?]) -> List<Bool> {
 
   var guarded = choices.map(choice => choice?.cut is some(:clip(_)))
   for at, region in reverse dog.regions {
-    if guarded[at] and region.parent is some(parent) { guarded[parent] = true }
+    invariant guarded.size == dog.regions.size
+    invariant every outer, is_marked in guarded {
+      if is_marked {
+        has_guard_within(dog.regions, outer)
+      } else {
+        choices[outer]?.cut is not some(:clip(_))
+      }
+    }
+
+    invariant every done in at..dog.regions.size {
+      if guarded[done] and dog.regions[done].parent is some(parent) { guarded[parent] }
+    }
+
+    if guarded[at] and region.parent is some(parent) {
+      proof guard_within_parent(dog.regions, at, parent)
+      guarded[parent] = true
+    }
+  }
+
+  prove every at in 0..guarded.size {
+    if guarded[at] {
+      every outer in 0..guarded.size {
+        if is_within(dog.regions, at, outer) { guarded[outer] }
+      }
+    }
+  } by {
+    marks_reach_outward(dog.regions, guarded, at)
   }
 
   guarded

@@ -270,6 +270,7 @@ fn Reader.declare_region(edit self, name: Text, parent_name: Text?, source: Sour
     }
   }
 
+  proof no_layer_names_undeclared(@used, key)
   @regions[key] = @dog.regions.size
   @dog.add_region(name, parent, source)
   @used = proof_only(@used + [item])

@@ -1,6 +1,8 @@
 // What each layer says, and what the layers do to the dog's cuts, one after another.
+part proofs/layers
+
 import ./changes { Change, has_misfit, is_choice_after }
-import ./dog { Choice, Dog, Guard, Region, Source }
+import ./dog { Choice, Dog, Guard, Region, Source, choice_for }
 
 // Regions are known by their positions in the dog.
 pub data Layer {
@@ -70,16 +72,82 @@ pub fn apply(take dog: Dog, layers: [Layer]) -> Dog {
   }
 
   var guards = List<Guard>()
-  for layer in layers {
-    // Only a layer that has changes needs to look at every region.
-    if layer.changes.is_empty() {
-      for at, choice in layer.cuts { dog.choose(at, choice) }
-    } else {
-      for at, choice in changes.choices_after(dog, layer, guards) { dog.choose(at, choice) }
-    }
+  for index, layer in layers {
+    invariant guards == guards_of(layers[..index])
+    invariant are_applied(old dog.regions, layers[..index], dog.regions)
 
+    apply_layer(edit dog, layer, guards)
     guards.extend(layer.guards)
   }
 
   dog
+}
+
+spec fn is_only_longer_and_keep(layer: Layer) -> Bool {
+  layer.cuts.is_empty() and every _, change in layer.changes {
+    change.action == :keep or (change.action is :move(move) and move.direction == :longer)
+  }
+}
+
+// Whether a region that's clipped now was clipped before, and at least as short.
+spec fn is_no_shorter(now: Choice?, before: Choice?) -> Bool {
+  if now?.cut is some(:clip(guard)) {
+    before?.cut is some(:clip(earlier)) and guard.length.nanometers >= earlier.length.nanometers
+  } else {
+    true
+  }
+}
+
+fn apply_layer(edit dog: Dog, layer: Layer, guards: [Guard]) {
+  claim fails == has_misfit(old dog.regions, layer, guards)
+  claim if succeeds { is_applied(old dog.regions, layer, guards, dog.regions) }
+
+  // A layer of only `longer` and `keep` lines leaves no region shorter than it was, and clips none
+  // that was uncut.
+  claim if succeeds and is_only_longer_and_keep(layer) {
+    every at in 0..dog.regions.size {
+      is_no_shorter(choice_for(dog.regions, at), choice_for(old dog.regions, at))
+    }
+  }
+
+  spec before = dog.regions
+
+  // Only a layer that has changes needs to look at every region.
+  if layer.changes.is_empty() {
+    for at, choice in layer.cuts {
+      invariant dog.regions.size == before.size and every other, region in before {
+        dog.regions[other]
+          == if layer.cuts.has(other) and not _rest.has(other) {
+            Region { ..region, choice: layer.cuts.get(other) }
+          } else {
+            region
+          }
+      }
+
+      dog.choose(at, choice)
+    }
+  } else {
+    choices = changes.choices_after(dog, layer, guards)
+    for at, choice in choices {
+      invariant dog.regions.size == before.size and every other, region in before {
+        dog.regions[other]
+          == if other < at { Region { ..region, choice: choices[other] } } else { region }
+      }
+
+      dog.choose(at, choice)
+    }
+  }
+
+  prove is_applied(before, layer, guards, dog.regions)
+  prove if is_only_longer_and_keep(layer) {
+    every at in 0..before.size {
+      is_no_shorter(choice_for(dog.regions, at), choice_for(before, at))
+    }
+  } by {
+    prove every at in 0..before.size {
+      is_no_shorter(choice_for(dog.regions, at), choice_for(before, at))
+    } by {
+      is_lengthened(before, layer, guards, dog.regions, at)
+    }
+  }
 }

@@ -87,6 +87,8 @@ pub spec fn guard_named(items: [Item], key: Text) -> Guard? {
 
 // What a layer's `guard` lines declare, in order.
 pub spec fn guards_for(items: [Item], layer: Int) -> [Guard] {
+  claim if layer > layer_names(items).size { result.is_empty() }
+
   last = items.last() else return []
   earlier = items[..items.size - 1]
   if last is :guard(_, guard) and layer_names(earlier).size == layer {
@@ -109,6 +111,8 @@ pub spec fn cut_with(items: [Item], guard: Text?) -> Cut? {
 
 // A layer's last `clip` or `leave` that names this very region. The first layer is 1.
 pub spec fn order_for(items: [Item], layer: Int, key: Text) -> Order? {
+  claim if result is not none { layer <= layer_names(items).size }
+
   last = try items.last()
   earlier = items[..items.size - 1]
   if last is :choose(named, guard, source) and named == key and layer_names(earlier).size == layer {
@@ -120,6 +124,8 @@ pub spec fn order_for(items: [Item], layer: Int, key: Text) -> Order? {
 
 // A layer's last change that names this very region.
 pub spec fn change_for(items: [Item], layer: Int, key: Text) -> Change? {
+  claim if result is not none { layer <= layer_names(items).size }
+
   last = try items.last()
   earlier = items[..items.size - 1]
   if last is :change(named, change) and named == key and layer_names(earlier).size == layer {

@@ -27,6 +27,9 @@ spec fn guard_after_step(guards: [Guard], direction: Direction, from: Guard) -> 
 
 pub spec fn guard_after(guards: [Guard], direction: Direction, from: Guard, steps: Int) -> Guard? {
   decreases max(steps, 0)
+  claim if steps > 0 and result is some(moved) {
+    guards.has(moved) and is_beyond(direction, moved, from)
+  }
 
   if steps <= 0 { return from }
   guard_after_step(guards, direction, try guard_after(guards, direction, from, steps - 1))

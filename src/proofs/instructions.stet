@@ -1,4 +1,4 @@
-// Why a dog that's as written has every `protect` line of its files.
+// Why a dog that's as written has every `protect` line of its files, and no more than they say.
 part of instructions
 
 proof fn no_protect_line_is_lost(regions: [Region], files: [File]) {
@@ -62,4 +62,13 @@ proof fn lines_have_their_items(file: File, count: Int) {
   claim every index in 0..count { has_items_of_line(items_of_file(file, count), file, index) }
 
   if count > 0 { lines_have_their_items(file, count - 1) }
+}
+
+proof fn no_layer_names_undeclared(items: [Item], key: Text) {
+  require are_usable(items), not is_declared(items, key)
+  claim every layer: Int {
+    order_for(items, layer, key) is none and meaning.change_for(items, layer, key) is none
+  }
+
+  if items.size > 0 { no_layer_names_undeclared(items[..items.size - 1], key) }
 }
