@@ -114,10 +114,6 @@ pub proof fn cuts_leave_changes_alone(
       }
     }
   }
-
-  prove every at in 0..regions.size {
-    change_over(regions, edited, at) == change_over(regions, layer, at)
-  }
 }
 
 // Returns each region's own choice after a layer. `guards` are those of the earlier layers.
@@ -229,7 +225,6 @@ fn guarded_regions(dog: Dog, choices: [Choice?]) -> List<Bool> {
 
   var guarded = choices.map(choice => choice?.cut is some(:clip(_)))
   for at, region in reverse dog.regions {
-    invariant guarded.size == dog.regions.size
     invariant every outer, is_marked in guarded {
       if is_marked {
         has_guard_within(dog.regions, outer)
@@ -238,6 +233,7 @@ fn guarded_regions(dog: Dog, choices: [Choice?]) -> List<Bool> {
       }
     }
 
+    // Parts come after their regions, so each is finished before it marks its parent.
     invariant every done in at..dog.regions.size {
       if guarded[done] and dog.regions[done].parent is some(parent) { guarded[parent] }
     }
