@@ -24,3 +24,15 @@ grep -q '^Conflict: "r2000"' err
 printf 'leave r2000\n' >> protected
 "$PROGRAM" salon deep protected > out
 grep -q 'steer around r2000 (PROTECTED' out
+
+# Changes reach the bottom of the nest, and a shave-down still spares what's kept.
+printf 'longer r0: 1\nlayer Shave\nreset r0\nclip r0: short\nkeep r1000\n' > shave
+"$PROGRAM" salon deep protected shave > out
+grep -q 'r999  *3 mm .* shave:4$' out
+grep -q 'r1999  *19 mm .* salon:4, shave:1$' out
+
+# Each of the 20,000 cuts moves as far as a line can move it, and then comes back.
+awk 'BEGIN { for (i = 1; i <= 99; i++) printf "guard g%d: %d mm\n", i, 19 + i }' > guards
+printf 'longer r0: 99\nlayer Back\nshorter r0: 99\n' > moves
+"$PROGRAM" salon guards wide moves > out
+[ "$(grep -c ' 19 mm .*, moves:1, moves:3$' out)" = 20000 ]
