@@ -63,7 +63,8 @@ No card was printed.
 
 Follow each conflict's advice in the last layer, by either way, and the next run gives a card. If that
 layer already clips the area by name, the advice ends with "in place of its cut in that layer": take
-the area out of the layer's `clip` lines, and write the new cut instead.
+the area out of the layer's `clip` lines, and write the new cut instead. If the last file is also
+named earlier, editing it changes that layer too, so follow the advice in a new last file.
 
 It exits with 0 for a card, 1 for a conflict or a mistake in the instructions, 2 for a wrong command
 line or a file that can't be read as UTF-8 text, and 3 if the card couldn't be written.
@@ -78,6 +79,10 @@ line or a file that can't be read as UTF-8 text, and 3 if the card couldn't be w
 | `clip head, legs: #1` | The guard for these regions and their parts. |
 | `leave tail` | Don't clip these regions or their parts. |
 | `protect ears: 20 mm` | Never cut these regions, or any part of them, shorter than this. |
+| `reset legs, tail` | Withdraw the earlier layers' cuts here, `leave` included, so these regions inherit. |
+| `longer head, legs: 1` | Move each of the earlier layers' guards here that many steps longer. |
+| `shorter head, legs: 2` | Move each of them that many steps shorter. |
+| `keep head` | Keep the earlier layers' cuts here as they were. |
 | `layer Bella` | Starts a new layer, with a name for the card. So does a file's first instruction. |
 | `// she mats easily` | A comment, to the end of the line. |
 
@@ -90,8 +95,8 @@ or another kind of dash. Write lengths as `13 mm`, `1.5 cm`, `3/8 in` or `1 1/4 
 at the start of a line are ignored. If you join files, check that each ends with a line break.
 
 - **The most specific `clip` or `leave` wins,** whichever layer it's in. The "Chosen at" column shows
-  which line won. So a dog's `leave legs` doesn't cancel the breed's `clip paws`. A region with neither
-  isn't clipped.
+  which line won. So a dog's `leave legs` doesn't cancel the breed's `clip paws`, but `reset legs`
+  does. A region with neither isn't clipped.
 - **For the same region, the later layer wins.** Two different cuts in one layer are a mistake.
 - **Protections add up,** so no layer can lower one. A protection doesn't choose a guard: if the area
   inherits one that's too short, give it a longer one or `leave` it.
@@ -104,6 +109,63 @@ Three slips aren't noticed, so look over the card's "Layers" line and its table:
   So a remark needs `//`.
 - **A file that's cut short, but still has an instruction, is read as it is.** No closing line is
   required, so the card goes without any protections that were lost.
+
+## Changing a whole style
+
+`reset`, `longer`, `shorter` and `keep` are changes. Each covers its regions and all their parts. "The
+same, but one guard longer" is `longer dog: 1`, and this shaves Bella down, but for her head and scar:
+
+    layer Matted
+    reset dog
+    clip dog: #10
+    keep head
+    longer scar: 1
+
+With that as the last file, in `../tmp/main salon.txt poodle.txt bella.txt matted.txt`, the card is:
+
+```text
+CLIP CARD
+Layers: salon.txt, Poodle lamb cut, Bella, Matted
+
+Guard #E (1 in)
+  [ ] 1. Clip head
+  [ ] 2. Clip scar
+
+Guard #10 (1.5 mm)
+  [ ] 3. Clip dog
+           steer around head (has a PROTECTED part)
+           steer around scar (PROTECTED, at least 12 mm)
+  [ ] 4. Clip face
+
+Region        Ends at  Pass  Minimum  Chosen at
+dog           1.5 mm   3     -        matted.txt:4
+  head        1 in     1     -        poodle.txt:3
+    face      1.5 mm   4     -        poodle.txt:4
+    ears      1 in     1     20 mm    poodle.txt:3
+  body        1.5 mm   3     -        matted.txt:4
+    belly     1.5 mm   3     -        matted.txt:4
+    left hip  1.5 mm   3     -        matted.txt:4
+      scar    1 in     2     12 mm    bella.txt:5, matted.txt:6
+  legs        1.5 mm   3     -        matted.txt:4
+    paws      1.5 mm   3     -        matted.txt:4
+  tail        1.5 mm   3     -        matted.txt:4
+```
+
+- **A layer's changes all work from the cuts as the earlier layers left them,** wherever they stand in
+  the layer. Each region follows only the innermost change that covers it, and a later layer works from
+  the result. Two different changes for a region in one layer are a mistake.
+- **A layer's own `clip` and `leave` lines win** for the regions that they name, and protections all
+  stay. A guard that ends up too short is a conflict.
+- **A step goes to the next different length** among the guards that earlier layers declare, and to the
+  first declared guard of that length. So adding a guard to the salon's file can change where a step
+  goes. A line takes 1 to 99 steps, and what was uncut stays uncut.
+- **A region that `longer`, `shorter` or `keep` names takes the cut that it had as its own choice,**
+  even if it only inherited it. If it had none, the line counts as its `leave`. Parts that only
+  inherited go on inheriting.
+- **"Chosen at" gives the `clip` line and then each line that moved its guard,** and a conflict quotes
+  them all. Keeping a cut adds no line.
+- **A move is a mistake** if it names a region that the earlier layers left with no guard on any part,
+  or if it would take a choice past the last guard and its layer doesn't `clip` or `leave` that region.
 
 ## Following the card
 
@@ -120,17 +182,30 @@ plan and the facts that the card and the advice are laid out from.
 - A line is passed over only if it's blank or a comment, after any byte-order marks. Any other is
   used, or there's no card.
 - The dog has just the regions that the lines declare, each inside the one that they say. A region
-  has all of its `protect` lines and no others, and the last `clip` or `leave` that names it.
+  has all of its `protect` lines and no others. Each layer has just the guards that it declares, and
+  its last cut and its last change for each region.
 - The files are refused exactly when a line doesn't parse, uses a name that no earlier line declares,
   changes a declaration, leaves a second region standing alone or contradicts its own layer, or when
-  a file has no instructions or there are no regions.
+  a file has no instructions, there are no regions or a move is a mistake.
 - Each `layer` line starts a layer, and so does each file's first instruction.
+
+**From the layers to each region's choice**
+- The layers are applied in order. A layer's own cut replaces a region's choice. Any other region
+  follows its innermost change, as "Changing a whole style" says, or keeps its choice if it has none.
+  Nothing else about a region is altered, so its protections stay.
+- A moved guard is the right number of steps along the earlier layers' guards, and records the lines
+  that moved it, in order. A layer is refused exactly when one of its moves is a mistake.
+- A layer of only `longer` and `keep` lines leaves no region shorter than it was, and clips none that
+  was uncut.
+- Adding a cut to a layer, or replacing one, alters no other region's own choice after that layer, and
+  makes none of that layer's moves a mistake.
 
 **From the dog to the plan**
 - A region's own choice beats an inherited one, and otherwise it takes its parent's.
 - No pass touches a protected area, or a part of one, with a guard shorter than its minimum.
 - The plan is refused exactly when some region's guard is shorter than a minimum that covers it. The
-  refusal lists every such case and no other, with the line that chose the guard and the `protect` line.
+  refusal lists every such case and no other, with the lines that chose and moved the guard, and the
+  `protect` line.
 - Each region that has a guard gets a pass with it, and any other guard that touches it is longer. No
   pass touches a region that has no guard.
 - No two passes start at the same region, and none starts directly inside a region with its guard.
@@ -152,24 +227,26 @@ plan and the facts that the card and the advice are laid out from.
 - These are worked out rightly for each region: the choice that applies, the highest minimum that
   covers it, and whether it has a protected part at any depth.
 
-src/meaning.stet says what the lines mean, for the first group. It's worth reading beside the rules in
+src/meaning.stet says what the lines mean, for the first group. The spec functions in src/layers.stet,
+src/changes.stet and src/moves.stet do that for the second. They're worth reading beside the rules in
 NOTES.md, since a proof is only as right as that description.
 
 ## What's only tested
 
-- **What one line says:** its keyword, its names and its length, and which names count as the same.
-  The proofs take the parser's word for those. Turning a fraction into nanometers is proved exact,
-  but reading its digits, adding its whole part and the size of each unit aren't.
+- **What one line says:** its keyword, its names, its length or its steps, and which names count as the
+  same. The proofs take the parser's word for those. Turning a fraction into nanometers is proved
+  exact, but reading its digits, adding its whole part and the size of each unit aren't.
 - **The card's text:** that it shows each pass and each area to steer around under the right guard,
-  the PROTECTED warnings, and the table, including its pass numbers.
+  the PROTECTED warnings, and the table, including its pass numbers and its "Chosen at" column.
 - **The messages:** that each line or file that can't be used is reported, that the advice is
   printed as it was worked out, that it leaves out repeats, and when it says to replace a cut.
-  Also that files which are edited as it says then give a card.
+  Also that files which are edited as it says then give a card, and which lines and regions are
+  reported when moves are mistakes.
 
-Three tests run the program on generated regions, files, layers and mistakes, against a separate model
-of the rules. They groom a model dog by following the printed card, and check each line of the card
-and each conflict's wording. A fourth follows the printed advice and expects a card, and a fifth checks
-that byte-order marks before lines change nothing.
+Five tests run the program on generated regions, files, layers, changes and mistakes, against a
+separate model of the rules. They groom a model dog by following the printed card, and check each line
+of the card and each conflict's wording. Two more follow the printed advice and expect a card, and
+another checks that byte-order marks before lines change nothing.
 
 Some indexes and sums are checked at run time, and not proved. If one failed, the program would stop
 with exit code 101 before it printed a card.
@@ -178,3 +255,7 @@ Planning time grows with the square of the number of regions: about a second for
 each have a pass, and 25 seconds for 100,000. Memory grows that way too if nested protections are all
 broken: about 730 MB for 2,000 regions that are each inside the last. The conflicts' text does too if
 one `clip` line names many protected regions, since each quotes that line: 26 MB for 2,000.
+
+Each layer that has changes goes over every region, and copies the lines that have moved its guard. So
+1,000 layers of `keep` on 20,000 regions take about 7 seconds. Moving all those regions' guards in each
+of 100 layers takes about 25 seconds and 650 MB.

@@ -10,4 +10,5 @@ cp "$project"/examples/*.txt .
 code=0
 "$PROGRAM" salon.txt poodle.txt bella.txt summer.txt 2>> out || code=$?
 [ "$code" = 1 ]
+"$PROGRAM" salon.txt poodle.txt bella.txt matted.txt >> out
 diff expected out
