@@ -1,5 +1,9 @@
 # Notes
 
+## Open question
+- Should a protected area get a longer stand-in when the nearest guard is too short for it? The ticket
+  for `missing` says to take the nearest, and doesn't mention protections. So today that's a conflict.
+
 ## Rules that must always hold
 1. No pass on a card cuts a protected area, or any part of it, shorter than its minimum. That
    includes a pass over a region that contains it.
@@ -21,6 +25,9 @@
 11. A layer's changes (`reset`, `longer`, `shorter` and `keep`) work from the cuts as the earlier
     layers left them, wherever they stand in the layer. Each region follows only the innermost change
     that covers it. They never alter or contradict their own layer's `clip` and `leave` lines.
+12. No card has a pass with a missing guard.
+13. A `missing` line alters only the regions that would end with its guard. Any other keeps its guard,
+    and one that's uncut stays uncut.
 
 ## Other rules
 - Every line that can't be used and every empty file is reported in one run, in order. Missing regions
@@ -52,3 +59,11 @@
 - That mistake, and a move past the last guard, are looked for once there are no others, and only up to
   the first layer that has any. Its lines are reported in order, once each: for a region with no guard
   if there is one, and then for the first declared region, which is spelled as it was declared.
+- A stand-in counts as the guard chosen, in rules 1 to 4 too. So only its length can conflict, and not
+  the missing guard's. Such a conflict quotes the `missing` line after any lines that moved the guard.
+- If any guard is missing, the conflicts end with one more line of advice: to choose guards that aren't
+  missing, and to declare a new one only if none of those is long enough. Rule 9 needs both, since a
+  missing guard's stand-in may be too short, and a new guard may become another area's stand-in.
+- All that follows `missing` is one guard's name, commas included. A colon there is a wrong form.
+- Declaring a missing guard again doesn't bring it back.
+- "Every guard is missing" is looked for after the moves' mistakes, and before conflicts.
