@@ -9,12 +9,13 @@ pub fn Source.place(self) -> Text { "{@file}:{@line_number}" }
 pub data Guard { name: Text, length: Length }
 pub type Cut = clip(Guard) | leave
 
-// A change that keeps or moves a cut leaves its layer and its source as they were.
+// Keeping a cut, moving it or giving it a stand-in leaves its layer and its source as they were.
 pub data Choice {
   cut: Cut,
   layer: Int,
   source: Source,
-  moved_by: List<Source> = [],  // the `longer` and `shorter` lines that led to this guard, in order
+  // the `longer`, `shorter` and `missing` lines that led to this guard
+  moved_by: List<Source> = [],
 }
 
 // A protection covers its region and everything inside it.
