@@ -8,9 +8,10 @@ import ./length { Length }
 import ./meaning {
   Item, are_as_written, are_layers_as_written, are_usable, guard_named, has_regions, is_as_written,
   is_declared, items_of, items_of_file, items_of_statement, key_if_any, key_of, may_follow,
-  order_for, protections_for,
+  missing_lines, order_for, protections_for,
 }
 import ./notation { Mistake, Statement }
+import ./stand_ins { Missing, NoGuardLeft }
 
 pub data File { name: Text, text: Text }
 pub data Instructions { dog: Dog, layer_names: List<Text> }
@@ -28,11 +29,13 @@ type Reader {
   guards: Map<Text, (Guard, Source)> = Map(),
   layers: List<Layer> = [],
   layer_names: List<Text> = [],
+  missing: List<Missing> = [],
   used: ProofOnly<List<Item>> = proof_only([]),  // the items that weren't refused
 }
   // Every field holds just what those items give it.
   claim are_usable(@used)
   claim @layer_names == meaning.layer_names(@used)
+  claim @missing == missing_lines(@used)
   claim every key: Text { @guards.has(key) == (guard_named(@used, key) is not none) }
   claim every key, known in @guards { guard_named(@used, key) == known.0 }
 
@@ -75,10 +78,14 @@ spec fn is_protected(regions: [Region], key: Text, minimum: Length) -> Bool {
 
 // Each file starts a layer, and so does each `layer` line. If any line can't be used, or any file
 // has no instructions, this fails with every such line and file. Only if none does are the
-// changes tried.
+// changes tried, and then the stand-ins for missing guards.
 pub fn read(files: [File]) -> Instructions {
   spec items = items_of(files)
-  claim succeeds == (are_usable(items) and has_regions(items) and layers.apply never failed)
+  claim succeeds
+    == (are_usable(items)
+      and has_regions(items)
+      and layers.apply never failed
+      and stand_ins.apply never failed)
   claim if succeeds {
     are_as_written(result.dog.regions, items) and result.layer_names == meaning.layer_names(items)
   }
@@ -90,8 +97,15 @@ pub fn read(files: [File]) -> Instructions {
       and are_layers_as_written(dog.regions, given, items)
   }
 
+  // That dog then gets its stand-ins, from every layer's guards and `missing` lines.
+  claim before stand_ins.apply(dog, guards, missing) {
+    missing == missing_lines(items) and any layers.apply(_, given) returned layered {
+      dog == layered and guards == layers.guards_of(given)
+    }
+  }
+
   claim if succeeds {
-    any layers.apply(_, _) returned dog { dog == result.dog }
+    any stand_ins.apply(_, _, _) returned dog { dog == result.dog }
   }
 
   // No protection is lost, whatever comes before or after it.
@@ -155,8 +169,15 @@ pub fn read(files: [File]) -> Instructions {
   if not problems.is_empty() { fail Unusable { problems } }
   if reader.dog.regions.is_empty() { fail NoRegions {} }
 
-  dog = layers.apply(reader.dog, reader.layers) catch Misfits(misfits) {
+  layered = layers.apply(reader.dog, reader.layers) catch Misfits(misfits) {
     fail Unusable { problems: misfits.by_line.map(problem_with) }
+  }
+
+  guards = reader.layers.flat_map(layer => layer.guards)
+  dog = stand_ins.apply(layered, guards, reader.missing) catch NoGuardLeft(lack) {
+    fail Unusable {
+      problems: [Problem { message: "every guard is missing", source: lack.last_line }],
+    }
   }
 
   proof no_protect_line_is_lost(dog.regions, files)
@@ -207,6 +228,7 @@ fn Reader.apply(edit self, statement: Statement, source: Source) {
 
       @change(name, Change { action, source })
     }
+    :missing(guard) => @mark_missing(guard, source)
   }
 }
 
@@ -317,6 +339,15 @@ fn Reader.change(edit self, name: Text, change: Change) {
     }
   }
 
+  @used = proof_only(@used + [item])
+}
+
+fn Reader.mark_missing(edit self, name: Text, source: Source) {
+  spec item = Item.missing(key_of(name), source)
+  claim is_step(old @used, item, succeeds, @used)
+
+  _ = @find_guard(name, source)
+  @missing.push(Missing { key: notation.name_key(name), source })
   @used = proof_only(@used + [item])
 }
 

@@ -38,7 +38,7 @@ pub fn Layer.change(edit self, at: Size, change: Change) {
   @changes[at] = change
 }
 
-spec fn guards_of(layers: [Layer]) -> [Guard] { layers.flat_map(layer => layer.guards) }
+pub spec fn guards_of(layers: [Layer]) -> [Guard] { layers.flat_map(layer => layer.guards) }
 
 // Whether a layer turns the regions' choices into those of `after`, and leaves the rest alone.
 spec fn is_applied(before: [Region], layer: Layer, guards: [Guard], after: [Region]) -> Bool {

@@ -28,6 +28,7 @@ const exit_output_lost: u8 = 3
 //   clip dog, legs: #4         choose a guard
 //   leave tail                 don't clip it
 //   protect tail: 1 1/2 in     never cut it shorter than this
+//   missing #4                 use the nearest guard in its place
 //   layer Summer cut           start a new layer, with a name
 //
 // These lines change the cuts from earlier layers, in regions and all their parts:

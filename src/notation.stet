@@ -12,6 +12,7 @@ pub type Statement =
   | leave(regions: List<Text>)
   | protect(regions: List<Text>, minimum: Length)
   | change(regions: List<Text>, action: Action)
+  | missing(guard: Text)
 
 // What's wrong with a line, in words for the groomer.
 pub data Mistake { message: Text }
@@ -27,6 +28,7 @@ table Keyword | form: Str {
   longer      | "longer REGION, REGION: STEPS"
   shorter     | "shorter REGION, REGION: STEPS"
   keep        | "keep REGION, REGION"
+  missing     | "missing GUARD"
 }
 
 // Returns none for a line that's blank or only a comment.
@@ -126,6 +128,7 @@ fn parse_rest(keyword: Keyword, words: [Str]) -> Statement? {
     :longer => parse_move(rest, :longer)
     :shorter => parse_move(rest, :shorter)
     :keep => :change(try parse_names(rest), :keep)
+    :missing => if rest.has(':') { none } else { :missing(rest) }
   }
 }
 

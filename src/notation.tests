@@ -13,6 +13,7 @@ test "each kind of line" {
   expect parse("shorter dog: 99")
     == :change(["dog"], :move(Move { direction: :shorter, steps: 99 }))
   expect parse("keep head") == :change(["head"], :keep)
+  expect parse("missing 1/2 in comb, blue") == :missing("1/2 in comb, blue")
 }
 
 test "spacing, comments and a keyword's case don't matter" {
@@ -30,6 +31,9 @@ test "a line in the wrong form is shown the right one" {
   expect parse("leave tail: 5 mm") fails Mistake { message: "expected \"leave REGION, REGION\"" }
   expect parse("reset tail: 1") fails Mistake { message: "expected \"reset REGION, REGION\"" }
   expect parse("keep") fails Mistake { message: "expected \"keep REGION, REGION\"" }
+  expect parse(each("missing", "missing // #4", "missing #4: 6 mm", "missing :")) fails Mistake {
+    message: "expected \"missing GUARD\"",
+  }
 }
 
 test "steps are a whole number from 1 to 99" {
@@ -44,7 +48,7 @@ test "steps are a whole number from 1 to 99" {
 
 test "a misspelled keyword or length is a mistake" {
   expect parse(each("protcet ears: 25 mm", "# ears")) fails Mistake {
-    message: "a line starts with one of: layer, guard, region, clip, leave, protect, reset, longer, shorter, keep",
+    message: "a line starts with one of: layer, guard, region, clip, leave, protect, reset, longer, shorter, keep, missing",
   }
 
   expect parse("protect ears: 25") fails Mistake { message: LengthError.malformed.message }

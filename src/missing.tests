@@ -1,0 +1,291 @@
+// These tests run the real main on instructions that have `missing` lines.
+import server/scenarios { CommandResult, run_command }
+import ./main
+
+const salon = """
+  guard #E: 1 in
+  guard #0: 5/8 in
+  guard #1: 1/2 in
+  guard #2: 3/8 in
+  guard #10: 1.5 mm
+  region dog
+  region head, legs, tail in dog
+  region paws in legs
+
+  """
+
+// Runs the program on these files, each with its name, and expects just this result.
+fn check(files: [(Text, Text)], expected: CommandResult) {
+  scenarios.run(main.main, autostart: false, () => {
+    for (name, text) in files { scenarios.write_file("./{name}", text) }
+    expect run_command(files.map(file => file.0).join(" ")) == expected
+  })
+}
+
+fn refusal(message: Str) -> CommandResult {
+  CommandResult { exit_code: 1, stderr: "{message}\n\nNo card was printed.\n" }
+}
+
+test "a stand-in shares its heading and its passes with the regions that had it" with scenarios {
+  full_salon = """
+    guard #E: 1 in
+    guard #A: 3/4 in
+    guard #0: 5/8 in
+    guard #1: 1/2 in
+    guard #2: 3/8 in
+    guard #4: 1/4 in
+    guard #7F: 3.2 mm
+    guard #10: 1.5 mm
+    guard #30: 0.5 mm
+    region dog
+    region head, neck, body, legs, tail in dog
+    region topknot, muzzle, cheeks, ears, eye corners in head
+    region chest, back, belly, sanitary in body
+    region left front, right front, left rear, right rear in legs
+    region left front paw in left front
+    region right front paw in right front
+    region left rear paw in left rear
+    region right rear paw in right rear
+    """
+  teddy = """
+    layer Doodle teddy
+    clip dog: #1
+    clip legs: #E
+    clip head: #A
+    clip topknot: #E
+    clip cheeks, chest: #0
+    clip left front paw, right front paw, left rear paw, right rear paw: #A
+    clip belly: #2
+    clip sanitary, eye corners: #10
+    leave tail, ears, muzzle
+    protect ears: 1/2 in
+    """
+  files: List<(Text, Text)> = [
+    ("salon.txt", full_salon),
+    ("teddy.txt", teddy),
+    ("today.txt", "layer Today\nmissing #A\n"),
+  ]
+  expected = """
+    CLIP CARD
+    Layers: salon.txt, Doodle teddy, Today
+
+    Guard #E (1 in)
+      [ ] 1. Clip legs
+      [ ] 2. Clip topknot
+
+    Guard #0 (5/8 in)
+      [ ] 3. Clip head
+               steer around topknot
+               steer around muzzle
+               steer around ears (PROTECTED, at least 1/2 in)
+      [ ] 4. Clip chest
+      [ ] 5. Clip left front paw
+      [ ] 6. Clip right front paw
+      [ ] 7. Clip left rear paw
+      [ ] 8. Clip right rear paw
+
+    Guard #1 (1/2 in)
+      [ ] 9. Clip dog
+               steer around head (has a PROTECTED part)
+               steer around legs
+               steer around tail
+               steer around chest
+
+    Guard #2 (3/8 in)
+      [ ] 10. Clip belly
+
+    Guard #10 (1.5 mm)
+      [ ] 11. Clip eye corners
+      [ ] 12. Clip sanitary
+
+    Region                 Ends at  Pass  Minimum  Chosen at
+    dog                    1/2 in   9     -        teddy.txt:2
+      head                 5/8 in   3     -        teddy.txt:4, today.txt:2
+        topknot            1 in     2     -        teddy.txt:5
+        muzzle             uncut    -     -        teddy.txt:10
+        cheeks             5/8 in   3     -        teddy.txt:6
+        ears               uncut    -     1/2 in   teddy.txt:10
+        eye corners        1.5 mm   11    -        teddy.txt:9
+      neck                 1/2 in   9     -        teddy.txt:2
+      body                 1/2 in   9     -        teddy.txt:2
+        chest              5/8 in   4     -        teddy.txt:6
+        back               1/2 in   9     -        teddy.txt:2
+        belly              3/8 in   10    -        teddy.txt:8
+        sanitary           1.5 mm   12    -        teddy.txt:9
+      legs                 1 in     1     -        teddy.txt:3
+        left front         1 in     1     -        teddy.txt:3
+          left front paw   5/8 in   5     -        teddy.txt:7, today.txt:2
+        right front        1 in     1     -        teddy.txt:3
+          right front paw  5/8 in   6     -        teddy.txt:7, today.txt:2
+        left rear          1 in     1     -        teddy.txt:3
+          left rear paw    5/8 in   7     -        teddy.txt:7, today.txt:2
+        right rear         1 in     1     -        teddy.txt:3
+          right rear paw   5/8 in   8     -        teddy.txt:7, today.txt:2
+      tail                 uncut    -     -        teddy.txt:10
+
+    """
+  check(files, CommandResult { stdout: expected })
+}
+
+test "of two guards that are equally near, the longer stands in" with scenarios {
+  files: List<(Text, Text)> = [
+    ("salon.txt", salon),
+    ("max.txt", "missing #1\nclip dog: #1\nclip head: #E\nclip paws: #2\nleave tail\n"),
+  ]
+  expected = """
+    CLIP CARD
+    Layers: salon.txt, max.txt
+
+    Guard #E (1 in)
+      [ ] 1. Clip head
+
+    Guard #0 (5/8 in)
+      [ ] 2. Clip dog
+               steer around head
+               steer around tail
+
+    Guard #2 (3/8 in)
+      [ ] 3. Clip paws
+
+    Region    Ends at  Pass  Minimum  Chosen at
+    dog       5/8 in   2     -        max.txt:2, max.txt:1
+      head    1 in     1     -        max.txt:3
+      legs    5/8 in   2     -        max.txt:2, max.txt:1
+        paws  3/8 in   3     -        max.txt:4
+      tail    uncut    -     -        max.txt:5
+
+    """
+  check(files, CommandResult { stdout: expected })
+}
+
+test "a missing line holds in any layer, and the later of two for a guard is shown" with scenarios {
+  files: List<(Text, Text)> = [
+    ("salon.txt", salon + "missing #e\n"),
+    ("max.txt", "clip dog: #2\nclip head: #E\nclip legs: #0\n"),
+    ("today.txt", "MISSING #0 // cracked\nmissing #E\n"),
+  ]
+  expected = """
+    CLIP CARD
+    Layers: salon.txt, max.txt, today.txt
+
+    Guard #1 (1/2 in)
+      [ ] 1. Clip head
+      [ ] 2. Clip legs
+
+    Guard #2 (3/8 in)
+      [ ] 3. Clip dog
+               steer around head
+               steer around legs
+
+    Region    Ends at  Pass  Minimum  Chosen at
+    dog       3/8 in   3     -        max.txt:1
+      head    1/2 in   1     -        max.txt:2, today.txt:2
+      legs    1/2 in   2     -        max.txt:3, today.txt:1
+        paws  1/2 in   2     -        max.txt:3, today.txt:1
+      tail    3/8 in   3     -        max.txt:1
+
+    """
+  check(files, CommandResult { stdout: expected })
+}
+
+test "the stand-in may come from a later layer, and is the first declared of its length"
+    with scenarios {
+  files: List<(Text, Text)> = [
+    ("salon.txt", salon),
+    ("max.txt", "clip dog: #1\nclip paws: #10\nmissing #1\n"),
+    ("spare.txt", "guard red comb: 12.7 mm\nguard blue comb: 1/2 in\n"),
+  ]
+  expected = """
+    CLIP CARD
+    Layers: salon.txt, max.txt, spare.txt
+
+    Guard red comb (12.7 mm)
+      [ ] 1. Clip dog
+
+    Guard #10 (1.5 mm)
+      [ ] 2. Clip paws
+
+    Region    Ends at  Pass  Minimum  Chosen at
+    dog       12.7 mm  1     -        max.txt:1, max.txt:3
+      head    12.7 mm  1     -        max.txt:1, max.txt:3
+      legs    12.7 mm  1     -        max.txt:1, max.txt:3
+        paws  1.5 mm   2     -        max.txt:2
+      tail    12.7 mm  1     -        max.txt:1, max.txt:3
+
+    """
+  check(files, CommandResult { stdout: expected })
+}
+
+test "steps are taken as if nothing were missing" with scenarios {
+  files: List<(Text, Text)> = [
+    ("salon.txt", salon),
+    ("max.txt", "clip dog: #2\nclip legs: #1\nclip paws: #10\nleave tail\n"),
+    ("winter.txt", "missing #1\nlonger dog: 1\nkeep paws\n"),
+  ]
+  expected = """
+    CLIP CARD
+    Layers: salon.txt, max.txt, winter.txt
+
+    Guard #0 (5/8 in)
+      [ ] 1. Clip dog
+               steer around tail
+
+    Guard #10 (1.5 mm)
+      [ ] 2. Clip paws
+
+    Region    Ends at  Pass  Minimum  Chosen at
+    dog       5/8 in   1     -        max.txt:1, winter.txt:2, winter.txt:1
+      head    5/8 in   1     -        max.txt:1, winter.txt:2, winter.txt:1
+      legs    5/8 in   1     -        max.txt:2, winter.txt:2
+        paws  1.5 mm   2     -        max.txt:3
+      tail    uncut    -     -        max.txt:4
+
+    """
+  check(files, CommandResult { stdout: expected })
+}
+
+test "every guard may be missing if nothing is clipped" with scenarios {
+  files: List<(Text, Text)> = [
+    ("salon.txt", "guard #1: 1/2 in\nregion dog\nregion tail in dog\nclip dog: #1\n"),
+    ("today.txt", "missing #1\nleave dog\n"),
+  ]
+  expected = """
+    CLIP CARD
+    Layers: salon.txt, today.txt
+
+    Nothing to clip.
+
+    Region  Ends at  Pass  Minimum  Chosen at
+    dog     uncut    -     -        today.txt:2
+      tail  uncut    -     -        today.txt:2
+
+    """
+  check(files, CommandResult { stdout: expected })
+}
+
+test "a region that needs a stand-in when no guard is left is a mistake" with scenarios {
+  files: List<(Text, Text)> = [
+    ("salon.txt", "guard #1: 1/2 in\nguard #10: 1.5 mm\nregion dog\nclip dog: #1\n"),
+    ("today.txt", "missing #1\nmissing #10\n"),
+  ]
+  expected = """
+    Mistake: every guard is missing
+      today.txt:2: missing #10
+    """
+  check(files, refusal(expected))
+}
+
+test "a missing line names one guard that an earlier line declares" with scenarios {
+  files: List<(Text, Text)> = [
+    ("salon.txt", salon),
+    ("today.txt", "clip dog: #1\nmissing\nmissing #4\nguard #4: 1/4 in\n"),
+  ]
+  expected = """
+    Mistake: expected "missing GUARD"
+      today.txt:2: missing
+
+    Mistake: no earlier line declares a guard "#4"
+      today.txt:3: missing #4
+    """
+  check(files, refusal(expected))
+}
