@@ -14,7 +14,7 @@ import ./notation { Mistake, Statement }
 import ./stand_ins { Missing, NoGuardLeft }
 
 pub data File { name: Text, text: Text }
-pub data Instructions { dog: Dog, layer_names: List<Text> }
+pub data Instructions { dog: Dog, layer_names: List<Text>, has_missing_guards: Bool }
 
 // A line that can't be used, and the earlier line that it disagrees with, if there is one. An
 // empty file has no line to point to.
@@ -181,7 +181,11 @@ pub fn read(files: [File]) -> Instructions {
   }
 
   proof no_protect_line_is_lost(dog.regions, files)
-  Instructions { dog, layer_names: reader.layer_names }
+  Instructions {
+    dog,
+    layer_names: reader.layer_names,
+    has_missing_guards: not reader.missing.is_empty(),
+  }
 }
 
 fn problem_with(misfit: Misfit) -> Problem {

@@ -132,7 +132,7 @@ fn print_card(files: [File]) -> u8 {
 
   plan = passes.plan(read.dog) catch Refused(refused) {
     given = advice.give(read.dog, read.layer_names.size, refused.conflicts)
-    return refuse(messages.for_conflicts(read.dog, given))
+    return refuse(messages.for_conflicts(read, given))
   }
 
   io.write_stdout(card.render(read, plan)) catch e {

@@ -2,8 +2,8 @@
 import printf
 import ./advice { Advice }
 import ./conflicts { Conflict }
-import ./dog { Dog, Source }
-import ./instructions { Problem }
+import ./dog { Source }
+import ./instructions { Instructions, Problem }
 
 const no_card = "No card was printed."
 
@@ -23,11 +23,11 @@ pub fn for_problems(problems: [Problem]) -> Text {
   "{text}{no_card}"
 }
 
-pub fn for_conflicts(dog: Dog, given: [Advice]) -> Text {
+pub fn for_conflicts(instructions: Instructions, given: [Advice]) -> Text {
   var text = ""
   for advice in given {
     Conflict { area, guard, chosen_at, moved_by, protection } = advice.conflict
-    name = dog.regions[area].name
+    name = instructions.dog.regions[area].name
     text.add("Conflict: \"{name}\" must keep at least {protection.minimum.written}, ")
     text.add("but guard {guard.name} leaves {guard.length.written}\n")
     text.add(quote(chosen_at) + moved_by.map(quote).join("") + quote(protection.source))
@@ -35,6 +35,13 @@ pub fn for_conflicts(dog: Dog, given: [Advice]) -> Text {
     text.add("or write \"leave {name}\"")
     if advice.replaces_cut { text.add(", in place of its cut in that layer") }
     text.add(".\n\n")
+  }
+
+  // A missing guard that's long enough may have a stand-in that isn't. And a new guard may become
+  // another area's stand-in, which is only sure to be harmless if it's the longest at hand.
+  if instructions.has_missing_guards {
+    text.add("Choose guards that aren't missing, ")
+    text.add("and declare a new one only if none of those is long enough.\n\n")
   }
 
   "{text}{no_card}"

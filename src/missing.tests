@@ -289,3 +289,73 @@ test "a missing line names one guard that an earlier line declares" with scenari
     """
   check(files, refusal(expected))
 }
+
+// Runs the program on the salon's file and one other.
+fn visit(notes: Str) -> CommandResult {
+  scenarios.write_file("salon.txt", salon)
+  scenarios.write_file("max.txt", notes)
+  run_command("salon.txt max.txt")
+}
+
+const caution =
+  "Choose guards that aren't missing, and declare a new one only if none of those is long enough."
+
+test "a stand-in that's too short is a conflict, which quotes the missing line" with scenarios {
+  notes = "missing #E\nclip legs: #0\nprotect paws: 1 in\nlayer Winter\nlonger legs: 1\n"
+  expected = """
+    Conflict: "paws" must keep at least 1 in, but guard #0 leaves 5/8 in
+      max.txt:2: clip legs: #0
+      max.txt:5: longer legs: 1
+      max.txt:1: missing #E
+      max.txt:3: protect paws: 1 in
+      Give "paws" a guard of 1 in or more, or write "leave paws".
+
+    {caution}
+    """
+  check([("salon.txt", salon), ("max.txt", notes)], refusal(expected))
+}
+
+test "a missing guard that's too short is no conflict if its stand-in is long enough"
+    with scenarios {
+  scenarios.run(main.main, autostart: false, () => {
+    notes = "clip dog: #1\nprotect tail: 5/8 in\n"
+    expect visit(notes).stderr.starts_with(`Conflict: "tail"`)
+    expect visit(notes + "missing #1\n").stdout.contains("Guard #0 (5/8 in)\n  [ ] 1. Clip dog\n")
+  })
+}
+
+test "the advice warns against the guards that would bring another conflict" with scenarios {
+  // The head's stand-in is #2, which is too short. That of the legs is #E, which is long enough.
+  notes = """
+    guard #A: 3/4 in
+    missing #A
+    missing #0
+    missing #1
+    clip head: #1
+    clip legs: #A
+    protect head: 1/2 in
+    protect legs: 3/4 in
+    layer Mended
+
+    """
+  scenarios.run(main.main, autostart: false, () => {
+    expect visit(notes).stderr
+      .ends_with(`"leave head".` + "\n\n{caution}\n\nNo card was printed.\n")
+    expect visit(notes + "clip head: #0").stderr.starts_with(`Conflict: "head"`)
+    expect visit(notes + "guard new: 15 mm\nclip head: new").stderr.starts_with(`Conflict: "legs"`)
+    expect visit(notes + each("clip head: #E", "leave head")).exit_code == 0
+  })
+}
+
+test "that every guard is missing comes after other mistakes, and before conflicts" with scenarios {
+  notes = "guard #1: 1/2 in\nmissing #1\nregion dog\nclip dog: #1\nprotect dog: 1 in\nmissing #1\n"
+  (more, expected) = each(
+    ("", "Mistake: every guard is missing\n  rex:6: missing #1"),
+    ("leave fins", "Mistake: no earlier line declares a region \"fins\"\n  rex:7: leave fins"),
+    (
+      "layer Winter\nlonger dog: 1",
+      "Mistake: \"dog\" has guard #1, and no earlier layer declares one that's 1 longer\n  rex:8: longer dog: 1",
+    ),
+  )
+  check([("rex", notes + more)], refusal(expected))
+}
