@@ -2,7 +2,9 @@
 // for. The model calls nothing of the program's but main.
 import server/scenarios { CommandResult, run_command }
 import ./main
-import ./notes { Area, Clash, Comb, Fault, Line, Notes, Order, Pick, Picks, Risk, Step, Verb }
+import ./notes {
+  Area, Clash, Comb, Fault, Line, Minimum, Notes, Order, Pick, Picks, Risk, Step, Verb,
+}
 
 const full_coat = 1000
 
@@ -50,7 +52,7 @@ fn read_strokes(said: Notes, lines: [Str]) -> List<Stroke> {
 
 // A pass is listed once, and steers around only the parts in its way that it mustn't touch.
 fn check_stroke(said: Notes, strokes: [Stroke], stroke: Stroke) {
-  expect said.comb_for(stroke.area) == stroke.comb
+  expect said.comb_for(stroke.area) == stroke.comb and said.at_hand().has(stroke.comb)
   expect strokes.count(other => other.comb == stroke.comb and other.area == stroke.area) == 1
   for avoided in stroke.avoided {
     area = avoided.area
@@ -130,6 +132,9 @@ fn explained(said: Notes, clash: Clash) -> Text {
     + if is_cut_in_last_layer { ", in place of its cut in that layer." } else { "." }
 }
 
+const caution =
+  "Choose guards that aren't missing, and declare a new one only if none of those is long enough."
+
 // Two lines that conflict are shown once for each area that has that choice as its own, and for
 // each other area unless they also conflict in a region around it.
 fn check_conflicts(said: Notes, clashes: [Clash], message: Str) {
@@ -142,7 +147,9 @@ fn check_conflicts(said: Notes, clashes: [Clash], message: Str) {
           and other.limit.line == clash.limit.line
       )
   )
-  expected = Set.of(shown.map(clash => explained(said, clash))).keys() + ["No card was printed.\n"]
+  var expected =
+    Set.of(shown.map(clash => explained(said, clash))).keys() + ["No card was printed.\n"]
+  if not said.losses.is_empty() { expected.push(caution) }
   expect message.split_text("\n\n").map(part => copy part).sorted() == expected.sorted()
 }
 
@@ -173,19 +180,22 @@ fn run_on(files: [List<Text>]) -> CommandResult {
 fn groom(said: Notes) {
   scenarios.run(main.main, autostart: false, () => {
     result = run_on(said.files)
-    clashes = said.clashes()
     if not said.mistakes.is_empty() {
       expect result.exit_code == 1 and result.stdout == ""
       check_mistakes(said.mistakes, result.stderr)
     } else if not said.snags.is_empty() {
       expected = said.snags.map(snag => "Mistake: {snag.message}\n{quoted(snag.line)}\n").join("")
       expect result == CommandResult { exit_code: 1, stderr: "{expected}No card was printed.\n" }
-    } else if clashes.is_empty() {
+    } else if said.lacks_stand_in() {
+      last = said.losses[said.losses.size - 1].line
+      expected = "Mistake: every guard is missing\n{quoted(last)}\nNo card was printed.\n"
+      expect result == CommandResult { exit_code: 1, stderr: expected }
+    } else if said.clashes().is_empty() {
       expect result.exit_code == 0 and result.stderr == ""
       check_card(said, result.stdout)
     } else {
       expect result.exit_code == 1 and result.stdout == ""
-      check_conflicts(said, clashes, result.stderr)
+      check_conflicts(said, said.clashes(), result.stderr)
     }
   })
 }
@@ -242,6 +252,33 @@ test "exactly the moves that can't be made are reported" (
   groom(said)
 }
 
+// Either the few combs that are listed go missing, or all the others do.
+type Few = List<Comb> where it.size <= 3
+data Shortage { combs: Few, is_all_but: Bool }
+
+fn Shortage.lost(self) -> List<Comb> {
+  if @is_all_but { Comb.all.filter(comb => not @combs.has(comb)) } else { @combs }
+}
+
+// Every comb is declared and used, so that each can go missing and each can stand in.
+fn steps_using_every_comb() -> List<Step> {
+  List.filled_by(Comb.all.size, at => Step.clip([Pick(at)], Comb.all[at]))
+}
+
+test "missing guards give the right coat, the right conflicts or a mistake" (
+  shape: Shape,
+  visits: Visits,
+  shortage: Shortage,
+  protected: Picks?,
+) with scenarios {
+  var steps = visit_steps(visits)
+  if each(false, true) { steps.append(steps_using_every_comb()) }
+  if protected is some(picks) { steps.push(:protect(picks, :exact)) }
+  var said = notes.write(shape, steps)
+  for comb in shortage.lost() { said.lose(comb) }
+  groom(said)
+}
+
 // Each of `marked` picks a line to put a mark before, so a line may get several.
 test "byte-order marks before lines change nothing" (risks: List<Risk>, marked: List<u8>)
     with scenarios {
@@ -277,8 +314,9 @@ fn remove_cut(edit lines: List<Text>, name: Str) {
   }
 }
 
-// Edits the last file as a groomer would who knows only what the message says.
-fn follow_advice(edit lines: List<Text>, message: Str, ways: Ways) {
+// Edits the last file as a groomer would who knows only what the message says, and the combs at
+// hand.
+fn follow_advice(edit lines: List<Text>, message: Str, ways: Ways, at_hand: [Comb]) {
   var settled = Set<Text>()
   for line in message.lines() {
     ["  Give ", name, advice, _, ending] = line.split('"').list() else continue
@@ -288,8 +326,18 @@ fn follow_advice(edit lines: List<Text>, message: Str, ways: Ways) {
     way = ways[(settled.size - 1) % ways.size]
     if way == :leave {
       lines.push("leave {name}")
+      continue
+    }
+
+    (advised, _) = advice.trim_prefix(" a guard of ").cut_text(" or more")
+    minimum =
+      Minimum.all.first_where(known => known.written == advised) else panic("an unknown length")
+    long_enough =
+      at_hand.filter(comb => comb.tenths >= minimum.tenths).sorted_by(comb => comb.tenths)
+    if message.contains(caution) and not long_enough.is_empty() {
+      comb = long_enough[if way == :longer_guard { long_enough.size - 1 } else { 0 }]
+      lines.push("clip {name}: {comb.name}")
     } else {
-      (advised, _) = advice.trim_prefix(" a guard of ").cut_text(" or more")
       lines.push("guard for {name}: {if way == :longer_guard { "2 in" } else { advised }}")
       lines.push("clip {name}: for {name}")
     }
@@ -301,7 +349,7 @@ fn check_advice(said: Notes, ways: Ways) {
   scenarios.run(main.main, autostart: false, () => {
     refusal = run_on(files).stderr
     last = files.size - 1
-    follow_advice(edit files[last], refusal, ways)
+    follow_advice(edit files[last], refusal, ways, said.at_hand())
 
     result = run_on(files)
     expect result is CommandResult { exit_code: 0, stderr: "", .. }
@@ -321,4 +369,15 @@ test "following the advice gives a card after layers of changes" (
   ways: Ways,
 ) with scenarios {
   check_advice(notes.write(shape, visit_steps(visits) + [:protect(protected, :high)]), ways)
+}
+
+test "following the advice gives a card when guards are missing" (
+  shape: Shape,
+  shortage: Shortage,
+  protected: (Picks, Picks),
+  ways: Ways,
+) with scenarios {
+  limits: List<Step> = [:protect(protected.0, :exact), :protect(protected.1, :high)]
+  losses = shortage.lost().map(comb => Step.missing(comb))
+  check_advice(notes.write(shape, steps_using_every_comb() + limits + losses), ways)
 }

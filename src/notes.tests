@@ -2,6 +2,7 @@
 // ask for. It calls nothing of the program's.
 
 // Lengths are in tenths of a millimeter. Two guards tie, and two minimums are exactly their length.
+// The long one is halfway between its neighbors.
 pub table Comb | written: Str | tenths: Int {
   short        | "3 mm"       | 30
   blue         | "1/2 in"     | 127
@@ -9,6 +10,7 @@ pub table Comb | written: Str | tenths: Int {
   long         | "2.5 cm"     | 250
   medium       | "6 mm"       | 60
   longest      | "3 cm"       | 300
+  longish      | "2 cm"       | 200
 }
 
 // The others are declared later, if at all, so that steps depend on the layer.
@@ -38,6 +40,7 @@ pub type Step =
   | protect(Picks, Minimum)
   | declare(Comb)
   | change(Picks, Verb)
+  | missing(Comb)
 
 // A step that may make a line that can't be used.
 pub type Risk =
@@ -58,6 +61,7 @@ pub table Garble | text: Str {
   changed        | "keep fins"
   steps          | "longer dog: 100"
   guard          | "clip dog: rake"
+  missing        | "missing rake"
   parent         | "region gills in fins"
   no_parent      | "region gills"
 }
@@ -73,6 +77,7 @@ pub data Line { place: Text, number: Int, text: Text }
 pub data Order { area: Area, comb: Comb?, layer: Int, line: Line, moves: List<Line> = [] }
 pub data Change { area: Area, verb: Verb, line: Line }
 pub data Limit { area: Area, minimum: Minimum, line: Line }
+pub data Loss { comb: Comb, line: Line }
 pub data Clash { area: Area, comb: Comb, order: Order, limit: Limit }
 
 // A `longer` or `shorter` line that can't be carried out.
@@ -88,6 +93,7 @@ pub data Notes {
   combs: List<Comb> = [],    // in the order that they're first declared
   orders: List<Order> = [],  // as they're written
   limits: List<Limit> = [],
+  losses: List<Loss> = [],
   mistakes: List<Fault> = [],
 
   // What the layers before the last one left.
@@ -182,6 +188,8 @@ fn Notes.follow(edit self, step: Step) {
     }
     :declare(comb) => @declare(comb)
     :change(picks, verb) => @change(picks.map(pick => @picked(pick)), verb)
+    // The last comb is spared, since losing it would hide the card.
+    :missing(comb) => if @at_hand() != [comb] { @lose(comb) }
   }
 }
 
@@ -228,6 +236,17 @@ fn Notes.add_layer(edit self, name: Text) {
 fn Notes.declare(edit self, comb: Comb) {
   _ = @say("guard {comb.name}: {comb.written}")
   @combs.push_unique(comb)
+}
+
+pub fn Notes.lose(edit self, comb: Comb) {
+  if not @combs.has(comb) { @declare(comb) }
+  name = if @losses.size % 2 == 0 { copy comb.name } else { comb.name.upper_ascii() }
+  line = @say("missing {name}")
+  @losses.push(Loss { comb, line })
+}
+
+pub fn Notes.at_hand(self) -> List<Comb> {
+  @combs.filter(comb => not @losses.any(loss => loss.comb == comb))
 }
 
 fn Notes.add_regions(edit self, around: Area, count: Size) {
@@ -365,8 +384,29 @@ fn most_specific(cuts: [Order], area: Area) -> Order? {
   cuts.filter(order => order.area.contains(area)).max_by(order => order.area.path.size)
 }
 
-// Of the cuts that remain, the most specific decides.
-pub fn Notes.deciding(self, area: Area) -> Order? { most_specific(@cuts, area) }
+// Looks further and further from a comb's length, on the longer side first.
+fn Notes.stand_in(self, comb: Comb) -> Comb? {
+  combs = @at_hand()
+  for gap in 0..=Comb.longest.tenths {
+    for tenths in [comb.tenths + gap, comb.tenths - gap] {
+      if combs.first_where(other => other.tenths == tenths) is some(found) { return found }
+    }
+  }
+
+  none
+}
+
+pub fn Notes.lacks_stand_in(self) -> Bool {
+  @at_hand().is_empty() and @areas.any(area => most_specific(@cuts, area)?.comb is not none)
+}
+
+// Of the cuts that remain, the most specific decides. If its comb is missing, another stands in.
+pub fn Notes.deciding(self, area: Area) -> Order? {
+  order = try most_specific(@cuts, area)
+  loss = @losses.last_where(loss => loss.comb == order.comb) else return order
+  comb = @stand_in(loss.comb) else panic("a comb is left")
+  Order { ..order, comb, moves: order.moves + [loss.line] }
+}
 
 pub fn Notes.comb_for(self, area: Area) -> Comb? { (try @deciding(area)).comb }
 
