@@ -36,3 +36,9 @@ awk 'BEGIN { for (i = 1; i <= 99; i++) printf "guard g%d: %d mm\n", i, 19 + i }'
 printf 'longer r0: 99\nlayer Back\nshorter r0: 99\n' > moves
 "$PROGRAM" salon guards wide moves > out
 [ "$(grep -c ' 19 mm .*, moves:1, moves:3$' out)" = 20000 ]
+
+# Each of the 20,000 cuts gets a stand-in, with 99 other guards missing too.
+awk 'BEGIN { print "missing long"; for (i = 1; i <= 99; i++) printf "missing g%d\n", i }' > missing
+printf 'guard spare: 25 mm\n' >> missing
+"$PROGRAM" salon guards wide missing > out
+[ "$(grep -c ' 25 mm .*, missing:1$' out)" = 20000 ]
