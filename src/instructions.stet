@@ -232,7 +232,7 @@ fn Reader.apply(edit self, statement: Statement, source: Source) {
 
       @change(name, Change { action, source })
     }
-    :missing(guard) => @mark_missing(guard, source)
+    :missing(guard) => @mark_missing(Missing { name: guard, source })
   }
 }
 
@@ -346,12 +346,12 @@ fn Reader.change(edit self, name: Text, change: Change) {
   @used = proof_only(@used + [item])
 }
 
-fn Reader.mark_missing(edit self, name: Text, source: Source) {
-  spec item = Item.missing(key_of(name), source)
+fn Reader.mark_missing(edit self, line: Missing) {
+  spec item = Item.missing(line)
   claim is_step(old @used, item, succeeds, @used)
 
-  _ = @find_guard(name, source)
-  @missing.push(Missing { key: notation.name_key(name), source })
+  _ = @find_guard(line.name, line.source)
+  @missing.push(line)
   @used = proof_only(@used + [item])
 }
 

@@ -17,7 +17,7 @@ pub spec type Item =
   | choose(key: Text, guard: Text?, source: Source)  // With no guard, it leaves the region.
   | protect(key: Text, protection: Protection)
   | change(key: Text, change: Change)
-  | missing(key: Text, source: Source)
+  | missing(Missing)
 
 pub spec data Declaration { parent: Text? }
 pub spec data Order { cut: Cut, layer: Int, source: Source }
@@ -43,7 +43,7 @@ pub spec fn items_of_statement(statement: Statement, source: Source) -> [Item] {
       names.map(name => Item.protect(key_of(name), Protection { minimum, source }))
     :change(names, action) =>
       names.map(name => Item.change(key_of(name), Change { action, source }))
-    :missing(guard) => [:missing(key_of(guard), source)]
+    :missing(guard) => [:missing(Missing { name: guard, source })]
   }
 }
 
@@ -152,7 +152,7 @@ pub spec fn protections_for(items: [Item], key: Text) -> [Protection] {
 pub spec fn missing_lines(items: [Item]) -> [Missing] {
   last = items.last() else return []
   earlier = missing_lines(items[..items.size - 1])
-  if last is :missing(key, source) { earlier + [Missing { key, source }] } else { earlier }
+  if last is :missing(line) { earlier + [line] } else { earlier }
 }
 
 pub spec fn is_declared(items: [Item], key: Text) -> Bool { declaration_of(items, key) is not none }
@@ -184,7 +184,7 @@ pub spec fn may_follow(earlier: [Item], item: Item) -> Bool {
     :change(key, change) => is_declared(earlier, key)
       and not (change_for(earlier, layer_names(earlier).size, key) is some(known)
         and known.action != change.action)
-    :missing(key, _) => guard_named(earlier, key) is not none
+    :missing(line) => guard_named(earlier, key_of(line.name)) is not none
   }
 }
 

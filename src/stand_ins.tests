@@ -19,7 +19,7 @@ fn clip(name: Str) -> Choice {
 
 // The lines are numbered from 20.
 fn without(names: [Text], dog: Dog) -> List<Choice?> {
-  missing = List.filled_by(names.size, at => Missing { key: names[at], source: line(20 + at) })
+  missing = List.filled_by(names.size, at => Missing { name: names[at], source: line(20 + at) })
   apply(dog, declared(), missing).choices()
 }
 
