@@ -2,7 +2,7 @@
 part proofs/instructions
 
 import ./changes { Change, Misfit, Misfits }
-import ./dog { Choice, Cut, Dog, Guard, Protection, Region, Source }
+import ./dog { Choice, Cut, Dog, Guard, Protection, Region, Source, choice_for }
 import ./layers { Contradiction, Layer }
 import ./length { Length }
 import ./meaning {
@@ -64,6 +64,19 @@ pub spec fn has_protect_lines_of(regions: [Region], file: File) -> Bool {
   }
 }
 
+// Whether no region ends with a guard that one of a file's `missing` lines names.
+pub spec fn heeds_missing_lines_of(regions: [Region], file: File) -> Bool {
+  every line in file.text.lines() {
+    if notation.parse(line) returns some(:missing(name)) { is_unused(regions, key_of(name)) }
+  }
+}
+
+spec fn is_unused(regions: [Region], key: Text) -> Bool {
+  every at in 0..regions.size {
+    if choice_for(regions, at)?.cut is some(:clip(guard)) { key_of(guard.name) != key }
+  }
+}
+
 // Whether any of a file's first lines is an instruction.
 pub spec fn has_instruction(file: File, count: Int) -> Bool {
   any index, line in file.text.lines() { index < count and notation.parse(line) returns some(_) }
@@ -111,6 +124,11 @@ pub fn read(files: [File]) -> Instructions {
   // No protection is lost, whatever comes before or after it.
   claim if succeeds {
     every file in files { has_protect_lines_of(result.dog.regions, file) }
+  }
+
+  // Nor is any `missing` line.
+  claim if succeeds {
+    every file in files { heeds_missing_lines_of(result.dog.regions, file) }
   }
 
   // Each file has something to say.
@@ -181,6 +199,7 @@ pub fn read(files: [File]) -> Instructions {
   }
 
   proof no_protect_line_is_lost(dog.regions, files)
+  proof no_missing_line_is_lost(dog.regions, files)
   Instructions {
     dog,
     layer_names: reader.layer_names,

@@ -90,7 +90,7 @@ spec fn is_only_longer_and_keep(layer: Layer) -> Bool {
 }
 
 // Whether a region that's clipped now was clipped before, and at least as short.
-spec fn is_no_shorter(now: Choice?, before: Choice?) -> Bool {
+pub spec fn is_no_shorter(now: Choice?, before: Choice?) -> Bool {
   if now?.cut is some(:clip(guard)) {
     before?.cut is some(:clip(earlier)) and guard.length.nanometers >= earlier.length.nanometers
   } else {

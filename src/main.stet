@@ -109,6 +109,17 @@ fn print_card(files: [File]) -> u8 {
     }
   }
 
+  // None of them has a guard that a `missing` line names, in any file.
+  claim before card.render(_, listed) {
+    every file in files {
+      every line in file.text.lines() {
+        if notation.parse(line) returns some(:missing(name)) {
+          every pass in listed { key_of(pass.guard.name) != key_of(name) }
+        }
+      }
+    }
+  }
+
   // There's no card if a file has no instructions, since it may have been emptied by accident.
   claim before io.write_stdout(_) {
     every file in files {

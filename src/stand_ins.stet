@@ -2,6 +2,7 @@
 part proofs/stand_ins
 
 import ./dog { Choice, Dog, Guard, Region, Source, choice_for }
+import ./layers { is_no_shorter }
 import ./meaning { key_of }
 import ./notation { name_key }
 
@@ -9,7 +10,7 @@ import ./notation { name_key }
 pub data Missing { name: Text, source: Source }
 pub data NoGuardLeft { last_line: Source }
 
-pub spec fn is_missing(missing: [Missing], guard: Guard) -> Bool {
+spec fn is_missing(missing: [Missing], guard: Guard) -> Bool {
   any line in missing { key_of(line.name) == key_of(guard.name) }
 }
 
@@ -70,6 +71,24 @@ spec fn is_applied(before: [Region], guards: [Guard], missing: [Missing], after:
   after.size == before.size and every at, region in before {
     after[at] == Region { ..region, choice: after[at].choice }
       and is_choice_after(guards, missing, region.choice, after[at].choice)
+  }
+}
+
+// A choice that's no shorter than another is still no shorter once both have their stand-ins. So
+// they can't turn a `longer` line into a shorter cut.
+pub proof fn keep_their_order(guards: [Guard], missing: [Missing], short: Choice?, long: Choice?) {
+  require every choice in [short, long] {
+    if choice?.cut is some(:clip(guard)) { guards.has(guard) }
+  }
+
+  require is_no_shorter(long, short)
+  claim every short_after: Choice? {
+    every long_after: Choice? {
+      if is_choice_after(guards, missing, short, short_after)
+          and is_choice_after(guards, missing, long, long_after) {
+        is_no_shorter(long_after, short_after)
+      }
+    }
   }
 }
 

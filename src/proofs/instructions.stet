@@ -1,4 +1,5 @@
-// Why a dog that's as written has every `protect` line of its files, and no more than they say.
+// Why a dog that's as written heeds every `protect` and `missing` line of its files, and has no
+// more than they say.
 part of instructions
 
 proof fn no_protect_line_is_lost(regions: [Region], files: [File]) {
@@ -10,6 +11,28 @@ proof fn no_protect_line_is_lost(regions: [Region], files: [File]) {
     lines_have_their_items(file, file.text.lines().size)
     file_is_kept(regions, file, items_of(files))
   }
+}
+
+proof fn no_missing_line_is_lost(regions: [Region], files: [File]) {
+  require every line in missing_lines(items_of(files)) { is_unused(regions, key_of(line.name)) }
+  claim every file in files { heeds_missing_lines_of(regions, file) }
+
+  files_have_their_items(files)
+  missing_items_are_kept(items_of(files))
+  prove every file in files { heeds_missing_lines_of(regions, file) } by {
+    lines_have_their_items(file, file.text.lines().size)
+    prove every index in 0..file.text.lines().size {
+      has_items_of_line(items_of(files), file, index)
+    }
+  }
+}
+
+proof fn missing_items_are_kept(items: [Item]) {
+  claim every item in items {
+    if item is :missing(line) { missing_lines(items).has(line) }
+  }
+
+  if items.size > 0 { missing_items_are_kept(items[..items.size - 1]) }
 }
 
 proof fn file_is_kept(regions: [Region], file: File, items: [Item]) {
@@ -51,6 +74,8 @@ spec fn has_items_of_line(items: [Item], file: File, index: Int) -> Bool {
         source: meaning.source_of(file, index),
       }))
     }
+  } else if parsed is some(:missing(name)) {
+    items.has(:missing(Missing { name, source: meaning.source_of(file, index) }))
   } else {
     true
   }
