@@ -83,6 +83,7 @@ line or a file that can't be read as UTF-8 text, and 3 if the card couldn't be w
 | `longer head, legs: 1` | Move each of the earlier layers' guards here that many steps longer. |
 | `shorter head, legs: 2` | Move each of them that many steps shorter. |
 | `keep head` | Keep the earlier layers' cuts here as they were. |
+| `missing #1` | This guard is out of use, so the nearest one stands in for it. |
 | `layer Bella` | Starts a new layer, with a name for the card. So does a file's first instruction. |
 | `// she mats easily` | A comment, to the end of the line. |
 
@@ -167,6 +168,37 @@ dog           1.5 mm   3     -        matted.txt:4
 - **A move is a mistake** if it names a region that the earlier layers left with no guard on any part,
   or if it would take a choice past the last guard and its layer doesn't `clip` or `leave` that region.
 
+## When a guard is missing
+
+`missing #E` names one guard, and holds for the whole card, whichever layer it's in. The layers are
+worked out as if nothing were missing, steps included. Then each region that would end with a missing
+guard gets a stand-in, which counts as the guard chosen for it.
+
+- **The stand-in is the nearest in length that isn't missing,** of the guards that any layer declares.
+  Of two that are equally near it's the longer, and of guards with one length, the first declared. It
+  may be much shorter, so look over the card's "Ends at" column.
+- **It shares its heading and its passes** with the regions that already had it.
+- **"Chosen at" ends with the `missing` line,** or the later one if two name that guard.
+- **If a region needs a stand-in and every guard is missing,** that's a mistake.
+
+A stand-in that's too short for a protected area is a conflict. With `missing #E` in cracked.txt,
+`../tmp/main salon.txt poodle.txt bella.txt cracked.txt` prints:
+
+```text
+Conflict: "ears" must keep at least 20 mm, but guard #1 leaves 1/2 in
+  poodle.txt:3: clip head, legs: #E
+  cracked.txt:2: missing #E
+  poodle.txt:6: protect ears: 20 mm
+  Give "ears" a guard of 20 mm or more, or write "leave ears".
+
+Choose guards that aren't missing, and declare a new one only if none of those is long enough.
+
+No card was printed.
+```
+
+That last advice is there because a missing guard would get a stand-in again, and a new guard may become
+another area's stand-in.
+
 ## Following the card
 
 Work from the top, so the longest guard goes first. A pass covers its region and all its parts,
@@ -186,7 +218,8 @@ plan and the facts that the card and the advice are laid out from.
   its last cut and its last change for each region.
 - The files are refused exactly when a line doesn't parse, uses a name that no earlier line declares,
   changes a declaration, leaves a second region standing alone or contradicts its own layer, or when
-  a file has no instructions, there are no regions or a move is a mistake.
+  a file has no instructions, there are no regions, a move is a mistake, or a region needs a stand-in
+  and every guard is missing.
 - Each `layer` line starts a layer, and so does each file's first instruction.
 
 **From the layers to each region's choice**
@@ -196,9 +229,17 @@ plan and the facts that the card and the advice are laid out from.
 - A moved guard is the right number of steps along the earlier layers' guards, and records the lines
   that moved it, in order. A layer is refused exactly when one of its moves is a mistake.
 - A layer of only `longer` and `keep` lines leaves no region shorter than it was, and clips none that
-  was uncut.
+  was uncut. That's before any stand-ins.
 - Adding a cut to a layer, or replacing one, alters no other region's own choice after that layer, and
   makes none of that layer's moves a mistake.
+
+**From the choices to their stand-ins**
+- Stand-ins come after all the layers, from every layer's guards and `missing` lines.
+- A region whose guard is missing gets the stand-in that "When a guard is missing" says, which records
+  the last line that names that guard. Its protections stay.
+- A region whose guard isn't missing keeps that guard, and one that's uncut stays uncut. With no
+  `missing` line, this step changes nothing.
+- Of two declared guards, the longer never ends up shorter than the other once stand-ins are given.
 
 **From the dog to the plan**
 - A region's own choice beats an inherited one, and otherwise it takes its parent's.
@@ -217,10 +258,12 @@ plan and the facts that the card and the advice are laid out from.
 - Each conflict that's picked to be shown is real, and its advice has the highest minimum that covers
   its area.
 - If each of those areas is left, or given a guard of at least that minimum, no conflict remains.
+  That supposes that the guard isn't missing, and that no other region's stand-in changes.
 
 **From the plan to the card**
 - At most one card is printed. It's laid out from the plan for all the files on the command line, in
-  their order, and that plan obeys every `protect` line in them.
+  their order, and that plan obeys every `protect` line in them. None of its passes has a guard that a
+  `missing` line in them names.
 - No card is printed if any of those files has no instructions.
 - If the files can be read, aren't refused and have no conflict, the card is written out. Once they're
   read, the exit code is 0 exactly when that write succeeds.
@@ -228,8 +271,9 @@ plan and the facts that the card and the advice are laid out from.
   covers it, and whether it has a protected part at any depth.
 
 src/meaning.stet says what the lines mean, for the first group. The spec functions in src/layers.stet,
-src/changes.stet and src/moves.stet do that for the second. They're worth reading beside the rules in
-NOTES.md, since a proof is only as right as that description.
+src/changes.stet and src/moves.stet do that for the second, and those in src/stand_ins.stet for the
+third. They're worth reading beside the rules in NOTES.md, since a proof is only as right as that
+description.
 
 ## What's only tested
 
@@ -239,14 +283,14 @@ NOTES.md, since a proof is only as right as that description.
 - **The card's text:** that it shows each pass and each area to steer around under the right guard,
   the PROTECTED warnings, and the table, including its pass numbers and its "Chosen at" column.
 - **The messages:** that each line or file that can't be used is reported, that the advice is
-  printed as it was worked out, that it leaves out repeats, and when it says to replace a cut.
-  Also that files which are edited as it says then give a card, and which lines and regions are
-  reported when moves are mistakes.
+  printed as it was worked out, that it leaves out repeats, and when it says to replace a cut or to
+  avoid missing guards. Also that files which are edited as it says then give a card, and which lines
+  and regions are reported when moves are mistakes or every guard is missing.
 
-Five tests run the program on generated regions, files, layers, changes and mistakes, against a
-separate model of the rules. They groom a model dog by following the printed card, and check each line
-of the card and each conflict's wording. Two more follow the printed advice and expect a card, and
-another checks that byte-order marks before lines change nothing.
+Six tests run the program on generated regions, files, layers, changes, missing guards and mistakes,
+against a separate model of the rules. They groom a model dog by following the printed card, and check
+each line of the card and each conflict's wording. Three more follow the printed advice and expect a
+card, and another checks that byte-order marks before lines change nothing.
 
 Some indexes and sums are checked at run time, and not proved. If one failed, the program would stop
 with exit code 101 before it printed a card.
@@ -259,3 +303,6 @@ one `clip` line names many protected regions, since each quotes that line: 26 MB
 Each layer that has changes goes over every region, and copies the lines that have moved its guard. So
 1,000 layers of `keep` on 20,000 regions take about 7 seconds. Moving all those regions' guards in each
 of 100 layers takes about 25 seconds and 650 MB.
+
+Each choice that needs a stand-in goes over every guard. With 100,000 regions that each have a guard of
+their own, and half of those missing, a card takes about 35 seconds.

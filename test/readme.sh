@@ -11,4 +11,7 @@ code=0
 "$PROGRAM" salon.txt poodle.txt bella.txt summer.txt 2>> out || code=$?
 [ "$code" = 1 ]
 "$PROGRAM" salon.txt poodle.txt bella.txt matted.txt >> out
+code=0
+"$PROGRAM" salon.txt poodle.txt bella.txt cracked.txt 2>> out || code=$?
+[ "$code" = 1 ]
 diff expected out
