@@ -207,16 +207,19 @@ cuts shorter.
 
 ## What's proved
 
-The proofs hold for any files. They start from what the parser makes of each line, and stop at the
-plan and the facts that the card and the advice are laid out from.
+These rules are proved for any files. Reading the words of each line, and writing the text of the card
+and the messages, are only tested, as the next section says.
+
+A region's *choice* is the `clip` or `leave` that it follows. The *plan* is the list of passes, before
+it's written out as a card.
 
 **From the files to the dog**
-- A line is passed over only if it's blank or a comment, after any byte-order marks. Any other is
+- A line is skipped only if it's blank or a comment, apart from any byte-order marks. Any other is
   used, or there's no card.
 - The dog has just the regions that the lines declare, each inside the one that they say. A region
   has all of its `protect` lines and no others. Each layer has just the guards that it declares, and
   its last cut and its last change for each region.
-- The files are refused exactly when a line doesn't parse, uses a name that no earlier line declares,
+- There's a mistake exactly when a line isn't understood, uses a name that no earlier line declares,
   changes a declaration, leaves a second region standing alone or contradicts its own layer, or when
   a file has no instructions, there are no regions, a move is a mistake, or a region needs a stand-in
   and every guard is missing.
@@ -235,37 +238,37 @@ plan and the facts that the card and the advice are laid out from.
 
 **From the choices to their stand-ins**
 - Stand-ins come after all the layers, from every layer's guards and `missing` lines.
-- A region whose guard is missing gets the stand-in that "When a guard is missing" says, which records
-  the last line that names that guard. Its protections stay.
+- A region whose guard is missing gets the nearest that isn't, with ties settled as "When a guard is
+  missing" says. The last `missing` line for its guard is recorded, and its protections stay.
 - A region whose guard isn't missing keeps that guard, and one that's uncut stays uncut. With no
   `missing` line, this step changes nothing.
-- Of two declared guards, the longer never ends up shorter than the other once stand-ins are given.
+- If one region's guard was at least as long as another's, it still is after the stand-ins.
 
 **From the dog to the plan**
 - A region's own choice beats an inherited one, and otherwise it takes its parent's.
 - No pass touches a protected area, or a part of one, with a guard shorter than its minimum.
-- The plan is refused exactly when some region's guard is shorter than a minimum that covers it. The
-  refusal lists every such case and no other, with the lines that chose and moved the guard, and the
-  `protect` line.
+- There's a conflict exactly when some region's guard is shorter than a minimum that covers it. Every
+  such case is found, with the lines that led to the guard and the `protect` line. Not all are shown,
+  since advice for a region also settles the parts that only inherit its conflict.
 - Each region that has a guard gets a pass with it, and any other guard that touches it is longer. No
   pass touches a region that has no guard.
 - No two passes start at the same region, and none starts directly inside a region with its guard.
-- Each area to steer around is listed once, lies inside its pass and outside that pass's other such
-  areas, and has no guard or another one that's at least as long.
+- A pass steers around only its own parts, and only those with no guard or a different one that's at
+  least as long. It lists none twice, and none that's inside another on its list.
 - Passes go from the longest guard to the shortest, and by name among guards of one length.
 
 **From the conflicts to the advice**
 - Each conflict that's picked to be shown is real, and its advice has the highest minimum that covers
   its area.
 - If each of those areas is left, or given a guard of at least that minimum, no conflict remains.
-  That supposes that the guard isn't missing, and that no other region's stand-in changes.
+  That's proved only if the new guard isn't missing, and no other region's stand-in changes.
 
 **From the plan to the card**
 - At most one card is printed. It's laid out from the plan for all the files on the command line, in
   their order, and that plan obeys every `protect` line in them. None of its passes has a guard that a
   `missing` line in them names.
 - No card is printed if any of those files has no instructions.
-- If the files can be read, aren't refused and have no conflict, the card is written out. Once they're
+- If the files can be read, and have no mistake or conflict, the card is written out. Once they're
   read, the exit code is 0 exactly when that write succeeds.
 - These are worked out rightly for each region: the choice that applies, the highest minimum that
   covers it, and whether it has a protected part at any depth.
@@ -286,6 +289,7 @@ description.
   printed as it was worked out, that it leaves out repeats, and when it says to replace a cut or to
   avoid missing guards. Also that files which are edited as it says then give a card, and which lines
   and regions are reported when moves are mistakes or every guard is missing.
+- **Which exit code** is given when there's no card: 1, 2 or 3.
 
 Six tests run the program on generated regions, files, layers, changes, missing guards and mistakes,
 against a separate model of the rules. They groom a model dog by following the printed card, and check
