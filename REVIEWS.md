@@ -45,3 +45,67 @@ Lines go in a last file after salon.txt, poodle.txt and bella.txt, unless it say
 Each rule in README.md's "What's proved" has claims behind it. One could mislead: it said that a
 refusal "lists every such case". It's proved that every case is found, and the message shows only
 those that need advice of their own.
+
+## 2027-01-06, at 300c018, a second look at the same code
+
+**One bug found.** It's narrow, but it loses a protection.
+
+### Bug: some curly quotes and ligatures make a twin, and the protected area is shaved
+Run the program on salon.txt and poodle.txt from examples/, and then these two. rex.txt has:
+
+    region "hot spot" in body
+    clip "hot spot": #10
+
+vet.txt has the curly quotes of German text, U+201E and U+201C:
+
+    region „hot spot“ in body
+    protect „hot spot“: 12 mm
+
+- **The right answer** is a conflict that quotes rex.txt:2 and vet.txt:2, with no card and exit code 1.
+  README.md says that "ligatures, full-width letters, curly quotes or another kind of dash" don't matter
+  in a name, so this is one region, and not one of the near names that it warns of. With `“hot spot”` in
+  vet.txt, the program does give that conflict.
+- **The program** exits with 0 and prints a card. Its pass 7 is `Clip "hot spot"` at 1.5 mm, with no
+  warning. The only sign is a second row in the table, for `„hot spot“`, which has the minimum.
+- **The same happens** with `'hot spot'` and `‚hot spot‘` (U+201A), with the ligatures in `oeil` and `œil`
+  or `vertebrae` and `vertebræ`, and with a rare dash, in `hot-spot` and `hot⸺spot` (U+2E3A).
+- **Guards have it too.** After `guard "A": 8 mm`, `clip body: "A"`, `guard „A“: 8 mm` and `missing „A“`,
+  the card asks for the missing guard.
+
+Both spellings have to be declared. If the second is only used, it's refused as undeclared, which
+README.md also rules out, but which is safe.
+
+### What else I tried
+I left random layers to the first review, and looked at names, lengths, the command line and the system.
+- Names with each of Unicode's spaces, dashes and format characters, and 17,310 pairs of a letter and
+  its other case or its decomposed form. Of those pairs, only Turkish `ı` and `I` didn't match.
+- 4,000 guards against a minimum that's equal or a nanometer to either side, in mixed units, fractions
+  and decimals. All were right. `1-1/2 in`, `1½ in`, `1,5 cm` and `1"` are refused.
+- `-`, `--`, an empty argument, a folder, names that look like options or aren't UTF-8, `..` after a
+  link, UTF-16 and UTF-32 files, lines that end in CR alone, and a card sent over its own input.
+- Input that stalls for 35 s, signals while reading and writing, a slow reader on a nonblocking pipe,
+  and a write that fails partway. No part of a card was ever given exit code 0.
+- 5,000 files (0.1 s), 2,000 visits that each repeat the salon and move a guard (0.6 s), 500,000 lines of
+  prose (1 s), a 50 MB comment, and a name with 200,000 accents.
+- Memory grows with the square of the names on one line, even with no conflict, which README.md doesn't
+  say. 5,000 regions take 821 MB that way, and 16 MB on separate lines. No real dog has so many.
+
+### For the owner to decide
+These add to the seven above. The rules allow each, but each could hurt. Lines go in a last file after
+salon.txt, poodle.txt and bella.txt, unless it says otherwise.
+
+8. **An earlier `keep` defeats a later `leave`.** `leave head` leaves the ears uncut. But if a layer
+   before it says `keep ears`, the card clips them to 1 in, and "Chosen at" gives only poodle.txt:3,
+   which doesn't name the ears. Should the card show the `keep` line?
+9. **A file that's named twice moves its guards twice.** After salon.txt and poodle.txt, a file with
+   `shorter left hip: 1` gives 6 mm. Named twice, as a wildcard could do, it gives 1.5 mm. Should a
+   repeated file be refused?
+10. **Joining files can change the card, even with their line breaks.** A file with `longer body: 1`
+    takes the body to 1/2 in. Joined to bella.txt, it's part of her layer, and the body is cut to 6 mm, as
+    in case 5. README.md's advice on joining doesn't say that each file needs a `layer` line. Should it?
+11. **An editor's `½` makes a twin of a guard named `#1/2`.** After salon.txt and poodle.txt,
+    `guard #1/2: 8 mm`, `clip body: #1/2`, `guard #½: 8 mm` and `missing #½` give a card that asks for
+    #1/2. Should those be one name?
+12. **A remark that starts with "Guard" can declare one.** With `Guard hairs: 8 mm`, about the coat, in
+    an earlier layer, `longer body: 1` goes to "Guard hairs (8 mm)" instead of #1. Should README.md list
+    that among the slips that aren't noticed?
