@@ -1,4 +1,5 @@
 // These tests run the real main on a simulated machine.
+import unicode
 import server/scenarios { CommandResult, run_command, start_command }
 
 const breed = """
@@ -286,12 +287,29 @@ table Unseen         | char: Char {
   tag                | '\u{e0041}'
 }
 
-table Dash | text: Str {
-  hyphen   | "\u{2010}"
-  no_break | "\u{2011}"
-  en       | "\u{2013}"
-  em       | "\u{2014}"
-  minus    | "\u{2212}"
+// Each character that Unicode calls a dash.
+fn dashes() -> List<Char> {
+  ranges = unicode.property_ranges("Dash") else panic("Unicode has dashes")
+  var chars = List<Char>()
+  for range in ranges.chunks(2) {
+    for code in range[0]..=range[1] { chars.push(Char.of(u32(code)) else panic("a character")) }
+  }
+
+  chars
+}
+
+const single_quotes = "‘’‚‛‹›ʼ"
+const double_quotes = "“”„\u{201f}«»"
+
+// Replaces each `typed` with one of `pasted`, going on to the next each time.
+fn paste(name: Str, typed: Char, pasted: [Char], first: u8) -> Text {
+  var changed = "", at = Int(first)
+  for char in name.chars {
+    changed.push_char(if char == typed { pasted[at % pasted.size] } else { char })
+    if char == typed { at += 1 }
+  }
+
+  changed
 }
 
 // A change to how a name is stored, after which it still reads the same.
@@ -302,8 +320,9 @@ type Disguise =
   | full_width
   | split_accent
   | capitals
-  | curly_quotes(is_opening: Bool)
-  | dash(Dash)
+  | quotes(first: u8)
+  | dashes(first: u8)
+  | fraction
 
 fn Disguise.applied_to(self, name: Str) -> Text {
   match self {
@@ -317,23 +336,28 @@ fn Disguise.applied_to(self, name: Str) -> Text {
       (first, rest) = name.cut(' ')
       "{first} {unseen.char} {rest else ""}"
     }
-    :ligature => name.replace("fl", "\u{fb02}")
+    :ligature => name.replace("fl", "\u{fb02}").replace("oe", "œ").replace("ae", "æ")
     :full_width => name.replace("#1", "\u{ff03}\u{ff11}").replace("a", "\u{ff41}")
     :split_accent => name.replace("é", "e\u{301}")
-    :capitals => name.upper_ascii()
-    :curly_quotes(true) => name.replace("'", "\u{2018}").replace("\"", "\u{201c}")
-    :curly_quotes(false) => name.replace("'", "\u{2019}").replace("\"", "\u{201d}")
-    :dash(dash) => name.replace("-", dash.text)
+    :capitals => unicode.upper(name)
+    :quotes(first) => {
+      singles = paste(name, '\'', single_quotes.char_list(), first)
+      paste(singles, '"', double_quotes.char_list(), first)
+    }
+    :dashes(first) => paste(name, '-', dashes(), first)
+    :fraction => name.replace("1/2", "½").replace("3/8", "⅜")
   }
 }
 
-const flank = `flanc "mi-rasé" d'Ugo`
+const flank = `flanc "mi-rasé" d'Ugo à 1/2 oeil-de-caecum`
+const comb = `'3/8' #1-oe`
 
 // The last layer declares each name again, so a name that isn't recognized would make a twin.
 fn notes_naming(region: Str, guard: Str) -> Text {
   """
     region {flank} in dog
     clip {flank}: #7
+    guard {comb}: 25 mm
     layer Rex
     guard {guard}: 25 mm
     region {region} in dog
@@ -344,7 +368,7 @@ fn notes_naming(region: Str, guard: Str) -> Text {
 }
 
 test "names that read the same give the same card" (disguises: List<Disguise>) with scenarios {
-  var region: Text = flank, guard = "#1"
+  var region: Text = flank, guard: Text = each("#1", comb)
   plain = notes_naming(region, guard)
   for disguise in disguises {
     region = disguise.applied_to(region)
@@ -358,4 +382,15 @@ test "names that read the same give the same card" (disguises: List<Disguise>) w
     scenarios.write_file("rex", notes_naming(region, guard))
     expect run_command("breed rex") == expected
   })
+}
+
+test "each quote, dash, ligature and fraction is the same as what it's typed as" {
+  pairs = dashes().map(char => ("{char}", copy "-"))
+    + single_quotes.char_list().map(char => ("{char}", copy "'"))
+    + double_quotes.char_list().map(char => ("{char}", copy "\""))
+    + [("œ", "oe"), ("Œ", "oe"), ("æ", "AE"), ("Æ", "ae"), ("ǽ", "aé"), ("Ǣ", "aē")]
+    + [("¼", "1/4"), ("⅔", "2/3"), ("⅒", "1/10"), ("¹\u{2044}₁₆", "1/16")]
+  for (pasted, typed) in pairs {
+    expect notation.name_key("a{pasted}b") == notation.name_key("a{typed}b")
+  }
 }
