@@ -91,9 +91,24 @@ A file with no instructions is a mistake, since it may have been emptied by acci
 `layer` line alone is enough.
 
 Declare a guard or a region before you use it. Names may have spaces, and their case doesn't matter.
-Nor does what pasted text can bring: invisible characters, ligatures, full-width letters, curly quotes
-or another kind of dash. Write lengths as `13 mm`, `1.5 cm`, `3/8 in` or `1 1/4 in`. Byte-order marks
-at the start of a line are ignored. If you join files, check that each ends with a line break.
+Write lengths as `13 mm`, `1.5 cm`, `3/8 in` or `1 1/4 in`. Byte-order marks at the start of a line are
+ignored. If you join files, check that each ends with a line break.
+
+In a name, what pasted text can bring counts as what you would have typed:
+
+| Pasted | Counts as |
+|-|-|
+| ‘ ’ ‚ ‛ ‹ › ʼ | `'` |
+| “ ” „ ‟ « » | `"` |
+| Any Unicode dash, or a minus sign | `-` |
+| œ and æ in either case, and ligatures such as ﬂ | `oe`, `ae`, `fl` |
+| A fraction such as ½ | `1/2`, so `1½` is `11/2`, and `1 ½` is `1 1/2` |
+| Full-width letters | The plain ones |
+| Invisible characters, such as a zero-width space | Nothing |
+
+That has limits. Marks of text direction, such as U+200E, are still refused as control characters, so
+retype the line. Accents count, `'` isn't `"`, and other look-alikes, such as the prime ′, are
+different characters. It's only for names, so a length can't be written `½ in`.
 
 - **The most specific `clip` or `leave` wins,** whichever layer it's in. The "Chosen at" column shows
   which line won. So a dog's `leave legs` doesn't cancel the breed's `clip paws`, but `reset legs`
