@@ -1,6 +1,7 @@
 // These tests run the real main on names that are the same, or nearly so.
-import server/scenarios
+import server/scenarios { CommandResult, run_command }
 import ./bella { refusal }
+import ./main
 
 test "pasted quotes, ligatures and dashes still protect their regions" with scenarios {
   rex = """
@@ -61,4 +62,90 @@ test "a guard that's pasted with a fraction is the one that's missing" with scen
     Choose guards that aren't missing, and declare a new one only if none of those is long enough.
     """
   bella.check([("today.txt", today)], refusal(expected))
+}
+
+test "a new name can't differ from an old one by only a space" with scenarios {
+  today = """
+    region hot spot in body
+    region hotspot in legs
+    guard # 5: 6 mm
+    missing #5
+    clip lefthip: #1
+    """
+  expected = """
+    Mistake: "hotspot" is too like "hot spot"
+      today.txt:1: region hot spot in body
+      today.txt:2: region hotspot in legs
+
+    Mistake: "# 5" is too like "#5"
+      salon.txt:4: guard #5: 6 mm
+      today.txt:3: guard # 5: 6 mm
+
+    Mistake: no earlier line declares a region "lefthip"
+      today.txt:5: clip lefthip: #1
+    """
+  bella.check([("today.txt", today)], refusal(expected))
+}
+
+test "a name that's too like another is refused on the same line, and with no parent"
+    with scenarios {
+  today = "region hot spot, HOT-SPOT in body\nregion left—hip\nleave hot-spot\n"
+  expected = """
+    Mistake: "HOT-SPOT" is too like "hot spot"
+      today.txt:1: region hot spot, HOT-SPOT in body
+      today.txt:1: region hot spot, HOT-SPOT in body
+
+    Mistake: "left—hip" is too like "left hip"
+      salon.txt:10: region belly, left hip in body
+      today.txt:2: region left—hip
+
+    Mistake: no earlier line declares a region "hot-spot"
+      today.txt:3: leave hot-spot
+    """
+  bella.check([("today.txt", today)], refusal(expected))
+}
+
+test "other near names stay separate, and a guard may be named like a region" with scenarios {
+  rex = """
+    guard #1.5: 7/16 in
+    guard #15: 1.2 mm
+    guard 1: 1/2 in
+    guard 1": 1 in
+    guard top-knot: 2 in
+    region dog
+    region ears, ear, topknot in dog
+    region EARS in dog
+    clip dog: #1.5
+    clip ear: #15
+    clip ears: 1"
+    clip topknot: top-knot
+    """
+  expected = """
+    CLIP CARD
+    Layers: rex.txt
+
+    Guard top-knot (2 in)
+      [ ] 1. Clip topknot
+
+    Guard 1" (1 in)
+      [ ] 2. Clip ears
+
+    Guard #1.5 (7/16 in)
+      [ ] 3. Clip dog
+               steer around ears
+               steer around topknot
+
+    Guard #15 (1.2 mm)
+      [ ] 4. Clip ear
+
+    Region     Ends at  Pass  Minimum  Chosen at
+    dog        7/16 in  3     -        rex.txt:9
+      ears     1 in     2     -        rex.txt:11
+      ear      1.2 mm   4     -        rex.txt:10
+      topknot  2 in     1     -        rex.txt:12
+
+    """
+  scenarios.run(main.main, autostart: false, files: [("rex.txt", rex.bytes)], () => {
+    expect run_command("rex.txt") == CommandResult { stdout: expected }
+  })
 }
