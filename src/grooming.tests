@@ -162,6 +162,10 @@ fn check_mistakes(mistakes: [Fault], message: Str) {
       :line(line) => {
         expect parts[at].starts_with("Mistake: ") and "{parts[at]}\n".ends_with(quoted(line))
       }
+      :twin(twin, first) => {
+        expect "{parts[at]}\n"
+          == "Mistake: \"{twin.name}\" is too like \"{first.name}\"\n{quoted(first.line)}{quoted(twin.line)}"
+      }
       :empty_file(name) => {
         expect parts[at]
           == "Mistake: {name} has no instructions (if that's meant, give it a \"layer NAME\" line)"

@@ -131,6 +131,13 @@ pub fn read(files: [File]) -> Instructions {
     every file in files { heeds_missing_lines_of(result.dog.regions, file) }
   }
 
+  // No line can reach a twin in place of the region or the guard that was meant.
+  claim if succeeds {
+    every first in items {
+      every second in items { not meaning.are_twins(first, second) }
+    }
+  }
+
   // Each file has something to say.
   claim if succeeds {
     every file in files { has_instruction(file, file.text.lines().size) }

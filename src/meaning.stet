@@ -28,6 +28,12 @@ pub spec fn key_of(name: Text) -> Text {
   notation.name_key(name)
 }
 
+// A key without its spaces and dashes.
+pub spec fn bare(key: Text) -> [u8] {
+  opaque
+  key.bytes.filter(byte => byte != ' ' and byte != '-')
+}
+
 pub spec fn key_if_any(name: Text?) -> Text? {
   if name is some(given) { key_of(given) } else { none }
 }
@@ -195,6 +201,15 @@ pub spec fn has_regions(items: [Item]) -> Bool {
 pub spec fn are_usable(items: [Item]) -> Bool {
   last = items.last() else return true
   are_usable(items[..items.size - 1]) and may_follow(items[..items.size - 1], last)
+}
+
+// Whether two items declare regions, or guards, whose names differ only by spaces and dashes.
+pub spec fn are_twins(first: Item, second: Item) -> Bool {
+  match (first, second) {
+    (:region(a, _), :region(b, _)) => a != b and bare(a) == bare(b)
+    (:guard(a, _), :guard(b, _)) => a != b and bare(a) == bare(b)
+    else => false
+  }
 }
 
 // Nothing that comes later makes up for an item that can't be used.

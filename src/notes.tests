@@ -47,10 +47,28 @@ pub type Risk =
   | safe(Step)
   | guard_again(Comb, as_long_as: Comb)
   | region_again(Pick, inside: Pick)
+  | guard_twin(Comb, Gap, as_long_as: Comb)
+  | region_twin(Pick, Gap, inside: Pick?)
   | order_in_same_layer(Picks, Comb?)
   | change_in_same_layer(Picks, Verb)
   | garble(Garble)
   | next_file_even_if_empty
+
+pub table Filler | text: Str {
+  space          | " "
+  dash           | "-"
+  both           | " - "
+  em_dash        | "—"
+}
+
+// Where a twin has a space or a dash that its name doesn't. It loses the name's own spaces.
+pub data Gap { position: u8, filler: Filler }
+
+fn Gap.twin_of(self, name: Str) -> Text {
+  var twin = name.replace(" ", "").upper_ascii()
+  twin.insert(1 + Int(@position) % (twin.size - 1), @filler.text)
+  if twin == name.upper_ascii() { twin + "-" } else { twin }
+}
 
 pub table Garble | text: Str {
   keyword        | "protcet dog: 2 mm"
@@ -83,7 +101,10 @@ pub data Clash { area: Area, comb: Comb, order: Order, limit: Limit }
 // A `longer` or `shorter` line that can't be carried out.
 pub data Snag { message: Text, line: Line }
 
-pub type Fault = line(Line) | empty_file(name: Text)
+// A name as it was first declared, and the line that did so.
+pub data Declared { name: Text, line: Line }
+
+pub type Fault = line(Line) | empty_file(name: Text) | twin(Declared, of: Declared)
 
 pub data Notes {
   files: List<List<Text>> = [[]],  // each file's lines
@@ -94,6 +115,7 @@ pub data Notes {
   orders: List<Order> = [],  // as they're written
   limits: List<Limit> = [],
   losses: List<Loss> = [],
+  declarations: List<Declared> = [],
   mistakes: List<Fault> = [],
 
   // What the layers before the last one left.
@@ -113,7 +135,8 @@ pub fn file_name(index: Int) -> Text { "notes{index}" }
 pub fn write(shape: [Pick], steps: [Step]) -> Notes {
   var notes = Notes {}
   for comb in first_combs { notes.declare(comb) }
-  _ = notes.say("region dog")
+  line = notes.say("region dog")
+  notes.declarations.push(Declared { name: "dog", line })
   notes.areas.push(Area { name: "dog", path: [0] })
   for inside in shape { notes.add_regions(notes.picked(inside), 1) }
   for step in steps { notes.follow(step) }
@@ -135,6 +158,19 @@ pub fn Notes.risk(edit self, risk: Risk) {
       line = @say("region {area.name.upper_ascii()} in {around.name}")
       if area.path[..area.path.size - 1] != around.path { @mistakes.push(:line(line)) }
     }
+    :guard_twin(comb, gap, other) => {
+      if not @combs.has(comb) { @declare(comb) }
+      twin = gap.twin_of(comb.name)
+      line = @say("guard {twin}: {other.written}")
+      @refuse_twin(Declared { name: twin, line }, comb.name)
+    }
+    :region_twin(pick, gap, inside) => {
+      area = @picked(pick)
+      twin = gap.twin_of(area.name)
+      place = if inside is some(around) { " in {@picked(around).name}" } else { "" }
+      line = @say("region {twin}{place}")
+      @refuse_twin(Declared { name: twin, line }, area.name)
+    }
     :order_in_same_layer(picks, comb) => @order_here(picks.map(pick => @picked(pick)), comb)
     :change_in_same_layer(picks, verb) => @change_here(picks.map(pick => @picked(pick)), verb)
     :garble(garble) => {
@@ -149,6 +185,11 @@ pub fn Notes.risk(edit self, risk: Risk) {
     }
     :next_file_even_if_empty => @start_file()
   }
+}
+
+fn Notes.refuse_twin(edit self, twin: Declared, name: Str) {
+  first = @declarations.first_where(known => known.name == name) else panic("it's declared")
+  @mistakes.push(:twin(twin, first))
 }
 
 // A file that has nothing but comments is a mistake.
@@ -234,7 +275,8 @@ fn Notes.add_layer(edit self, name: Text) {
 }
 
 fn Notes.declare(edit self, comb: Comb) {
-  _ = @say("guard {comb.name}: {comb.written}")
+  line = @say("guard {comb.name}: {comb.written}")
+  @declarations.push(Declared { name: comb.name, line })
   @combs.push_unique(comb)
 }
 
@@ -255,7 +297,8 @@ fn Notes.add_regions(edit self, around: Area, count: Size) {
     path: around.path + [@areas.size + n],
   })
 
-  _ = @say("region {added.map(area => area.name).join(", ")} in {around.name}")
+  line = @say("region {added.map(area => area.name).join(", ")} in {around.name}")
+  @declarations.append(added.map(area => Declared { name: area.name, line }))
   @areas.append(added)
 }
 
