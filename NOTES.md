@@ -28,6 +28,8 @@
 12. No card has a pass with a missing guard.
 13. A `missing` line alters only the regions that would end with its guard. Any other keeps its guard,
     and one that's uncut stays uncut.
+14. No card comes from instructions that declare two regions, or two guards, whose names differ only by
+    spaces and dashes.
 
 ## Other rules
 - Every line that can't be used and every empty file is reported in one run, in order. Missing regions
@@ -43,6 +45,8 @@
   minimums that are written differently, that's the innermost region's first.
 - A guard or a region may be declared again, but only with the same length or the same parent.
   The card spells its name as it was first declared.
+- A region whose name is too like another's is reported as that even if it has no parent, but a parent
+  that isn't declared is reported first. If one line declares both names, it's quoted twice.
 - Instructions with no regions are a mistake. With regions but no passes, the card says so.
 - A pass also steers around a part that has a different guard of the same length.
 - A pass stays on the card even if an earlier one has already cut its region to that length.

@@ -110,6 +110,10 @@ That has limits. Marks of text direction, such as U+200E, are still refused as c
 retype the line. Accents count, `'` isn't `"`, and other look-alikes, such as the prime ′, are
 different characters. It's only for names, so a length can't be written `½ in`.
 
+A new region is refused if its name differs from an earlier region's only by spaces and dashes, as
+`hotspot` and `hot-spot` do from `hot spot`. So is a new guard, such as `# 5` after `#5`. Those aren't
+other spellings of the name, so a line that only uses one is refused too, as undeclared.
+
 - **The most specific `clip` or `leave` wins,** whichever layer it's in. The "Chosen at" column shows
   which line won. So a dog's `leave legs` doesn't cancel the breed's `clip paws`, but `reset legs`
   does. A region with neither isn't clipped.
@@ -119,7 +123,7 @@ different characters. It's only for names, so a length can't be written `½ in`.
 
 Three slips aren't noticed, so look over the card's "Layers" line and its table:
 
-- **A name that's nearly an old one declares a separate region,** such as `ear` beside `ears`, or a
+- **Any other name that's nearly an old one declares a separate region,** such as `ear` beside `ears`, or a
   name with a look-alike letter from another alphabet. Protecting one doesn't protect the other.
 - **Any line that starts with "layer" and a name starts a layer,** even `Layer the topknot by hand`.
   So a remark needs `//`.
@@ -235,9 +239,11 @@ it's written out as a card.
   has all of its `protect` lines and no others. Each layer has just the guards that it declares, and
   its last cut and its last change for each region.
 - There's a mistake exactly when a line isn't understood, uses a name that no earlier line declares,
-  changes a declaration, leaves a second region standing alone or contradicts its own layer, or when
-  a file has no instructions, there are no regions, a move is a mistake, or a region needs a stand-in
-  and every guard is missing.
+  changes a declaration, declares a name that's too like an earlier one, leaves a second region standing
+  alone or contradicts its own layer, or when a file has no instructions, there are no regions, a move
+  is a mistake, or a region needs a stand-in and every guard is missing.
+- Instructions are refused if they declare two regions, or two guards, whose names differ only by spaces
+  and dashes. Which characters count as a space or a dash is only tested.
 - Each `layer` line starts a layer, and so does each file's first instruction.
 
 **From the layers to each region's choice**

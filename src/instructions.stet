@@ -6,9 +6,9 @@ import ./dog { Choice, Cut, Dog, Guard, Protection, Region, Source, choice_for }
 import ./layers { Contradiction, Layer }
 import ./length { Length }
 import ./meaning {
-  Item, are_as_written, are_layers_as_written, are_usable, guard_named, has_regions, is_as_written,
-  is_declared, items_of, items_of_file, items_of_statement, key_if_any, key_of, may_follow,
-  missing_lines, order_for, protections_for,
+  Item, are_as_written, are_layers_as_written, are_usable, bare, guard_like, guard_named,
+  has_regions, is_as_written, is_declared, items_of, items_of_file, items_of_statement, key_if_any,
+  key_of, may_follow, missing_lines, order_for, protections_for, region_like,
 }
 import ./notation { Mistake, Statement }
 import ./stand_ins { Missing, NoGuardLeft }
@@ -22,11 +22,13 @@ pub data Problem { message: Text, source: Source? = none, earlier: Source? = non
 pub data Unusable { problems: List<Problem> }
 pub data NoRegions {}
 
-// Both maps are keyed by `notation.name_key`, so "Ears" and "ears" are one region.
+// Regions and guards are keyed by `notation.name_key`, so "Ears" and "ears" are one region.
 type Reader {
   dog: Dog = Dog.new(),  // with no choices, until the layers are applied
   regions: Map<Text, Size> = Map(),
   guards: Map<Text, (Guard, Source)> = Map(),
+  region_keys: Map<List<u8>, Text> = Map(),  // by their letters, to find one that's too alike
+  guard_keys: Map<List<u8>, Text> = Map(),
   layers: List<Layer> = [],
   layer_names: List<Text> = [],
   missing: List<Missing> = [],
@@ -38,6 +40,8 @@ type Reader {
   claim @missing == missing_lines(@used)
   claim every key: Text { @guards.has(key) == (guard_named(@used, key) is not none) }
   claim every key, known in @guards { guard_named(@used, key) == known.0 }
+  claim every letters: List<u8> { @region_keys.get(letters) == region_like(@used, letters) }
+  claim every letters: List<u8> { @guard_keys.get(letters) == guard_like(@used, letters) }
 
   // Each declared name leads to the one region that has it.
   claim every key: Text { @regions.has(key) == is_declared(@used, key) }
@@ -207,6 +211,7 @@ pub fn read(files: [File]) -> Instructions {
 
   proof no_protect_line_is_lost(dog.regions, files)
   proof no_missing_line_is_lost(dog.regions, files)
+  proof usable_items_have_no_twins(items)
   Instructions {
     dog,
     layer_names: reader.layer_names,
@@ -281,7 +286,14 @@ fn Reader.declare_guard(edit self, guard: Guard, source: Source) {
   spec item = Item.guard(key_of(guard.name), guard)
   claim is_step(old @used, item, succeeds, @used)
 
-  (known, earlier) = @guards.get_or_insert(notation.name_key(guard.name), (guard, source))
+  key = notation.name_key(guard.name)
+  letters = letters_of(key)
+  if @guard_keys.get(letters) is some(other) and other != key {
+    (like, declared_at) = @guards[other]
+    fail too_like(guard.name, source, like.name, declared_at)
+  }
+
+  (known, earlier) = @guards.get_or_insert(key, (guard, source))
   if known.length.nanometers != guard.length.nanometers {
     fail Problem {
       message: "guard \"{known.name}\" is already {known.length.written} long",
@@ -290,6 +302,7 @@ fn Reader.declare_guard(edit self, guard: Guard, source: Source) {
     }
   }
 
+  @guard_keys[letters] = key
   @layers[@layers.size - 1].guards.push(guard)
   @used = proof_only(@used + [item])
 }
@@ -300,6 +313,12 @@ fn Reader.declare_region(edit self, name: Text, parent_name: Text?, source: Sour
 
   parent: Size? = if parent_name is some(outer) { @find_region(outer, source) } else { none }
   key = notation.name_key(name)
+  letters = letters_of(key)
+  if @region_keys.get(letters) is some(other) and other != key {
+    like = @dog.regions[@regions[other]]
+    fail too_like(name, source, like.name, like.source)
+  }
+
   if @regions.get(key) is some(at) {
     known = @dog.regions[at]
     if known.parent == parent {
@@ -324,8 +343,20 @@ fn Reader.declare_region(edit self, name: Text, parent_name: Text?, source: Sour
 
   proof no_layer_names_undeclared(@used, key)
   @regions[key] = @dog.regions.size
+  @region_keys[letters] = key
   @dog.add_region(name, parent, source)
   @used = proof_only(@used + [item])
+}
+
+// A name with another's letters was likely meant as that one, so a line that named it would miss.
+fn letters_of(key: Text) -> List<u8> {
+  claim result == bare(key)
+
+  key.bytes.filter(byte => byte is not ' ' | '-')
+}
+
+fn too_like(name: Str, source: Source, earlier_name: Str, earlier: Source) -> Problem {
+  Problem { message: "\"{name}\" is too like \"{earlier_name}\"", source, earlier }
 }
 
 // With no guard, the region is left.

@@ -57,8 +57,8 @@ test "names that read differently stay apart, and keep their spelling" {
     "côte",
     "côté",
     "ear tip",
-    "eartip",
-    "ear-tip",
+    "ear tips",
+    "ear_tip",
     "toe 1",
     "toe 2",
     "گوش\u{200c}ها",

@@ -113,6 +113,19 @@ pub spec fn declaration_of(items: [Item], key: Text) -> Declaration? {
   declaration_of(items[..items.size - 1], key)
 }
 
+// The key of the first region that has these letters, whatever its spaces and dashes.
+pub spec fn region_like(items: [Item], letters: [u8]) -> Text? {
+  last = try items.last()
+  if region_like(items[..items.size - 1], letters) is some(earlier) { return earlier }
+  if last is :region(key, _) and bare(key) == letters { key } else { none }
+}
+
+pub spec fn guard_like(items: [Item], letters: [u8]) -> Text? {
+  last = try items.last()
+  if guard_like(items[..items.size - 1], letters) is some(earlier) { return earlier }
+  if last is :guard(key, _) and bare(key) == letters { key } else { none }
+}
+
 pub spec fn cut_with(items: [Item], guard: Text?) -> Cut? {
   key = guard else return Cut.leave
   Cut.clip(try guard_named(items, key))
@@ -164,12 +177,14 @@ pub spec fn missing_lines(items: [Item]) -> [Missing] {
 pub spec fn is_declared(items: [Item], key: Text) -> Bool { declaration_of(items, key) is not none }
 
 // Whether an item can be used after the earlier ones. A name is declared before it's used, a
-// declaration can't be changed, only the first region stands alone, and a layer has one cut and
-// one change for a region.
+// declaration can't be changed, a new name isn't too like an old one, only the first region stands
+// alone, and a layer has one cut and one change for a region.
 pub spec fn may_follow(earlier: [Item], item: Item) -> Bool {
   match item {
     :mistake => false
     :layer(_) => true
+    :guard(key, _) if guard_like(earlier, bare(key)) is some(other) and other != key => false
+    :region(key, _) if region_like(earlier, bare(key)) is some(other) and other != key => false
     :guard(key, guard) => if guard_named(earlier, key) is some(known) {
       known.length.nanometers == guard.length.nanometers
     } else {

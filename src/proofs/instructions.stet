@@ -1,5 +1,5 @@
 // Why a dog that's as written heeds every `protect` and `missing` line of its files, and has no
-// more than they say.
+// more than they say, and why none of its names has a twin.
 part of instructions
 
 proof fn no_protect_line_is_lost(regions: [Region], files: [File]) {
@@ -96,4 +96,23 @@ proof fn no_layer_names_undeclared(items: [Item], key: Text) {
   }
 
   if items.size > 0 { no_layer_names_undeclared(items[..items.size - 1], key) }
+}
+
+proof fn usable_items_have_no_twins(items: [Item]) {
+  require are_usable(items)
+  claim every first in items {
+    every second in items { not meaning.are_twins(first, second) }
+  }
+
+  usable_names_come_first(items)
+}
+
+proof fn usable_names_come_first(items: [Item]) {
+  require are_usable(items)
+  claim every item in items {
+    (if item is :region(key, _) { region_like(items, bare(key)) == key })
+      and if item is :guard(key, _) { guard_like(items, bare(key)) == key }
+  }
+
+  if items.size > 0 { usable_names_come_first(items[..items.size - 1]) }
 }
