@@ -1,5 +1,6 @@
 // These tests run the real main on instructions that have `missing` lines.
 import server/scenarios { CommandResult, run_command }
+import ./bella
 import ./main
 
 const salon = """
@@ -68,6 +69,7 @@ test "a stand-in shares its heading and its passes with the regions that had it"
   expected = """
     CLIP CARD
     Layers: salon.txt, Doodle teddy, Today
+    Missing #A (3/4 in): using #0 (5/8 in), which is SHORTER
 
     Guard #E (1 in)
       [ ] 1. Clip legs
@@ -135,6 +137,7 @@ test "of two guards that are equally near, the longer stands in" with scenarios 
   expected = """
     CLIP CARD
     Layers: salon.txt, max.txt
+    Missing #1 (1/2 in): using #0 (5/8 in)
 
     Guard #E (1 in)
       [ ] 1. Clip head
@@ -167,6 +170,8 @@ test "a missing line holds in any layer, and the later of two for a guard is sho
   expected = """
     CLIP CARD
     Layers: salon.txt, max.txt, today.txt
+    Missing #E (1 in): using #1 (1/2 in), which is SHORTER
+    Missing #0 (5/8 in): using #1 (1/2 in), which is SHORTER
 
     Guard #1 (1/2 in)
       [ ] 1. Clip head
@@ -198,6 +203,7 @@ test "the stand-in may come from a later layer, and is the first declared of its
   expected = """
     CLIP CARD
     Layers: salon.txt, max.txt, spare.txt
+    Missing #1 (1/2 in): using red comb (12.7 mm)
 
     Guard red comb (12.7 mm)
       [ ] 1. Clip dog
@@ -225,6 +231,7 @@ test "steps are taken as if nothing were missing" with scenarios {
   expected = """
     CLIP CARD
     Layers: salon.txt, max.txt, winter.txt
+    Missing #1 (1/2 in): using #0 (5/8 in)
 
     Guard #0 (5/8 in)
       [ ] 1. Clip dog
@@ -358,4 +365,121 @@ test "that every guard is missing comes after other mistakes, and before conflic
     ),
   )
   check([("rex", notes + more)], refusal(expected))
+}
+
+test "a shorter stand-in is announced, but not one for a guard that no region has" with scenarios {
+  expected = """
+    CLIP CARD
+    Layers: salon.txt, Poodle lamb cut, Bella, today.txt
+    Missing #5 (6 mm): using #10 (1.5 mm), which is SHORTER
+
+    Guard #E (1 in)
+      [ ] 1. Clip head
+      [ ] 2. Clip legs
+
+    Guard #1 (1/2 in)
+      [ ] 3. Clip dog
+               steer around head (has a PROTECTED part)
+               steer around legs
+               steer around tail
+      [ ] 4. Clip scar
+
+    Guard #10 (1.5 mm)
+      [ ] 5. Clip body
+               steer around scar (PROTECTED, at least 12 mm)
+      [ ] 6. Clip face
+      [ ] 7. Clip paws
+
+    Region        Ends at  Pass  Minimum  Chosen at
+    dog           1/2 in   3     -        poodle.txt:2
+      head        1 in     1     -        poodle.txt:3
+        face      1.5 mm   6     -        poodle.txt:4
+        ears      1 in     1     20 mm    poodle.txt:3
+      body        1.5 mm   5     -        bella.txt:2, today.txt:3
+        belly     1.5 mm   5     -        poodle.txt:4
+        left hip  1.5 mm   5     -        bella.txt:2, today.txt:3
+          scar    1/2 in   4     12 mm    bella.txt:5
+      legs        1 in     2     -        poodle.txt:3
+        paws      1.5 mm   7     -        poodle.txt:4
+      tail        uncut    -     -        poodle.txt:5
+
+    """
+  today = "guard #30: 0.5 mm\nmissing #30\nmissing #5\n"
+  bella.check([("today.txt", today)], CommandResult { stdout: expected })
+}
+
+test "stand-ins are announced in the order and the spelling of their first declarations"
+    with scenarios {
+  today = """
+    guard #1/2: 3/4 in
+    guard "A": 7/8 in
+    guard red comb: 12.7 mm
+    clip legs: "A"
+    clip tail: #1/2
+    guard «A»: 7/8 in
+    missing „A“
+    missing #½
+    missing #1
+    """
+  expected = """
+    CLIP CARD
+    Layers: salon.txt, Poodle lamb cut, Bella, today.txt
+    Missing #1 (1/2 in): using red comb (12.7 mm)
+    Missing #1/2 (3/4 in): using #E (1 in)
+    Missing "A" (7/8 in): using #E (1 in)
+
+    Guard #E (1 in)
+      [ ] 1. Clip head
+      [ ] 2. Clip legs
+      [ ] 3. Clip tail
+
+    Guard red comb (12.7 mm)
+      [ ] 4. Clip dog
+               steer around head (has a PROTECTED part)
+               steer around legs
+               steer around tail
+      [ ] 5. Clip scar
+
+    Guard #5 (6 mm)
+      [ ] 6. Clip body
+               steer around scar (PROTECTED, at least 12 mm)
+
+    Guard #10 (1.5 mm)
+      [ ] 7. Clip face
+      [ ] 8. Clip belly
+      [ ] 9. Clip paws
+
+    Region        Ends at  Pass  Minimum  Chosen at
+    dog           12.7 mm  4     -        poodle.txt:2, today.txt:9
+      head        1 in     1     -        poodle.txt:3
+        face      1.5 mm   7     -        poodle.txt:4
+        ears      1 in     1     20 mm    poodle.txt:3
+      body        6 mm     6     -        bella.txt:2
+        belly     1.5 mm   8     -        poodle.txt:4
+        left hip  6 mm     6     -        bella.txt:2
+          scar    12.7 mm  5     12 mm    bella.txt:5, today.txt:9
+      legs        1 in     2     -        today.txt:4, today.txt:7
+        paws      1.5 mm   9     -        poodle.txt:4
+      tail        1 in     3     -        today.txt:5, today.txt:8
+
+    """
+  bella.check([("today.txt", today)], CommandResult { stdout: expected })
+}
+
+test "a stand-in is announced once, and only for a guard that a region ends with" with scenarios {
+  notes = """
+    clip dog: #E
+    clip head, legs: #2
+    layer Today
+    guard #2: 9.525 mm
+    guard #2: 3/8 in
+    guard #1: 12.7 mm
+    leave dog
+    missing #e
+    missing #2
+    missing #2
+    """
+  scenarios.run(main.main, autostart: false, () => {
+    expect visit(notes).stdout.lines()[2..4] == ["Missing #2 (3/8 in): using #1 (1/2 in)", ""]
+  })
 }
