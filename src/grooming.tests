@@ -3,7 +3,7 @@
 import server/scenarios { CommandResult, run_command }
 import ./main
 import ./notes {
-  Area, Clash, Comb, Fault, Line, Minimum, Notes, Order, Pick, Picks, Risk, Step, Verb,
+  Area, Clash, Comb, Fault, Line, Minimum, Notes, Order, Pick, Picks, Risk, Step, Swap, Verb,
 }
 
 const full_coat = 1000
@@ -104,13 +104,22 @@ fn check_coat(said: Notes, strokes: [Stroke], area: Area, row: Str) {
   expect row.words().list().join(" ") == "{area.name} {ending} {minimum} {place}"
 }
 
+fn announced(swap: Swap) -> Text {
+  Swap { lost, used } = swap
+  "Missing {lost.name} ({lost.written}): using {used.name} ({used.written})"
+    + if used.tenths < lost.tenths { ", which is SHORTER" } else { "" }
+}
+
 fn check_card(said: Notes, card: Str) {
   lines = card.lines()
   expect lines[0] == "CLIP CARD" and lines[1] == "Layers: {said.layers.join(", ")}"
 
+  heading_size = lines.find("") else panic("a blank line ends the heading")
+  expect lines[2..heading_size].map(line => copy line) == said.swaps().map(announced)
+
   first_row = lines.size - said.areas.size
   expect lines[first_row - 1].starts_with("Region ")
-  strokes = read_strokes(said, lines[2..first_row - 1])
+  strokes = read_strokes(said, lines[heading_size..first_row - 1])
   for stroke in strokes { check_stroke(said, strokes, stroke) }
   for at, area in said.areas.sorted_by(area => area.path) {
     check_coat(said, strokes, area, lines[first_row + at])
@@ -274,12 +283,14 @@ test "missing guards give the right coat, the right conflicts or a mistake" (
   visits: Visits,
   shortage: Shortage,
   protected: Picks?,
+  respelled: Few,
 ) with scenarios {
   var steps = visit_steps(visits)
   if each(false, true) { steps.append(steps_using_every_comb()) }
   if protected is some(picks) { steps.push(:protect(picks, :exact)) }
   var said = notes.write(shape, steps)
   for comb in shortage.lost() { said.lose(comb) }
+  for comb in respelled { said.risk(:guard_again(comb, comb)) }
   groom(said)
 }
 

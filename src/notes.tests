@@ -96,6 +96,7 @@ pub data Order { area: Area, comb: Comb?, layer: Int, line: Line, moves: List<Li
 pub data Change { area: Area, verb: Verb, line: Line }
 pub data Limit { area: Area, minimum: Minimum, line: Line }
 pub data Loss { comb: Comb, line: Line }
+pub data Swap { lost: Comb, used: Comb }
 pub data Clash { area: Area, comb: Comb, order: Order, limit: Limit }
 
 // A `longer` or `shorter` line that can't be carried out.
@@ -452,6 +453,21 @@ pub fn Notes.deciding(self, area: Area) -> Order? {
 }
 
 pub fn Notes.comb_for(self, area: Area) -> Comb? { (try @deciding(area)).comb }
+
+// Each comb that the layers chose for a region which ends with another, in the order declared.
+pub fn Notes.swaps(self) -> List<Swap> {
+  var swaps = List<Swap>()
+  for lost in @combs {
+    for area in @areas {
+      used = @comb_for(area) else continue
+      if most_specific(@cuts, area)?.comb == lost and used != lost {
+        swaps.push_unique(Swap { lost, used })
+      }
+    }
+  }
+
+  swaps
+}
 
 // Of equal minimums, it's the innermost region's first.
 pub fn Notes.minimum_for(self, area: Area) -> Minimum? {
