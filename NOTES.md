@@ -1,9 +1,5 @@
 # Notes
 
-## Open question
-- Should a protected area get a longer stand-in when the nearest guard is too short for it? The ticket
-  for `missing` says to take the nearest, and doesn't mention protections. So today that's a conflict.
-
 ## Rules that must always hold
 1. No pass on a card cuts a protected area, or any part of it, shorter than its minimum. That
    includes a pass over a region that contains it.
@@ -30,13 +26,15 @@
     and one that's uncut stays uncut.
 14. No card comes from instructions that declare two regions, or two guards, whose names differ only by
     spaces and dashes.
+15. A card announces every stand-in that it uses, and no other, and says SHORTER exactly when it is.
 
 ## Other rules
 - Every line that can't be used and every empty file is reported in one run, in order. Missing regions
   and conflicts are looked for once there are none. A file with only mistakes isn't called empty.
 - A line is reported once, even if it has several mistakes. The regions that it names after a wrong
   one are ignored, so what's reported of later lines may change once it's mended.
-- A protected area that only inherits too short a guard is a conflict. No guard is guessed for it.
+- A protected area that only inherits too short a guard, or gets one as a stand-in, is a conflict. No
+  guard is guessed for it.
 - A choice that a later layer has replaced can't cause a conflict.
 - An area is shown once for each `protect` line that its guard breaks. A part that only inherits its
   guard is left out if the region around it breaks the same one. A part that a change has given a

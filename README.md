@@ -194,8 +194,11 @@ worked out as if nothing were missing, steps included. Then each region that wou
 guard gets a stand-in, which counts as the guard chosen for it.
 
 - **The stand-in is the nearest in length that isn't missing,** of the guards that any layer declares.
-  Of two that are equally near it's the longer, and of guards with one length, the first declared. It
-  may be much shorter, so look over the card's "Ends at" column.
+  Of two that are equally near it's the longer, and of guards with one length, the first declared.
+- **The card announces it,** directly under "Layers:", since it may be much shorter:
+  `Missing #5 (6 mm): using #10 (1.5 mm), which is SHORTER`. If it isn't shorter, the line ends at its
+  bracket. Each missing guard that a region would have ended with gets one line, in the order that
+  they were first declared.
 - **It shares its heading and its passes** with the regions that already had it.
 - **"Chosen at" ends with the `missing` line,** or the later one if two name that guard.
 - **If a region needs a stand-in and every guard is missing,** that's a mistake.
@@ -264,6 +267,8 @@ it's written out as a card.
 - A region whose guard isn't missing keeps that guard, and one that's uncut stays uncut. With no
   `missing` line, this step changes nothing.
 - If one region's guard was at least as long as another's, it still is after the stand-ins.
+- The list of stand-ins that's handed to the card has every one that a region ends with, beside the
+  guard that it replaces, and no other.
 
 **From the dog to the plan**
 - A region's own choice beats an inherited one, and otherwise it takes its parent's.
@@ -305,7 +310,8 @@ description.
   same. The proofs take the parser's word for those. Turning a fraction into nanometers is proved
   exact, but reading its digits, adding its whole part and the size of each unit aren't.
 - **The card's text:** that it shows each pass and each area to steer around under the right guard,
-  the PROTECTED warnings, and the table, including its pass numbers and its "Chosen at" column.
+  the PROTECTED warnings, and the table, including its pass numbers and its "Chosen at" column. Also
+  that it announces each listed stand-in once and in order, and when it says SHORTER.
 - **The messages:** that each line or file that can't be used is reported, that the advice is
   printed as it was worked out, that it leaves out repeats, and when it says to replace a cut or to
   avoid missing guards. Also that files which are edited as it says then give a card, and which lines

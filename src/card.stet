@@ -3,10 +3,11 @@ part proofs/card
 
 import printf
 import unicode
-import ./dog { Choice, Dog, Region, choice_for, is_highest_minimum, is_within }
+import ./dog { Choice, Dog, Guard, Region, choice_for, is_highest_minimum, is_within }
 import ./instructions { Instructions }
 import ./length { Length }
 import ./passes { Pass }
+import ./stand_ins { StandIn }
 
 // What the card says about a region.
 data Summary {
@@ -20,13 +21,21 @@ pub fn render(instructions: Instructions, plan: [Pass]) -> Text {
   layers = printf.replace_control_chars(instructions.layer_names.join(", "))
   summaries = summarize(instructions.dog, plan)
   sections = [
-    "CLIP CARD\nLayers: {layers}\n",
+    "CLIP CARD\nLayers: {layers}\n" + instructions.stand_ins.map(announcement).join(""),
     pass_list(instructions.dog, plan, summaries),
     region_table(instructions.dog, summaries),
   ]
 
   sections.join("\n")
 }
+
+fn announcement(stand_in: StandIn) -> Text {
+  StandIn { wanted, used } = stand_in
+  ending = if used.length.nanometers < wanted.length.nanometers { ", which is SHORTER" } else { "" }
+  "Missing {with_length(wanted)}: using {with_length(used)}{ending}\n"
+}
+
+fn with_length(guard: Guard) -> Text { "{guard.name} ({guard.length.written})" }
 
 // Whether a region has a protected part at any depth.
 spec fn has_protected_part(regions: [Region], at: Int) -> Bool {
@@ -90,7 +99,7 @@ fn pass_list(dog: Dog, plan: [Pass], summaries: [Summary]) -> Text {
   for index, pass in plan {
     if index == 0 or plan[index - 1].guard != pass.guard {
       if index > 0 { text.add("\n") }
-      text.add("Guard {pass.guard.name} ({pass.guard.length.written})\n")
+      text.add("Guard {with_length(pass.guard)}\n")
     }
 
     label = "  [ ] {index + 1}. "

@@ -11,10 +11,16 @@ import ./meaning {
   key_of, may_follow, missing_lines, order_for, protections_for, region_like,
 }
 import ./notation { Mistake, Statement }
-import ./stand_ins { Missing, NoGuardLeft }
+import ./stand_ins { Missing, NoGuardLeft, StandIn }
 
 pub data File { name: Text, text: Text }
-pub data Instructions { dog: Dog, layer_names: List<Text>, has_missing_guards: Bool }
+
+pub data Instructions {
+  dog: Dog,
+  layer_names: List<Text>,
+  stand_ins: List<StandIn>,
+  has_missing_guards: Bool,  // even if no region needs a stand-in
+}
 
 // A line that can't be used, and the earlier line that it disagrees with, if there is one. An
 // empty file has no line to point to.
@@ -122,7 +128,9 @@ pub fn read(files: [File]) -> Instructions {
   }
 
   claim if succeeds {
-    any stand_ins.apply(_, _, _) returned dog { dog == result.dog }
+    any stand_ins.apply(_, _, _) returned outcome {
+      outcome.dog == result.dog and outcome.stand_ins == result.stand_ins
+    }
   }
 
   // No protection is lost, whatever comes before or after it.
@@ -203,18 +211,19 @@ pub fn read(files: [File]) -> Instructions {
   }
 
   guards = reader.layers.flat_map(layer => layer.guards)
-  dog = stand_ins.apply(layered, guards, reader.missing) catch NoGuardLeft(lack) {
+  outcome = stand_ins.apply(layered, guards, reader.missing) catch NoGuardLeft(lack) {
     fail Unusable {
       problems: [Problem { message: "every guard is missing", source: lack.last_line }],
     }
   }
 
-  proof no_protect_line_is_lost(dog.regions, files)
-  proof no_missing_line_is_lost(dog.regions, files)
+  proof no_protect_line_is_lost(outcome.dog.regions, files)
+  proof no_missing_line_is_lost(outcome.dog.regions, files)
   proof usable_items_have_no_twins(items)
   Instructions {
-    dog,
+    dog: outcome.dog,
     layer_names: reader.layer_names,
+    stand_ins: outcome.stand_ins,
     has_missing_guards: not reader.missing.is_empty(),
   }
 }

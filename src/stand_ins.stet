@@ -1,7 +1,7 @@
 // Gives a stand-in to each region that the layers have left with a missing guard.
 part proofs/stand_ins
 
-import ./dog { Choice, Dog, Guard, Region, Source, choice_for }
+import ./dog { Choice, Cut, Dog, Guard, Region, Source, choice_for }
 import ./layers { is_no_shorter }
 import ./meaning { key_of }
 import ./notation { name_key }
@@ -9,6 +9,11 @@ import ./notation { name_key }
 // A `missing` line, with its guard's name as it's written there.
 pub data Missing { name: Text, source: Source }
 pub data NoGuardLeft { last_line: Source }
+
+pub data StandIn { wanted: Guard, used: Guard }
+
+// Each stand-in is listed once, in the order that the missing guards were first declared.
+pub data Outcome { dog: Dog, stand_ins: List<StandIn> }
 
 spec fn is_missing(missing: [Missing], guard: Guard) -> Bool {
   any line in missing { key_of(line.name) == key_of(guard.name) }
@@ -74,6 +79,14 @@ spec fn is_applied(before: [Region], guards: [Guard], missing: [Missing], after:
   }
 }
 
+// Whether some region would have ended with the wanted guard, and ends with the other instead.
+spec fn is_in_use(before: [Region], after: [Region], stand_in: StandIn) -> Bool {
+  stand_in.used != stand_in.wanted and any at in 0..before.size {
+    choice_for(before, at)?.cut == Cut.clip(stand_in.wanted)
+      and choice_for(after, at)?.cut == Cut.clip(stand_in.used)
+  }
+}
+
 // A choice that's no shorter than another is still no shorter once both have their stand-ins. So
 // they can't turn a `longer` line into a shorter cut.
 pub proof fn keep_their_order(guards: [Guard], missing: [Missing], short: Choice?, long: Choice?) {
@@ -94,18 +107,18 @@ pub proof fn keep_their_order(guards: [Guard], missing: [Missing], short: Choice
 
 // `guards` are those of all the layers, and `missing` has all the lines, both in order. Only a
 // region's own choice is replaced, so a part that inherited the guard inherits its stand-in.
-pub fn apply(take dog: Dog, guards: [Guard], missing: [Missing]) -> Dog {
+pub fn apply(take dog: Dog, guards: [Guard], missing: [Missing]) -> Outcome {
   spec before = (old dog).regions
   claim fails
     == ((every guard in guards { is_missing(missing, guard) })
       and any at in 0..before.size { has_missing_guard(missing, choice_for(before, at)) })
   claim if fails NoGuardLeft(lack) { missing.last()?.source == lack.last_line }
-  claim if succeeds { is_applied(before, guards, missing, result.regions) }
+  claim if succeeds { is_applied(before, guards, missing, result.dog.regions) }
 
   // No region ends with a missing guard.
   claim if succeeds {
     every at in 0..before.size {
-      not has_missing_guard(missing, choice_for(result.regions, at))
+      not has_missing_guard(missing, choice_for(result.dog.regions, at))
     }
   }
 
@@ -113,17 +126,25 @@ pub fn apply(take dog: Dog, guards: [Guard], missing: [Missing]) -> Dog {
   claim if succeeds {
     every at in 0..before.size {
       has_missing_guard(missing, choice_for(before, at))
-        or choice_for(result.regions, at) == choice_for(before, at)
+        or choice_for(result.dog.regions, at) == choice_for(before, at)
+    }
+  }
+
+  // Every stand-in that a region ends with is listed, and no other.
+  claim if succeeds {
+    every stand_in: StandIn {
+      result.stand_ins.has(stand_in) == is_in_use(before, result.dog.regions, stand_in)
     }
   }
 
   // With nothing missing, nothing changes.
-  claim if missing.is_empty() { succeeds and result.regions == before }
+  claim if missing.is_empty() { succeeds and result.dog.regions == before }
 
-  last = missing.last() else return dog
+  last = missing.last() else return Outcome { dog, stand_ins: [] }
   lines = last_lines(missing)
   at_hand = guards.filter(guard => not lines.has(name_key(guard.name)))
   prove at_hand == guards_at_hand(guards, missing)
+  var in_use = Set<StandIn>()
   for at in 0..dog.regions.size {
     invariant dog.regions.size == before.size and every other, region in before {
       if other < at {
@@ -139,6 +160,7 @@ pub fn apply(take dog: Dog, guards: [Guard], missing: [Missing]) -> Dog {
     line = lines.get(name_key(guard.name)) else continue
     stand_in = nearest(at_hand, guard) else fail NoGuardLeft { last_line: last.source }
     dog.choose(at, Choice { ..choice, cut: :clip(stand_in), moved_by: choice.moved_by + [line] })
+    in_use.add(StandIn { wanted: guard, used: stand_in })
   }
 
   prove is_applied(before, guards, missing, dog.regions)
@@ -148,7 +170,14 @@ pub fn apply(take dog: Dog, guards: [Guard], missing: [Missing]) -> Dog {
     parts_inherit_stand_ins(before, guards, missing, dog.regions, at)
   }
 
-  dog
+  Outcome { dog, stand_ins: in_declared_order(in_use, guards) }
+}
+
+fn in_declared_order(stand_ins: Set<StandIn>, guards: [Guard]) -> List<StandIn> {
+  var first_positions = Map<Guard, Int>()
+  for at, guard in reverse guards { first_positions[guard] = at }
+
+  stand_ins.keys().sorted_by(stand_in => first_positions[stand_in.wanted])
 }
 
 // Returns the last line that names each missing guard, by the key of its name.

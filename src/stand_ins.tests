@@ -20,7 +20,7 @@ fn clip(name: Str) -> Choice {
 // The lines are numbered from 20.
 fn without(names: [Text], dog: Dog) -> List<Choice?> {
   missing = List.filled_by(names.size, at => Missing { name: names[at], source: line(20 + at) })
-  apply(dog, declared(), missing).choices()
+  apply(dog, declared(), missing).dog.choices()
 }
 
 fn stand_in_for(name: Str, missing: [Text]) -> Text {

@@ -42,3 +42,15 @@ awk 'BEGIN { print "missing long"; for (i = 1; i <= 99; i++) printf "missing g%d
 printf 'guard spare: 25 mm\n' >> missing
 "$PROGRAM" salon guards wide missing > out
 [ "$(grep -c ' 25 mm .*, missing:1$' out)" = 20000 ]
+[ "$(grep '^Missing' out)" = 'Missing long (19 mm): using spare (25 mm)' ]
+
+# Each of 5,000 regions loses a guard of its own. They're announced in the order of the guards, which
+# is the reverse of the regions'.
+awk 'BEGIN {
+  for (i = 1; i <= 5000; i++) printf "guard g%d: %d mm\nclip r%d: g%d\nmissing g%d\n", i, 19 + i, 5001 - i, i, i
+}' > lost
+awk 'BEGIN {
+  for (i = 1; i <= 5000; i++) printf "Missing g%d (%d mm): using long (19 mm), which is SHORTER\n", i, 19 + i
+}' > expected
+"$PROGRAM" salon wide lost > out
+grep '^Missing' out | cmp - expected
