@@ -34,10 +34,16 @@ const bella = """
   """
 
 // Each of `later` is a file's name and its text.
-pub fn check(later: [(Text, Text)], expected: CommandResult) {
+pub fn with_files(later: [(Text, Text)], scene: fn()) {
   files = [("salon.txt", salon.bytes), ("poodle.txt", poodle.bytes), ("bella.txt", bella.bytes)]
   scenarios.run(main.main, autostart: false, files: files, () => {
     for (name, text) in later { scenarios.write_file("./{name}", text) }
+    scene()
+  })
+}
+
+pub fn check(later: [(Text, Text)], expected: CommandResult) {
+  with_files(later, () => {
     names = later.map(file => file.0).join(" ")
     expect run_command("salon.txt poodle.txt bella.txt {names}") == expected
   })

@@ -1,6 +1,7 @@
 // These tests run the real main on a simulated machine.
 import unicode
 import server/scenarios { CommandResult, run_command, start_command }
+import ./bella
 
 const breed = """
   guard #1: 25 mm
@@ -235,6 +236,23 @@ test "a layer that can't be read prints no card" with scenarios {
       == CommandResult { exit_code: 2, stderr: "clipcard: \"max\": no such file or folder\n" }
     expect run_command("breed rex") is CommandResult { exit_code: 2, stdout: "", .. }
     expect run_command("") is CommandResult { exit_code: 2, stdout: "", .. }
+  })
+}
+
+fn named_twice(name: Str) -> CommandResult {
+  CommandResult { exit_code: 2, stderr: "clipcard: {name} is named twice\n" }
+}
+
+test "a file that's named twice doesn't move its guards twice" with scenarios {
+  bella.with_files([("today.txt", "shorter left hip: 1\n")], () => {
+    expect run_command("salon.txt poodle.txt today.txt today.txt") == named_twice("today.txt")
+  })
+}
+
+test "a repeated name is shown as it was given, but safely" with scenarios {
+  with_notes("", () => {
+    expect run_command("breed 'Rex à 2.txt' 'Rex à 2.txt'") == named_twice("Rex à 2.txt")
+    expect run_command("odd\u{1b}[8m odd\u{1b}[8m") == named_twice(`odd\x1b[8m`)
   })
 }
 
