@@ -53,6 +53,9 @@ claim before io.write_stdout(text) {
 // Nothing else is printed there, except for --help.
 claim never uses Stdout except [io.write_stdout, cli.read, cli.report]
 
+// No file is read unless all the names differ.
+claim before read_files(named) { are_named_once(named) }
+
 spec fn is_card_for(files: [File], text: [u8]) -> Bool {
   any instructions.read(given) returned read {
     given == files and any passes.plan(dog) returned plan {
@@ -60,6 +63,12 @@ spec fn is_card_for(files: [File], text: [u8]) -> Bool {
         shown == read and listed == plan and text == rendered.bytes
       }
     }
+  }
+}
+
+spec fn are_named_once(files: [cli.File]) -> Bool {
+  every later in 0..files.size {
+    every earlier in 0..later { files[earlier].text() != files[later].text() }
   }
 }
 

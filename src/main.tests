@@ -256,6 +256,34 @@ test "a repeated name is shown as it was given, but safely" with scenarios {
   })
 }
 
+// The third is another path to the second, and the last two aren't there.
+table Operand | spelling: Str {
+  breed       | "breed"
+  rex         | "rex"
+  rex_by_path | "./rex"
+  capital_rex | "Rex"
+  max         | "max"
+}
+
+type Operands = List<Operand> where 1 <= it.size <= 6
+
+test "the first name that's a repeat is refused, before any file is read" (operands: Operands)
+    with scenarios {
+  names = operands.map(operand => copy operand.spelling)
+  repeats = List.filled_by(names.size, at => names[..at].has(names[at]))
+  with_notes("layer Rex\n", () => {
+    result = run_command(names.join(" "))
+    if repeats.find(true) is some(at) {
+      expect result == named_twice(names[at])
+    } else if operands.first_where(operand => operand is :capital_rex | :max) is some(absent) {
+      stderr = "clipcard: \"{absent.spelling}\": no such file or folder\n"
+      expect result == CommandResult { exit_code: 2, stderr }
+    } else {
+      expect result.exit_code == if operands.has(:breed) { 0 } else { 1 }
+    }
+  })
+}
+
 test "a card that can't be written isn't a success" with scenarios {
   with_notes("", () => {
     process = start_command("breed")
