@@ -64,10 +64,14 @@ No card was printed.
 Follow each conflict's advice in the last layer, by either way, and the next run gives a card. If that
 layer already clips the area by name, the advice ends with "in place of its cut in that layer": take
 the area out of the layer's `clip` lines, and write the new cut instead. If the last file is also
-named earlier, editing it changes that layer too, so follow the advice in a new last file.
+named earlier by another path, editing it changes that layer too, so follow the advice in a new last
+file.
 
 It exits with 0 for a card, 1 for a conflict or a mistake in the instructions, 2 for a wrong command
 line or a file that can't be read as UTF-8 text, and 3 if the card couldn't be written.
+
+Naming a file twice, as a wildcard may do, is a wrong command line. Before any file is read, the first
+repeat is refused with `clipcard: today.txt is named twice`.
 
 ## Writing instructions
 
@@ -121,7 +125,7 @@ other spellings of the name, so a line that only uses one is refused too, as und
 - **Protections add up,** so no layer can lower one. A protection doesn't choose a guard: if the area
   inherits one that's too short, give it a longer one or `leave` it.
 
-Three slips aren't noticed, so look over the card's "Layers" line and its table:
+Four slips aren't noticed, so look over the card's "Layers" line and its table:
 
 - **Any other name that's nearly an old one declares a separate region,** such as `ear` beside `ears`, or a
   name with a look-alike letter from another alphabet. Protecting one doesn't protect the other.
@@ -129,6 +133,8 @@ Three slips aren't noticed, so look over the card's "Layers" line and its table:
   So a remark needs `//`.
 - **A file that's cut short, but still has an instruction, is read as it is.** No closing line is
   required, so the card goes without any protections that were lost.
+- **Another path to the same file counts as another file,** since names are compared exactly as given.
+  So `today.txt ./today.txt` reads it twice, and moves its guards twice.
 
 ## Changing a whole style
 
@@ -293,9 +299,10 @@ it's written out as a card.
 - At most one card is printed. It's laid out from the plan for all the files on the command line, in
   their order, and that plan obeys every `protect` line in them. None of its passes has a guard that a
   `missing` line in them names.
-- No card is printed if any of those files has no instructions.
-- If the files can be read, and have no mistake or conflict, the card is written out. Once they're
-  read, the exit code is 0 exactly when that write succeeds.
+- If a name is on the command line twice, no file is read, and the exit code is 2.
+- No card is printed if any of the files has no instructions.
+- If the files are named once, can be read, and have no mistake or conflict, the card is written out.
+  Once they're read, the exit code is 0 exactly when that write succeeds.
 - These are worked out rightly for each region: the choice that applies, the highest minimum that
   covers it, and whether it has a protected part at any depth.
 
@@ -316,7 +323,8 @@ description.
   printed as it was worked out, that it leaves out repeats, and when it says to replace a cut or to
   avoid missing guards. Also that files which are edited as it says then give a card, and which lines
   and regions are reported when moves are mistakes or every guard is missing.
-- **Which exit code** is given when there's no card: 1, 2 or 3.
+- **Which exit code** is given when there's no card for any reason but a repeated name: 1, 2 or 3. Also
+  which of several repeated names is reported.
 
 Six tests run the program on generated regions, files, layers, changes, missing guards and mistakes,
 against a separate model of the rules. They groom a model dog by following the printed card, and check

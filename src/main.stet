@@ -3,6 +3,7 @@
 // Reads layers of grooming instructions, and prints the card for the grooming table.
 import cli
 import io
+import system
 import ./advice
 import ./card
 import ./dog { Region, is_within }
@@ -14,7 +15,7 @@ import ./notation
 import ./passes { Pass, Refused, reaches }
 
 const exit_no_card: u8 = 1
-const exit_unreadable: u8 = 2
+const exit_wrong_files: u8 = 2
 const exit_output_lost: u8 = 3
 
 // Prints a dog's clipping passes in order, grouped by guard.
@@ -70,6 +71,17 @@ spec fn are_named_once(files: [cli.File]) -> Bool {
   every later in 0..files.size {
     every earlier in 0..later { files[earlier].text() != files[later].text() }
   }
+}
+
+fn first_repeat(files: [cli.File]) -> Text? {
+  claim (result is none) == are_named_once(files)
+
+  var names = Set<Text>()
+  for file in files {
+    if not names.add(file.text()) { return file.text() }
+  }
+
+  none
 }
 
 fn read_files(files: [cli.File]) -> List<File> {
@@ -167,13 +179,23 @@ fn main() -> u8 {
   claim cli.read failed _
     or read_files failed _
     or any cli.read<Options>(_, _, _, _, _) returned options {
-      any read_files(named) returned files {
-        named == options.files
-          and any print_card(given) returned code { given == files and code == result }
+      if are_named_once(options.files) {
+        any read_files(named) returned files {
+          named == options.files
+            and any print_card(given) returned code { given == files and code == result }
+        }
+      } else {
+        result == 2
       }
     }
 
   options = cli.read<Options>("clipcard") catch e { return cli.report(e) }
-  files = read_files(options.files) catch e { return io.report(exit_unreadable, "clipcard: {e}") }
+
+  // A wildcard can name a file again, and its moves would then be made twice.
+  if first_repeat(options.files) is some(name) {
+    return io.report(exit_wrong_files, "clipcard: {system.unquoted_line(name)} is named twice")
+  }
+
+  files = read_files(options.files) catch e { return io.report(exit_wrong_files, "clipcard: {e}") }
   print_card(files)
 }

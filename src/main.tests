@@ -107,7 +107,7 @@ test "a part that the clip line names gets its own conflict, once" with scenario
   left = each("", "leave ears\n")
   protected = each("dog", "dog, ear tips, DOG")
   with_notes("clip dog, ear tips: #7\n{left}layer Rex\nprotect {protected}: 2 cm\n", () => {
-    expect conflicts_of(each("breed rex", "breed rex rex")) == [
+    expect conflicts_of("breed rex") == [
       `Conflict: "dog" must keep at least 2 cm, but guard #7 leaves 3 mm`,
       `Give "dog" a guard of 2 cm or more, or write "leave dog".`,
       `Conflict: "ear tips" must keep at least 2 cm, but guard #7 leaves 3 mm`,
