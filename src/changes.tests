@@ -1,5 +1,6 @@
 // These tests run the real main on the ticket's salon and style, and on one visit's notes.
 import server/scenarios { CommandResult, run_command }
+import ./bella
 import ./main
 
 const salon = """
@@ -98,12 +99,13 @@ test "a region that's reset inherits, and its own layer's cuts stay" with scenar
 test "a region that's kept takes the cut that it had, and its parts go on inheriting"
     with scenarios {
   with_style(() => {
-    expect ending(visit("reset head\nkeep ears"), "ears") == "3/4 in at teddy.txt:3"
-    expect ending(visit("keep ears\nlayer Next\nclip head: #E"), "ears") == "3/4 in at teddy.txt:3"
+    expect ending(visit("reset head\nkeep ears"), "ears") == "3/4 in at teddy.txt:3, rex.txt:2"
+    expect ending(visit("keep ears\nlayer Next\nclip head: #E"), "ears")
+      == "3/4 in at teddy.txt:3, rex.txt:1"
     expect ending(visit("keep head\nlayer Next\nclip head: #E"), "ears") == "1 in at rex.txt:3"
     expect ending(visit("keep head\nclip head: #E"), "ears") == "1 in at rex.txt:2"
     expect ending(visit("clip legs: #10\nregion scar in legs\nkeep scar"), "scar")
-      == "3/4 in at teddy.txt:3"
+      == "3/4 in at teddy.txt:3, rex.txt:3"
   })
 }
 
@@ -111,7 +113,7 @@ test "keeping a region that had no cut leaves it" with scenarios {
   with_style(() => {
     expect ending(visit("clip dog: #4\nkeep head", style: ""), "ears") == "uncut at rex.txt:2"
     expect ending(visit("keep head\nkeep HEAD", style: ""), "head") == "uncut at rex.txt:2"
-    expect ending(visit("region tip in tail\nkeep tip"), "tip") == "uncut at teddy.txt:5"
+    expect ending(visit("region tip in tail\nkeep tip"), "tip") == "uncut at teddy.txt:5, rex.txt:2"
   })
 }
 
@@ -174,7 +176,7 @@ test "a move past the last guard is a mistake, unless the layer replaces that ch
   })
 }
 
-test "the card shows the line that moved a guard, but not one that kept it" with scenarios {
+test "the card shows a line that moved a guard, or kept an inherited one" with scenarios {
   expected = """
     CLIP CARD
     Layers: salon.txt, Teddy, rex.txt
@@ -198,7 +200,7 @@ test "the card shows the line that moved a guard, but not one that kept it" with
     Region    Ends at  Pass  Minimum  Chosen at
     dog       1/2 in   4     -        teddy.txt:2, rex.txt:2
       head    1 in     1     -        teddy.txt:3, rex.txt:2
-        ears  3/4 in   3     1/2 in   teddy.txt:3
+        ears  3/4 in   3     1/2 in   teddy.txt:3, rex.txt:1
       legs    1 in     2     -        teddy.txt:3, rex.txt:2
         paws  1.5 mm   5     -        teddy.txt:4
       tail    uncut    -     -        teddy.txt:5
@@ -245,7 +247,7 @@ test "a later layer works from the result of an earlier one's changes" with scen
         ears  3/4 in   2     1/2 in   teddy.txt:3, winter.txt:2, rex.txt:6
       legs    1/2 in   3     -        teddy.txt:3, winter.txt:2, rex.txt:4
         paws  uncut    -     -        rex.txt:5
-        scar  1 in     1     1 in     teddy.txt:3, winter.txt:2
+        scar  1 in     1     1 in     teddy.txt:3, winter.txt:2, rex.txt:3
       tail    uncut    -     -        teddy.txt:5
 
     """
@@ -278,6 +280,7 @@ test "a part that's kept gets its own conflict, since it won't inherit the remed
 
     Conflict: "ears" must keep at least 1 in, but guard #A leaves 3/4 in
       teddy.txt:3: clip head, legs: #A
+      rex.txt:2: keep ears
       rex.txt:1: protect head: 1 in
       Give "ears" a guard of 1 in or more, or write "leave ears".
     """
@@ -345,5 +348,81 @@ test "moves aren't tried while there's another mistake, even a later one" with s
     """
   with_style(() => {
     expect visit("longer dog, tail: 9\nlayer Next\nlonger dog: 0") == refusal(expected)
+  })
+}
+
+test "a conflict quotes the line that kept a cut which has since been replaced" with scenarios {
+  today = "clip head: #5\nlayer Last visit\nkeep ears\nlayer Today\nclip head: #E\n"
+  expected = """
+    Conflict: "ears" must keep at least 20 mm, but guard #5 leaves 6 mm
+      today.txt:1: clip head: #5
+      today.txt:3: keep ears
+      poodle.txt:6: protect ears: 20 mm
+      Give "ears" a guard of 20 mm or more, or write "leave ears".
+    """
+  bella.check([("today.txt", today)], refusal(expected))
+}
+
+test "the card says which line made an inherited cut a region's own" with scenarios {
+  visits = """
+    region tip in tail
+    keep ears, tip, left hip, legs
+    layer June
+    keep ears
+    longer left hip: 1
+    layer Today
+    leave head
+    clip tail: #1
+    """
+  expected = """
+    CLIP CARD
+    Layers: salon.txt, Poodle lamb cut, Bella, visits.txt, June, Today
+
+    Guard #E (1 in)
+      [ ] 1. Clip legs
+      [ ] 2. Clip ears
+      [ ] 3. Clip scar
+
+    Guard #1 (1/2 in)
+      [ ] 4. Clip dog
+               steer around head (has a PROTECTED part)
+               steer around legs
+               steer around scar (PROTECTED, at least 12 mm)
+               steer around tip
+      [ ] 5. Clip left hip
+               steer around scar (PROTECTED, at least 12 mm)
+
+    Guard #5 (6 mm)
+      [ ] 6. Clip body
+               steer around left hip (has a PROTECTED part)
+
+    Guard #10 (1.5 mm)
+      [ ] 7. Clip face
+      [ ] 8. Clip belly
+      [ ] 9. Clip paws
+
+    Region        Ends at  Pass  Minimum  Chosen at
+    dog           1/2 in   4     -        poodle.txt:2
+      head        uncut    -     -        visits.txt:7
+        face      1.5 mm   7     -        poodle.txt:4
+        ears      1 in     2     20 mm    poodle.txt:3, visits.txt:2
+      body        6 mm     6     -        bella.txt:2
+        belly     1.5 mm   8     -        poodle.txt:4
+        left hip  1/2 in   5     -        bella.txt:2, visits.txt:2, visits.txt:5
+          scar    1 in     3     12 mm    bella.txt:5, visits.txt:5
+      legs        1 in     1     -        poodle.txt:3
+        paws      1.5 mm   9     -        poodle.txt:4
+      tail        1/2 in   4     -        visits.txt:8
+        tip       uncut    -     -        poodle.txt:5, visits.txt:2
+
+    """
+  bella.check([("visits.txt", visits)], CommandResult { stdout: expected })
+}
+
+test "a move is shown where it makes an inherited leave a region's own" with scenarios {
+  notes = "reset legs\nleave dog\nclip paws: #10\nlayer Next\nlonger legs: 1\nclip dog: #4"
+  with_style(() => {
+    expect ending(visit(notes), "legs") == "uncut at rex.txt:2, rex.txt:5"
+    expect ending(visit(notes), "paws") == "3.2 mm at rex.txt:3, rex.txt:5"
   })
 }
