@@ -110,6 +110,16 @@ fn apply_layer(edit dog: Dog, layer: Layer, guards: [Guard]) {
     }
   }
 
+  // A region that stops inheriting has a line of this layer, which names it, to show for that.
+  claim if succeeds {
+    every at, region in dog.regions {
+      if (old dog.regions)[at].choice is none and region.choice is some(own) {
+        layer.cuts.get(at) == own
+          or layer.changes.get(at)?.source == (own.moved_by.last() else own.source)
+      }
+    }
+  }
+
   spec before = dog.regions
 
   // Only a layer that has changes needs to look at every region.
