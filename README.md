@@ -188,8 +188,9 @@ dog           1.5 mm   3     -        matted.txt:4
 - **A region that `longer`, `shorter` or `keep` names takes the cut that it had as its own choice,**
   even if it only inherited it. If it had none, the line counts as its `leave`. Parts that only
   inherited go on inheriting.
-- **"Chosen at" gives the `clip` line and then each line that moved its guard,** and a conflict quotes
-  them all. Keeping a cut adds no line.
+- **"Chosen at" gives the `clip` or `leave` line, and then each change that mattered,** once and in
+  order: those that moved its guard, and those that made an inherited cut a region's own. A conflict
+  quotes them all. Keeping a cut that was already the region's own adds no line.
 - **A move is a mistake** if it names a region that the earlier layers left with no guard on any part,
   or if it would take a choice past the last guard and its layer doesn't `clip` or `leave` that region.
 
@@ -259,8 +260,10 @@ it's written out as a card.
 - The layers are applied in order. A layer's own cut replaces a region's choice. Any other region
   follows its innermost change, as "Changing a whole style" says, or keeps its choice if it has none.
   Nothing else about a region is altered, so its protections stay.
-- A moved guard is the right number of steps along the earlier layers' guards, and records the lines
-  that moved it, in order. A layer is refused exactly when one of its moves is a mistake.
+- A moved guard is the right number of steps along the earlier layers' guards. A layer is refused
+  exactly when one of its moves is a mistake.
+- A choice records just the changes that moved its guard or made an inherited cut a region's own, once
+  each and in order. No region stops inheriting without a line to show for it.
 - A layer of only `longer` and `keep` lines leaves no region shorter than it was, and clips none that
   was uncut. That's before any stand-ins.
 - Adding a cut to a layer, or replacing one, alters no other region's own choice after that layer, and

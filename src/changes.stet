@@ -1,7 +1,7 @@
 // Changes work on the cuts that the earlier layers chose, over whole regions and all their parts.
 part proofs/changes
 
-import ./dog { Choice, Dog, Guard, Region, Source, choice_for, is_within }
+import ./dog { Choice, Cut, Dog, Guard, Region, Source, choice_for, is_within }
 import ./layers { Layer }
 import ./moves { Move, guard_after }
 
@@ -46,28 +46,26 @@ pub spec fn is_choice_after(
 ) -> Bool {
   if layer.cuts.has(at) { return after == layer.cuts.get(at) }
   change = change_over(regions, layer, at) else return after == regions.get(at)?.choice
-  held = held_choice(regions, layer, at)
+  held = held_choice(regions, layer, at) else return after is none
   match change.action {
     :reset => after is none
-    :move(move) => is_moved(held, move, change.source, guards, after)
-    :keep => after == held
+    :move(move) if held.cut is :clip(guard) => guard_after(
+      guards, move.direction, guard, move.steps,
+    ) is some(next) and is_changed(held, :clip(next), change.source, after)
+    _ if inherits(regions, at) => is_changed(held, held.cut, change.source, after)
+    :move(_) | :keep => after == held
   }
 }
 
-// A moved guard remembers the line that moved it, and what was uncut stays as it was.
-spec fn is_moved(
-  held: Choice?,
-  move: Move,
-  source: Source,
-  guards: [Guard],
-  after: Choice?,
-) -> Bool {
-  choice = held else return after is none
-  :clip(guard) = choice.cut else return after == held
-  guard_after(guards, move.direction, guard, move.steps) is some(next)
-    and after is some(moved)
-    and moved == Choice { ..choice, cut: :clip(next), moved_by: moved.moved_by }
-    and moved.moved_by == choice.moved_by + [source]
+spec fn inherits(regions: [Region], at: Size) -> Bool {
+  regions.get(at)?.choice is none and choice_for(regions, at) is not none
+}
+
+// A choice remembers the line that moved its guard, or that made it a region's own.
+spec fn is_changed(held: Choice, cut: Cut, source: Source, after: Choice?) -> Bool {
+  after is some(changed)
+    and changed == Choice { ..held, cut, moved_by: changed.moved_by }
+    and changed.moved_by == held.moved_by + [source]
 }
 
 // Whether a layer would move a region's choice past the last guard, and doesn't replace it.
@@ -172,7 +170,8 @@ pub fn choices_after(dog: Dog, layer: Layer, guards: [Guard]) -> List<Choice?> {
     }
 
     prove held == held_choice(dog.regions, layer, at)
-    changed = change.applied_to(held, region.name, guards) catch misfit {
+    is_inherited = region.choice is none and had[at] is not none
+    changed = change.applied_to(held, is_inherited, region.name, guards) catch misfit {
       prove goes_too_far(dog.regions, layer, guards, at)
       _ = misfits.get_or_insert(misfit.source.line_number, misfit)
       continue
@@ -188,14 +187,22 @@ pub fn choices_after(dog: Dog, layer: Layer, guards: [Guard]) -> List<Choice?> {
   choices
 }
 
-fn Change.applied_to(self, held: Choice?, area: Str, guards: [Guard]) -> Choice? {
+fn Change.applied_to(
+  self,
+  held: Choice?,
+  is_inherited: Bool,
+  area: Str,
+  guards: [Guard],
+) -> Choice? {
+  choice = try held
   match @action {
     :reset => none
-    :move(move) if held is some(choice) and choice.cut is :clip(guard) => {
+    :move(move) if choice.cut is :clip(guard) => {
       next = move.applied_to(guard, guards)
         else fail Misfit { area, reason: :past_last_guard(guard, move), source: @source }
       Choice { ..choice, cut: :clip(next), moved_by: choice.moved_by + [@source] }
     }
+    _ if is_inherited => Choice { ..choice, moved_by: choice.moved_by + [@source] }
     :move(_) | :keep => held
   }
 }

@@ -14,7 +14,7 @@ pub data Choice {
   cut: Cut,
   layer: Int,
   source: Source,
-  // the `longer`, `shorter` and `missing` lines that led to this guard
+  // the lines that moved its guard, made an inherited cut a region's own, or called for a stand-in
   moved_by: List<Source> = [],
 }
 

@@ -405,7 +405,12 @@ fn Notes.changed_cut(self, area: Area, edit snags: List<Snag>) -> Order? {
   left = Order { area, comb: none, layer: @layers.size, line: change.line }
   had = if change.area == area { most_specific(@earlier_cuts, area) else left } else { try own }
   was_inherited = had.area != area
-  cut = Order { ..had, area, moves: if was_inherited { had.moves + [change.line] } else { had.moves } }
+  cut = Order {
+    ..had,
+    area,
+    moves: if was_inherited { had.moves + [change.line] } else { had.moves },
+  }
+
   comb = cut.comb else return cut
   lengths = Set.of(@earlier_combs.map(known => known.tenths)).keys().sorted()
   rung = lengths.find(comb.tenths) else panic("an earlier cut has an earlier comb")

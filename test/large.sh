@@ -29,7 +29,7 @@ grep -q 'steer around r2000 (PROTECTED' out
 printf 'longer r0: 1\nlayer Shave\nreset r0\nclip r0: short\nkeep r1000\n' > shave
 "$PROGRAM" salon deep protected shave > out
 grep -q 'r999  *3 mm .* shave:4$' out
-grep -q 'r1999  *19 mm .* salon:4, shave:1$' out
+grep -q 'r1999  *19 mm .* salon:4, shave:1, shave:5$' out
 
 # Each of the 20,000 cuts moves as far as a line can move it, and then comes back.
 awk 'BEGIN { for (i = 1; i <= 99; i++) printf "guard g%d: %d mm\n", i, 19 + i }' > guards
