@@ -62,7 +62,7 @@
   the first layer that has any. Its lines are reported in order, once each: for a region with no guard
   if there is one, and then for the first declared region, which is spelled as it was declared.
 - A stand-in counts as the guard chosen, in rules 1 to 4 too. So only its length can conflict, and not
-  the missing guard's. Such a conflict quotes the `missing` line after any lines that moved the guard.
+  the missing guard's. Such a conflict quotes the `missing` line after any changes that it quotes.
 - If any guard is missing, the conflicts end with one more line of advice: to choose guards that aren't
   missing, and to declare a new one only if none of those is long enough. Rule 9 needs both, since a
   missing guard's stand-in may be too short, and a new guard may become another area's stand-in.

@@ -137,7 +137,7 @@ fn region_table(dog: Dog, summaries: [Summary]) -> Text {
 }
 
 fn chosen_at(choice: Choice) -> Text {
-  choice.source.place() + choice.moved_by.map(line => ", {line.place()}").join("")
+  choice.source.place() + choice.changed_by.map(line => ", {line.place()}").join("")
 }
 
 // Lists each region with its depth, followed by its parts.

@@ -64,8 +64,8 @@ spec fn inherits(regions: [Region], at: Size) -> Bool {
 // A choice remembers the line that moved its guard, or that made it a region's own.
 spec fn is_changed(held: Choice, cut: Cut, source: Source, after: Choice?) -> Bool {
   after is some(changed)
-    and changed == Choice { ..held, cut, moved_by: changed.moved_by }
-    and changed.moved_by == held.moved_by + [source]
+    and changed == Choice { ..held, cut, changed_by: changed.changed_by }
+    and changed.changed_by == held.changed_by + [source]
 }
 
 // Whether a layer would move a region's choice past the last guard, and doesn't replace it.
@@ -200,9 +200,9 @@ fn Change.applied_to(
     :move(move) if choice.cut is :clip(guard) => {
       next = move.applied_to(guard, guards)
         else fail Misfit { area, reason: :past_last_guard(guard, move), source: @source }
-      Choice { ..choice, cut: :clip(next), moved_by: choice.moved_by + [@source] }
+      Choice { ..choice, cut: :clip(next), changed_by: choice.changed_by + [@source] }
     }
-    _ if is_inherited => Choice { ..choice, moved_by: choice.moved_by + [@source] }
+    _ if is_inherited => Choice { ..choice, changed_by: choice.changed_by + [@source] }
     :move(_) | :keep => held
   }
 }

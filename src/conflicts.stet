@@ -5,7 +5,7 @@ pub data Conflict {
   area: Size,  // the region that would be too short
   guard: Guard,
   chosen_at: Source,
-  moved_by: List<Source>,
+  changed_by: List<Source>,
   protection: Protection,
 }
 
@@ -39,7 +39,7 @@ pub spec fn is_real(regions: [Region], conflict: Conflict) -> Bool {
   choice_for(regions, conflict.area) is some(choice)
     and choice.cut == :clip(conflict.guard)
     and choice.source == conflict.chosen_at
-    and choice.moved_by == conflict.moved_by
+    and choice.changed_by == conflict.changed_by
     and forbids(regions, conflict.protection, conflict.area, conflict.guard)
 }
 
@@ -74,7 +74,7 @@ pub fn find(dog: Dog) -> List<Conflict> {
         area,
         guard,
         chosen_at: choice.source,
-        moved_by: choice.moved_by,
+        changed_by: choice.changed_by,
         protection,
       }))
     }

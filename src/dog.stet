@@ -15,7 +15,7 @@ pub data Choice {
   layer: Int,
   source: Source,
   // the lines that moved its guard, made an inherited cut a region's own, or called for a stand-in
-  moved_by: List<Source> = [],
+  changed_by: List<Source> = [],
 }
 
 // A protection covers its region and everything inside it.

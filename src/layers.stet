@@ -115,7 +115,7 @@ fn apply_layer(edit dog: Dog, layer: Layer, guards: [Guard]) {
     every at, region in dog.regions {
       if (old dog.regions)[at].choice is none and region.choice is some(own) {
         layer.cuts.get(at) == own
-          or layer.changes.get(at)?.source == (own.moved_by.last() else own.source)
+          or layer.changes.get(at)?.source == (own.changed_by.last() else own.source)
       }
     }
   }

@@ -261,7 +261,7 @@ spec fn order_of(choice: Choice?) -> Order? {
 // Whether a layer has the guards, the cuts and the changes that the items give it, and no others.
 pub spec fn is_layer_as_written(regions: [Region], layer: Layer, items: [Item]) -> Bool {
   layer.guards == guards_for(items, layer.number)
-    and (every at, choice in layer.cuts { at < regions.size and choice.moved_by.is_empty() })
+    and (every at, choice in layer.cuts { at < regions.size and choice.changed_by.is_empty() })
     and (every at, _ in layer.changes { at < regions.size })
     and every at, region in regions {
       order_of(layer.cuts.get(at)) == order_for(items, layer.number, key_of(region.name))

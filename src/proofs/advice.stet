@@ -49,7 +49,7 @@ proof fn is_settled(regions: [Region], given: [Advice], mended: [Region], at: In
           area: at,
           guard,
           chosen_at: earlier.source,
-          moved_by: earlier.moved_by,
+          changed_by: earlier.changed_by,
           protection,
         })
       }
