@@ -49,9 +49,10 @@ pub spec fn is_choice_after(
   held = held_choice(regions, layer, at) else return after is none
   match change.action {
     :reset => after is none
-    :move(move) if held.cut is :clip(guard) => guard_after(
-      guards, move.direction, guard, move.steps,
-    ) is some(next) and is_changed(held, :clip(next), change.source, after)
+    :move(move) if held.cut is :clip(guard) => {
+      next = guard_after(guards, move.direction, guard, move.steps) else return false
+      is_changed(held, :clip(next), change.source, after)
+    }
     _ if inherits(regions, at) => is_changed(held, held.cut, change.source, after)
     :move(_) | :keep => after == held
   }

@@ -210,6 +210,7 @@ pub fn read(files: [File]) -> Instructions {
     fail Unusable { problems: misfits.by_line.map(problem_with) }
   }
 
+  prove are_as_written(layered.regions, items)
   guards = reader.layers.flat_map(layer => layer.guards)
   outcome = stand_ins.apply(layered, guards, reader.missing) catch NoGuardLeft(lack) {
     fail Unusable {
@@ -331,6 +332,7 @@ fn Reader.declare_region(edit self, name: Text, parent_name: Text?, source: Sour
   if @regions.get(key) is some(at) {
     known = @dog.regions[at]
     if known.parent == parent {
+      proof declared_letters_are_taken(@used, key)
       @used = proof_only(@used + [item])
       return
     }

@@ -81,10 +81,15 @@ spec fn is_applied(before: [Region], guards: [Guard], missing: [Missing], after:
 
 // Whether some region would have ended with the wanted guard, and ends with the other instead.
 spec fn is_in_use(before: [Region], after: [Region], stand_in: StandIn) -> Bool {
-  stand_in.used != stand_in.wanted and any at in 0..before.size {
-    choice_for(before, at)?.cut == Cut.clip(stand_in.wanted)
-      and choice_for(after, at)?.cut == Cut.clip(stand_in.used)
+  any at in 0..before.size {
+    replaces(stand_in, choice_for(before, at), choice_for(after, at))
   }
+}
+
+spec fn replaces(stand_in: StandIn, before: Choice?, after: Choice?) -> Bool {
+  stand_in.used != stand_in.wanted
+    and before?.cut == Cut.clip(stand_in.wanted)
+    and after?.cut == Cut.clip(stand_in.used)
 }
 
 // A choice that's no shorter than another is still no shorter once both have their stand-ins. So
@@ -155,6 +160,12 @@ pub fn apply(take dog: Dog, guards: [Guard], missing: [Missing]) -> Outcome {
       }
     }
 
+    invariant every listed: StandIn {
+      in_use.has(listed) == any other in 0..at {
+        replaces(listed, before[other].choice, dog.regions[other].choice)
+      }
+    }
+
     choice = dog.regions[at].choice else continue
     :clip(guard) = choice.cut else continue
     line = lines.get(name_key(guard.name)) else continue
@@ -175,10 +186,13 @@ pub fn apply(take dog: Dog, guards: [Guard], missing: [Missing]) -> Outcome {
     parts_inherit_stand_ins(before, guards, missing, dog.regions, at)
   }
 
+  proof own_choices_show_every_stand_in(before, guards, missing, dog.regions)
   Outcome { dog, stand_ins: in_declared_order(in_use, guards) }
 }
 
 fn in_declared_order(stand_ins: Set<StandIn>, guards: [Guard]) -> List<StandIn> {
+  claim every stand_in: StandIn { result.has(stand_in) == stand_ins.has(stand_in) }
+
   var first_positions = Map<Guard, Int>()
   for at, guard in reverse guards { first_positions[guard] = at }
 
