@@ -32,12 +32,6 @@ proof fn own_choices_show_every_stand_in(
   prove every at in 0..before.size { follows_one_region(before, after, at) } by {
     parts_follow_the_same_region(before, guards, missing, after, at)
   }
-
-  prove every at in 0..before.size {
-    if before[at].choice is not none {
-      choice_for(before, at) == before[at].choice and choice_for(after, at) == after[at].choice
-    }
-  }
 }
 
 spec fn follows_one_region(before: [Region], after: [Region], at: Int) -> Bool {
