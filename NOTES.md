@@ -31,6 +31,7 @@
 ## Other rules
 - Every line that can't be used and every empty file is reported in one run, in order. Missing regions
   and conflicts are looked for once there are none. A file with only mistakes isn't called empty.
+- The name of a file that's named twice is shown without quotes, and with control characters escaped.
 - A line is reported once, even if it has several mistakes. The regions that it names after a wrong
   one are ignored, so what's reported of later lines may change once it's mended.
 - A protected area that only inherits too short a guard, or gets one as a stand-in, is a conflict. No
@@ -62,7 +63,7 @@
   the first layer that has any. Its lines are reported in order, once each: for a region with no guard
   if there is one, and then for the first declared region, which is spelled as it was declared.
 - A stand-in counts as the guard chosen, in rules 1 to 4 too. So only its length can conflict, and not
-  the missing guard's. Such a conflict quotes the `missing` line after any changes that it quotes.
+  the missing guard's. Such a conflict quotes the `missing` line after those of any changes.
 - If any guard is missing, the conflicts end with one more line of advice: to choose guards that aren't
   missing, and to declare a new one only if none of those is long enough. Rule 9 needs both, since a
   missing guard's stand-in may be too short, and a new guard may become another area's stand-in.

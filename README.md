@@ -342,9 +342,10 @@ each have a pass, and 25 seconds for 100,000. Memory grows that way too if neste
 broken: about 730 MB for 2,000 regions that are each inside the last. The conflicts' text does too if
 one `clip` line names many protected regions, since each quotes that line: 26 MB for 2,000.
 
-Each layer that has changes goes over every region, and copies the lines that have moved its guard. So
+Each layer that has changes goes over every region, and copies the lines in its "Chosen at". So
 1,000 layers of `keep` on 20,000 regions take about 7 seconds. Moving all those regions' guards in each
-of 100 layers takes about 25 seconds and 650 MB.
+of 100 layers takes about 25 seconds and 650 MB. With 1,000 regions that are each inside the last, and
+are each kept in a layer of their own, those lines add up too, and a card takes about 20 seconds.
 
 Each choice that needs a stand-in goes over every guard. With 100,000 regions that each have a guard of
 their own, and half of those missing, a card takes about 35 seconds.
