@@ -25,7 +25,7 @@ const poodle = """
   protect ears: 20 mm
   """
 
-const bella = """
+pub const bella = """
   layer Bella
   clip body: #5    // she mats easily
   region scar in left hip

@@ -62,6 +62,52 @@ test "a warning reaches up from a protected part at any depth" {
   expect card_for(text).contains(" steer around legs (has a PROTECTED part)\n")
 }
 
+test "an area can have both warnings, and equal lengths keep their own wording" {
+  text = """
+    guard steel: 12.7 mm
+    guard blue: 1/2 in
+    guard #10: 1.5 mm
+    region dog
+    region head, legs in dog
+    region ears in head
+    region ear edges in ears
+    region ear tips in ear edges
+    region paws in legs
+    clip dog, paws: steel
+    clip head: blue
+    clip legs: #10
+    protect head: 1.27 cm
+    protect ear tips: 1/2 in
+    """
+  expected = """
+    CLIP CARD
+    Layers: rex
+
+    Guard blue (1/2 in)
+      [ ] 1. Clip head
+
+    Guard steel (12.7 mm)
+      [ ] 2. Clip dog
+               steer around head (PROTECTED, at least 1.27 cm; has a PROTECTED part)
+      [ ] 3. Clip paws
+
+    Guard #10 (1.5 mm)
+      [ ] 4. Clip legs
+               steer around paws
+
+    Region            Ends at  Pass  Minimum  Chosen at
+    dog               12.7 mm  2     -        rex:10
+      head            1/2 in   1     1.27 cm  rex:11
+        ears          1/2 in   1     1.27 cm  rex:11
+          ear edges   1/2 in   1     1.27 cm  rex:11
+            ear tips  1/2 in   1     1/2 in   rex:11
+      legs            1.5 mm   4     -        rex:12
+        paws          12.7 mm  3     -        rex:10
+
+    """
+  expect card_for(text) == expected
+}
+
 test "a card with no passes says so" {
   expect card_for("region dog") == """
     CLIP CARD

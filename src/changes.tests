@@ -426,3 +426,74 @@ test "a move is shown where it makes an inherited leave a region's own" with sce
     expect ending(visit(notes), "paws") == "3.2 mm at rex.txt:3, rex.txt:5"
   })
 }
+
+test "a guard that's deep inside a region is enough to move" with scenarios {
+  rex = "region pads in paws\nclip pads: #10\nlayer Winter\nlonger dog: 1\n"
+  expected = """
+    CLIP CARD
+    Layers: salon.txt, rex.txt, Winter
+
+    Guard #5 (6 mm)
+      [ ] 1. Clip pads
+
+    Region        Ends at  Pass  Minimum  Chosen at
+    dog           uncut    -     -        rex.txt:4
+      head        uncut    -     -        rex.txt:4
+        face      uncut    -     -        rex.txt:4
+        ears      uncut    -     -        rex.txt:4
+      body        uncut    -     -        rex.txt:4
+        belly     uncut    -     -        rex.txt:4
+        left hip  uncut    -     -        rex.txt:4
+      legs        uncut    -     -        rex.txt:4
+        paws      uncut    -     -        rex.txt:4
+          pads    6 mm     1     -        rex.txt:2, rex.txt:4
+      tail        uncut    -     -        rex.txt:4
+
+    """
+  bella.with_files([("rex.txt", rex)], () => {
+    expect run_command("salon.txt rex.txt") == CommandResult { stdout: expected }
+  })
+}
+
+test "a change that's added to the end of a layer loses to its clip line" with scenarios {
+  expected = """
+    CLIP CARD
+    Layers: salon.txt, Poodle lamb cut, Bella
+
+    Guard #E (1 in)
+      [ ] 1. Clip head
+      [ ] 2. Clip legs
+
+    Guard #1 (1/2 in)
+      [ ] 3. Clip dog
+               steer around head (has a PROTECTED part)
+               steer around legs
+               steer around tail
+      [ ] 4. Clip scar
+
+    Guard #5 (6 mm)
+      [ ] 5. Clip body
+               steer around scar (PROTECTED, at least 12 mm)
+
+    Guard #10 (1.5 mm)
+      [ ] 6. Clip face
+      [ ] 7. Clip paws
+
+    Region        Ends at  Pass  Minimum  Chosen at
+    dog           1/2 in   3     -        poodle.txt:2
+      head        1 in     1     -        poodle.txt:3
+        face      1.5 mm   6     -        poodle.txt:4
+        ears      1 in     1     20 mm    poodle.txt:3
+      body        6 mm     5     -        bella.txt:2
+        belly     6 mm     5     -        poodle.txt:4, bella.txt:6
+        left hip  6 mm     5     -        bella.txt:2
+          scar    1/2 in   4     12 mm    bella.txt:5
+      legs        1 in     2     -        poodle.txt:3
+        paws      1.5 mm   7     -        poodle.txt:4
+      tail        uncut    -     -        poodle.txt:5
+
+    """
+  bella.with_files([("bella.txt", "{bella.bella}\nlonger body: 1\n")], () => {
+    expect run_command("salon.txt poodle.txt bella.txt") == CommandResult { stdout: expected }
+  })
+}

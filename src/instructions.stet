@@ -1,7 +1,7 @@
 // Reads the files of instructions, layer by layer, and looks up the names in them.
 part proofs/instructions
 
-import ./changes { Change, Misfit, Misfits }
+import ./changes { Change, Misfits }
 import ./dog { Choice, Cut, Dog, Guard, Protection, Region, Source, choice_for }
 import ./layers { Contradiction, Layer }
 import ./length { Length }
@@ -11,6 +11,7 @@ import ./meaning {
   key_of, may_follow, missing_lines, order_for, protections_for, region_like,
 }
 import ./notation { Mistake, Statement }
+import ./problems { Problem, Unusable }
 import ./stand_ins { Missing, NoGuardLeft, StandIn }
 
 pub data File { name: Text, text: Text }
@@ -21,12 +22,6 @@ pub data Instructions {
   stand_ins: List<StandIn>,
   has_missing_guards: Bool,  // even if no region needs a stand-in
 }
-
-// A line that can't be used, and the earlier line that it disagrees with, if there is one. An
-// empty file has no line to point to.
-pub data Problem { message: Text, source: Source? = none, earlier: Source? = none }
-pub data Unusable { problems: List<Problem> }
-pub data NoRegions {}
 
 // Regions and guards are keyed by `notation.name_key`, so "Ears" and "ears" are one region.
 type Reader {
@@ -155,35 +150,35 @@ pub fn read(files: [File]) -> Instructions {
     every file in files { has_instruction(file, file.text.lines().size) }
   }
 
-  var reader = Reader {}, problems = List<Problem>()
+  var reader = Reader {}, found = List<Problem>()
   for file_index, file in files {
     spec done = items_of(files[..file_index])
 
-    invariant problems.is_empty() == are_usable(done)
-    invariant if problems.is_empty() { reader.used == done }
-    invariant if problems.is_empty() {
+    invariant found.is_empty() == are_usable(done)
+    invariant if found.is_empty() { reader.used == done }
+    invariant if found.is_empty() {
       every earlier in files[..file_index] { has_instruction(earlier, earlier.text.lines().size) }
     }
 
-    problems_before = problems.size
+    problems_before = found.size
     var has_layer = false
     for index, line in file.text.lines() {
       spec so_far = done + items_of_file(file, index)
 
-      invariant problems.is_empty() == are_usable(so_far)
-      invariant if problems.is_empty() {
+      invariant found.is_empty() == are_usable(so_far)
+      invariant if found.is_empty() {
         reader.used == so_far and has_layer == not items_of_file(file, index).is_empty()
       }
 
-      invariant problems.size >= problems_before
-      invariant (has_layer or problems.size > problems_before)
+      invariant found.size >= problems_before
+      invariant (has_layer or found.size > problems_before)
         == not items_of_file(file, index).is_empty()
       invariant if has_layer { has_instruction(file, index) }
 
       text = notation.without_marks(line).trim()
       source = Source { file: file.name, line_number: index + 1, text }
       parsed = notation.parse(line) catch Mistake(mistake) {
-        problems.push(Problem { message: mistake.message, source })
+        found.push(Problem { message: mistake.message, source })
         continue
       }
 
@@ -193,29 +188,25 @@ pub fn read(files: [File]) -> Instructions {
       proof meaning.stays_unusable(so_far, added)
       if not has_layer and statement is not :layer(_) { reader.start_layer(file.name) }
       has_layer = true
-      reader.apply(statement, source) catch problem { problems.push(problem) }
+      reader.apply(statement, source) catch problem { found.push(problem) }
     }
 
-    if not has_layer and problems.size == problems_before {
-      problems.push(Problem {
-        message: "{file.name} has no instructions (if that's meant, give it a \"layer NAME\" line)",
-      })
+    if not has_layer and found.size == problems_before {
+      found.push(problems.empty_file(file.name))
     }
   }
 
-  if not problems.is_empty() { fail Unusable { problems } }
-  if reader.dog.regions.is_empty() { fail NoRegions {} }
+  if not found.is_empty() { fail Unusable { problems: found } }
+  if reader.dog.regions.is_empty() { fail Unusable { problems: [problems.no_regions()] } }
 
   layered = layers.apply(reader.dog, reader.layers) catch Misfits(misfits) {
-    fail Unusable { problems: misfits.by_line.map(problem_with) }
+    fail Unusable { problems: misfits.by_line.map(problems.impossible_move) }
   }
 
   prove are_as_written(layered.regions, items)
   guards = reader.layers.flat_map(layer => layer.guards)
   outcome = stand_ins.apply(layered, guards, reader.missing) catch NoGuardLeft(lack) {
-    fail Unusable {
-      problems: [Problem { message: "every guard is missing", source: lack.last_line }],
-    }
+    fail Unusable { problems: [problems.no_guard_left(lack.last_line)] }
   }
 
   proof no_protect_line_is_lost(outcome.dog.regions, files)
@@ -227,16 +218,6 @@ pub fn read(files: [File]) -> Instructions {
     stand_ins: outcome.stand_ins,
     has_missing_guards: not reader.missing.is_empty(),
   }
-}
-
-fn problem_with(misfit: Misfit) -> Problem {
-  message = match misfit.reason {
-    :no_guard => "no earlier layer gives \"{misfit.area}\" or any part of it a guard"
-    :past_last_guard(guard, move) => "\"{misfit.area}\" has guard {guard.name}, "
-      + "and no earlier layer declares one that's {move.steps} {move.direction.name}"
-  }
-
-  Problem { message, source: misfit.source }
 }
 
 fn Reader.apply(edit self, statement: Statement, source: Source) {

@@ -7,12 +7,13 @@ import system
 import ./advice
 import ./card
 import ./dog { Region, is_within }
-import ./instructions { File, NoRegions, Unusable }
+import ./instructions { File }
 import ./length { Length }
 import ./meaning { key_of }
 import ./messages
 import ./notation
 import ./passes { Pass, Refused, reaches }
+import ./problems { Unusable }
 
 const exit_no_card: u8 = 1
 const exit_wrong_files: u8 = 2
@@ -155,11 +156,8 @@ fn print_card(files: [File]) -> u8 {
   claim io.write_stdout called or instructions.read failed _ or passes.plan failed _
   claim (result == 0) == (io.write_stdout returned _)
 
-  read = instructions.read(files) catch failure {
-    return refuse(match failure {
-      Unusable(unusable) => messages.for_problems(unusable.problems)
-      NoRegions(_) => messages.for_no_regions()
-    })
+  read = instructions.read(files) catch Unusable(unusable) {
+    return refuse(messages.for_problems(unusable.problems))
   }
 
   plan = passes.plan(read.dog) catch Refused(refused) {

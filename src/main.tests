@@ -223,11 +223,90 @@ test "empty files are named safely, in order among the other mistakes" with scen
   })
 }
 
+test "the mistakes of every file are reported in one run" with scenarios {
+  files: List<(Text, Text)> = [
+    ("old.txt", "guard #5: 7 mm\nregion paws in body\nregion scar\n"),
+    ("new.txt", "// to be written\n"),
+    ("vet.txt", "protect ears: 1/3 in\n"),
+    ("rex.txt", "clip tail: #1\nleave tail\nshorter dog: 9\n"),
+  ]
+  expected = """
+    Mistake: guard "#5" is already 6 mm long
+      salon.txt:4: guard #5: 6 mm
+      old.txt:1: guard #5: 7 mm
+
+    Mistake: region "paws" is already somewhere else
+      salon.txt:11: region paws in legs
+      old.txt:2: region paws in body
+
+    Mistake: only the first region stands alone, so say where this is, as in "region scar in dog"
+      old.txt:3: region scar
+
+    Mistake: new.txt has no instructions (if that's meant, give it a "layer NAME" line)
+
+    Mistake: that length would have to be rounded, so write it as a short decimal
+      vet.txt:1: protect ears: 1/3 in
+
+    Mistake: this layer already has a different cut for "tail"
+      rex.txt:1: clip tail: #1
+      rex.txt:2: leave tail
+    """
+  bella.with_files(files, () => {
+    expect run_command("salon.txt old.txt new.txt vet.txt rex.txt") == bella.refusal(expected)
+  })
+}
+
 test "a layer line is enough for a new dog" with scenarios {
   with_notes("layer Rex\n", () => {
     expected = run_command("breed").stdout.replace("Layers: breed\n", "Layers: breed, Rex\n")
     expect run_command("breed rex") == CommandResult { stdout: expected }
   })
+}
+
+test "a remark that starts with a keyword can be read as an instruction" with scenarios {
+  today = "Guard hairs: 8 mm\nLayer the topknot by hand\nlonger body: 1\n"
+  expected = """
+    CLIP CARD
+    Layers: salon.txt, Poodle lamb cut, Bella, today.txt, the topknot by hand
+
+    Guard #E (1 in)
+      [ ] 1. Clip head
+      [ ] 2. Clip legs
+      [ ] 3. Clip scar
+
+    Guard #1 (1/2 in)
+      [ ] 4. Clip dog
+               steer around head (has a PROTECTED part)
+               steer around legs
+               steer around tail
+               steer around scar (PROTECTED, at least 12 mm)
+
+    Guard hairs (8 mm)
+      [ ] 5. Clip body
+               steer around scar (PROTECTED, at least 12 mm)
+
+    Guard #5 (6 mm)
+      [ ] 6. Clip belly
+
+    Guard #10 (1.5 mm)
+      [ ] 7. Clip face
+      [ ] 8. Clip paws
+
+    Region        Ends at  Pass  Minimum  Chosen at
+    dog           1/2 in   4     -        poodle.txt:2
+      head        1 in     1     -        poodle.txt:3
+        face      1.5 mm   7     -        poodle.txt:4
+        ears      1 in     1     20 mm    poodle.txt:3
+      body        8 mm     5     -        bella.txt:2, today.txt:3
+        belly     6 mm     6     -        poodle.txt:4, today.txt:3
+        left hip  8 mm     5     -        bella.txt:2, today.txt:3
+          scar    1 in     3     12 mm    bella.txt:5, today.txt:3
+      legs        1 in     2     -        poodle.txt:3
+        paws      1.5 mm   8     -        poodle.txt:4
+      tail        uncut    -     -        poodle.txt:5
+
+    """
+  bella.check([("today.txt", today)], CommandResult { stdout: expected })
 }
 
 test "a layer that can't be read prints no card" with scenarios {
@@ -246,6 +325,46 @@ fn named_twice(name: Str) -> CommandResult {
 test "a file that's named twice doesn't move its guards twice" with scenarios {
   bella.with_files([("today.txt", "shorter left hip: 1\n")], () => {
     expect run_command("salon.txt poodle.txt today.txt today.txt") == named_twice("today.txt")
+  })
+}
+
+test "another path to the same file moves its guards again" with scenarios {
+  expected = """
+    CLIP CARD
+    Layers: salon.txt, Poodle lamb cut, today.txt, ./today.txt
+
+    Guard #E (1 in)
+      [ ] 1. Clip head
+      [ ] 2. Clip legs
+
+    Guard #1 (1/2 in)
+      [ ] 3. Clip dog
+               steer around head (has a PROTECTED part)
+               steer around legs
+               steer around tail
+
+    Guard #10 (1.5 mm)
+      [ ] 4. Clip face
+      [ ] 5. Clip belly
+      [ ] 6. Clip left hip
+      [ ] 7. Clip paws
+
+    Region        Ends at  Pass  Minimum  Chosen at
+    dog           1/2 in   3     -        poodle.txt:2
+      head        1 in     1     -        poodle.txt:3
+        face      1.5 mm   4     -        poodle.txt:4
+        ears      1 in     1     20 mm    poodle.txt:3
+      body        1/2 in   3     -        poodle.txt:2
+        belly     1.5 mm   5     -        poodle.txt:4
+        left hip  1.5 mm   6     -        poodle.txt:2, today.txt:1, ./today.txt:1
+      legs        1 in     2     -        poodle.txt:3
+        paws      1.5 mm   7     -        poodle.txt:4
+      tail        uncut    -     -        poodle.txt:5
+
+    """
+  bella.with_files([("today.txt", "shorter left hip: 1\n")], () => {
+    expect run_command("salon.txt poodle.txt today.txt ./today.txt")
+      == CommandResult { stdout: expected }
   })
 }
 

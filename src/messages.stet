@@ -3,13 +3,10 @@ import printf
 import ./advice { Advice }
 import ./conflicts { Conflict }
 import ./dog { Source }
-import ./instructions { Instructions, Problem }
+import ./instructions { Instructions }
+import ./problems { Problem }
 
 const no_card = "No card was printed."
-
-pub fn for_no_regions() -> Text {
-  "Mistake: the instructions have no regions, so start with a line such as \"region dog\"\n\n{no_card}"
-}
 
 pub fn for_problems(problems: [Problem]) -> Text {
   var text = ""

@@ -297,6 +297,16 @@ test "a missing line names one guard that an earlier line declares" with scenari
   check(files, refusal(expected))
 }
 
+test "a missing line doesn't make up for having no regions" with scenarios {
+  expected = """
+    Mistake: the instructions have no regions, so start with a line such as "region dog"
+    """
+  check(
+    [("salon.txt", "guard #1: 1/2 in\n"), ("rex.txt", "layer Rex\nmissing #1\n")],
+    refusal(expected),
+  )
+}
+
 // Runs the program on the salon's file and one other.
 fn visit(notes: Str) -> CommandResult {
   scenarios.write_file("salon.txt", salon)
@@ -320,6 +330,22 @@ test "a stand-in that's too short is a conflict, which quotes the missing line" 
     {caution}
     """
   check([("salon.txt", salon), ("max.txt", notes)], refusal(expected))
+}
+
+test "a conflict quotes its cut, then each change, and then the missing line" with scenarios {
+  today = "missing #1\nkeep ears\nlayer Summer\nshorter head: 1\nkeep face\nleave scar\n"
+  expected = """
+    Conflict: "ears" must keep at least 20 mm, but guard #5 leaves 6 mm
+      poodle.txt:3: clip head, legs: #E
+      today.txt:2: keep ears
+      today.txt:4: shorter head: 1
+      today.txt:1: missing #1
+      poodle.txt:6: protect ears: 20 mm
+      Give "ears" a guard of 20 mm or more, or write "leave ears".
+
+    {caution}
+    """
+  bella.check([("today.txt", today)], refusal(expected))
 }
 
 test "a missing guard that's too short is no conflict if its stand-in is long enough"
