@@ -1,4 +1,4 @@
-import ./instructions { File }
+import ./reader { File }
 
 fn card_for(text: Str) -> Text {
   read = instructions.read([File { name: "rex", text }])

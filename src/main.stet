@@ -7,13 +7,14 @@ import system
 import ./advice
 import ./card
 import ./dog { Region, is_within }
-import ./instructions { File }
+import ./instructions
 import ./length { Length }
 import ./meaning { key_of }
 import ./messages
 import ./notation
 import ./passes { Pass, Refused, reaches }
 import ./problems { Unusable }
+import ./reader { File }
 
 const exit_no_card: u8 = 1
 const exit_wrong_files: u8 = 2

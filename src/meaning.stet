@@ -2,9 +2,9 @@
 // It takes the parser's word for each line, and for which names are the same.
 import ./changes { Change }
 import ./dog { Choice, Cut, Guard, Protection, Region, Source }
-import ./instructions { File }
 import ./layers { Layer }
 import ./notation { Statement }
+import ./reader { File }
 import ./stand_ins { Missing }
 
 // One thing that a line says. A line that names three regions makes three items. Regions and guards

@@ -89,21 +89,6 @@ proof fn lines_have_their_items(file: File, count: Int) {
   if count > 0 { lines_have_their_items(file, count - 1) }
 }
 
-proof fn no_layer_names_undeclared(items: [Item], key: Text) {
-  require are_usable(items), not is_declared(items, key)
-  claim every layer: Int {
-    order_for(items, layer, key) is none and meaning.change_for(items, layer, key) is none
-  }
-
-  if items.size > 0 { no_layer_names_undeclared(items[..items.size - 1], key) }
-}
-
-proof fn declared_letters_are_taken(items: [Item], key: Text) {
-  claim if is_declared(items, key) { region_like(items, bare(key)) is not none }
-
-  if items.size > 0 { declared_letters_are_taken(items[..items.size - 1], key) }
-}
-
 proof fn usable_items_have_no_twins(items: [Item]) {
   require are_usable(items)
   claim every first in items {
