@@ -1,9 +1,9 @@
-// These tests run the real main on the ticket's salon and style, and on one visit's notes.
-import server/scenarios { CommandResult, run_command }
+// These tests run the real main on notes that change a style, which is mostly the teddy cut below.
+import server/scenarios { CommandResult }
 import ./bella
-import ./main
+import ./runs { TextFile, card, refusal, run_on, visit }
 
-const salon = """
+const salon_text = """
   guard #E: 1 in
   guard #A: 3/4 in
   guard #1: 1/2 in
@@ -17,7 +17,7 @@ const salon = """
   region paws in legs
   """
 
-const teddy = """
+const teddy_text = """
   layer Teddy
   clip dog: #4
   clip head, legs: #A
@@ -26,15 +26,8 @@ const teddy = """
   protect ears: 1/2 in
   """
 
-fn with_style(scene: fn()) {
-  files = [("salon.txt", salon.bytes), ("teddy.txt", teddy.bytes)]
-  scenarios.run(main.main, autostart: false, files: files, scene)
-}
-
-fn visit(notes: Str, style: Str = "teddy.txt") -> CommandResult {
-  scenarios.write_file("rex.txt", notes)
-  run_command("salon.txt {style} rex.txt")
-}
+const salon: List<TextFile> = [("salon.txt", salon_text)]
+const teddy: List<TextFile> = salon + [("teddy.txt", teddy_text)]
 
 // A region's row in the card's table, without its pass and its minimum.
 fn ending(result: CommandResult, region: Str) -> Text {
@@ -43,10 +36,6 @@ fn ending(result: CommandResult, region: Str) -> Text {
     .map(line => line.split_text("  ").map(cell => copy cell.trim()).filter(cell => cell != ""))
   row = rows.first_where(cells => cells.size == 5 and cells[0] == region) else panic("no such row")
   "{row[1]} at {row[4]}"
-}
-
-fn refusal(message: Str) -> CommandResult {
-  CommandResult { exit_code: 1, stderr: "{message}\n\nNo card was printed.\n" }
 }
 
 test "a shave-down spares the head" with scenarios {
@@ -70,9 +59,7 @@ test "a shave-down spares the head" with scenarios {
       tail    3.2 mm   2     -        rex.txt:1
 
     """
-  with_style(() => {
-    expect visit("clip dog: #7F\nreset dog\nkeep head\n") == CommandResult { stdout: expected }
-  })
+  expect visit(teddy, "clip dog: #7F\nreset dog\nkeep head\n") == card(expected)
 }
 
 test "a reset withdraws no protection" with scenarios {
@@ -82,39 +69,32 @@ test "a reset withdraws no protection" with scenarios {
       teddy.txt:6: protect ears: 1/2 in
       Give "ears" a guard of 1/2 in or more, or write "leave ears".
     """
-  with_style(() => {
-    expect visit("reset dog\nclip dog: #7F\n") == refusal(expected)
-  })
+  expect visit(teddy, "reset dog\nclip dog: #7F\n") == refusal(expected)
 }
 
 test "a region that's reset inherits, and its own layer's cuts stay" with scenarios {
-  with_style(() => {
-    expect ending(visit("reset legs, tail"), each("paws", "tail")) == "1/4 in at teddy.txt:2"
-    expect ending(visit("leave legs\nreset legs"), "paws") == "uncut at rex.txt:1"
-    expect ending(visit("clip paws: #E\nreset dog"), "paws") == "1 in at rex.txt:1"
-    expect ending(visit("reset dog"), "paws") == "uncut at -"
-  })
+  expect ending(visit(teddy, "reset legs, tail"), each("paws", "tail")) == "1/4 in at teddy.txt:2"
+  expect ending(visit(teddy, "leave legs\nreset legs"), "paws") == "uncut at rex.txt:1"
+  expect ending(visit(teddy, "clip paws: #E\nreset dog"), "paws") == "1 in at rex.txt:1"
+  expect ending(visit(teddy, "reset dog"), "paws") == "uncut at -"
 }
 
 test "a region that's kept takes the cut that it had, and its parts go on inheriting"
     with scenarios {
-  with_style(() => {
-    expect ending(visit("reset head\nkeep ears"), "ears") == "3/4 in at teddy.txt:3, rex.txt:2"
-    expect ending(visit("keep ears\nlayer Next\nclip head: #E"), "ears")
-      == "3/4 in at teddy.txt:3, rex.txt:1"
-    expect ending(visit("keep head\nlayer Next\nclip head: #E"), "ears") == "1 in at rex.txt:3"
-    expect ending(visit("keep head\nclip head: #E"), "ears") == "1 in at rex.txt:2"
-    expect ending(visit("clip legs: #10\nregion scar in legs\nkeep scar"), "scar")
-      == "3/4 in at teddy.txt:3, rex.txt:3"
-  })
+  expect ending(visit(teddy, "reset head\nkeep ears"), "ears") == "3/4 in at teddy.txt:3, rex.txt:2"
+  expect ending(visit(teddy, "keep ears\nlayer Next\nclip head: #E"), "ears")
+    == "3/4 in at teddy.txt:3, rex.txt:1"
+  expect ending(visit(teddy, "keep head\nlayer Next\nclip head: #E"), "ears") == "1 in at rex.txt:3"
+  expect ending(visit(teddy, "keep head\nclip head: #E"), "ears") == "1 in at rex.txt:2"
+  expect ending(visit(teddy, "clip legs: #10\nregion scar in legs\nkeep scar"), "scar")
+    == "3/4 in at teddy.txt:3, rex.txt:3"
 }
 
 test "keeping a region that had no cut leaves it" with scenarios {
-  with_style(() => {
-    expect ending(visit("clip dog: #4\nkeep head", style: ""), "ears") == "uncut at rex.txt:2"
-    expect ending(visit("keep head\nkeep HEAD", style: ""), "head") == "uncut at rex.txt:2"
-    expect ending(visit("region tip in tail\nkeep tip"), "tip") == "uncut at teddy.txt:5, rex.txt:2"
-  })
+  expect ending(visit(salon, "clip dog: #4\nkeep head"), "ears") == "uncut at rex.txt:2"
+  expect ending(visit(salon, "keep head\nkeep HEAD"), "head") == "uncut at rex.txt:2"
+  expect ending(visit(teddy, "region tip in tail\nkeep tip"), "tip")
+    == "uncut at teddy.txt:5, rex.txt:2"
 }
 
 test "a layer has one change for a region, which has to be declared" with scenarios {
@@ -126,10 +106,8 @@ test "a layer has one change for a region, which has to be declared" with scenar
     Mistake: no earlier line declares a region "fins"
       rex.txt:3: keep fins
     """
-  with_style(() => {
-    expect visit("longer legs: 1\nreset head, legs\nkeep fins\nlayer Next\nreset legs")
-      == refusal(expected)
-  })
+  expect visit(teddy, "longer legs: 1\nreset head, legs\nkeep fins\nlayer Next\nreset legs")
+    == refusal(expected)
 }
 
 test "moves are the same change only if they go the same way and as far" with scenarios {
@@ -139,28 +117,24 @@ test "moves are the same change only if they go the same way and as far" with sc
       rex.txt:1: longer legs: 1
       rex.txt:2: {other}
     """
-  with_style(() => { expect visit("longer legs: 1\n{other}") == refusal(expected) })
+  expect visit(teddy, "longer legs: 1\n{other}") == refusal(expected)
 }
 
 test "a move changes each guard in its regions, and what was uncut stays uncut" with scenarios {
-  with_style(() => {
-    result = visit("shorter dog: 1\nlonger paws: 2\nlonger PAWS: 2")
-    expect ending(result, "dog") == "3.2 mm at teddy.txt:2, rex.txt:1"
-    expect ending(result, "ears") == "1/2 in at teddy.txt:3, rex.txt:1"
-    expect ending(result, "paws") == "1/4 in at teddy.txt:4, rex.txt:3"
-    expect ending(result, "tail") == "uncut at teddy.txt:5"
-  })
+  result = visit(teddy, "shorter dog: 1\nlonger paws: 2\nlonger PAWS: 2")
+  expect ending(result, "dog") == "3.2 mm at teddy.txt:2, rex.txt:1"
+  expect ending(result, "ears") == "1/2 in at teddy.txt:3, rex.txt:1"
+  expect ending(result, "paws") == "1/4 in at teddy.txt:4, rex.txt:3"
+  expect ending(result, "tail") == "uncut at teddy.txt:5"
 }
 
 test "a step ignores the guards that its own layer or a later one declares" with scenarios {
-  with_style(() => {
-    expect ending(visit("guard #5: 7 mm\nlonger dog: 1"), "dog")
-      == "1/2 in at teddy.txt:2, rex.txt:2"
-    expect ending(visit("longer dog: 1\nlayer Next\nguard #5: 7 mm"), "dog")
-      == "1/2 in at teddy.txt:2, rex.txt:1"
-    expect ending(visit("guard #5: 7 mm\nlayer Next\nlonger dog: 1"), "dog")
-      == "7 mm at teddy.txt:2, rex.txt:3"
-  })
+  expect ending(visit(teddy, "guard #5: 7 mm\nlonger dog: 1"), "dog")
+    == "1/2 in at teddy.txt:2, rex.txt:2"
+  expect ending(visit(teddy, "longer dog: 1\nlayer Next\nguard #5: 7 mm"), "dog")
+    == "1/2 in at teddy.txt:2, rex.txt:1"
+  expect ending(visit(teddy, "guard #5: 7 mm\nlayer Next\nlonger dog: 1"), "dog")
+    == "7 mm at teddy.txt:2, rex.txt:3"
 }
 
 test "a move past the last guard is a mistake, unless the layer replaces that choice"
@@ -169,11 +143,9 @@ test "a move past the last guard is a mistake, unless the layer replaces that ch
     Mistake: "legs" has guard #A, and no earlier layer declares one that's 2 longer
       rex.txt:1: longer dog: 2
     """
-  with_style(() => {
-    expect visit("longer dog: 2\nclip head: #E\n") == refusal(expected)
-    expect ending(visit("longer dog: 2\nclip head: #E\nleave legs"), "dog")
-      == "3/4 in at teddy.txt:2, rex.txt:1"
-  })
+  expect visit(teddy, "longer dog: 2\nclip head: #E\n") == refusal(expected)
+  expect ending(visit(teddy, "longer dog: 2\nclip head: #E\nleave legs"), "dog")
+    == "3/4 in at teddy.txt:2, rex.txt:1"
 }
 
 test "the card shows a line that moved a guard, or kept an inherited one" with scenarios {
@@ -206,9 +178,7 @@ test "the card shows a line that moved a guard, or kept an inherited one" with s
       tail    uncut    -     -        teddy.txt:5
 
     """
-  with_style(() => {
-    expect visit("keep paws, ears\nlonger dog: 1\n") == CommandResult { stdout: expected }
-  })
+  expect visit(teddy, "keep paws, ears\nlonger dog: 1\n") == card(expected)
 }
 
 test "a later layer works from the result of an earlier one's changes" with scenarios {
@@ -251,10 +221,8 @@ test "a later layer works from the result of an earlier one's changes" with scen
       tail    uncut    -     -        teddy.txt:5
 
     """
-  with_style(() => {
-    scenarios.write_file("winter.txt", "layer Winter\nlonger dog: 1\n")
-    expect visit(notes, style: "teddy.txt winter.txt") == CommandResult { stdout: expected }
-  })
+  winter = teddy + [("winter.txt", "layer Winter\nlonger dog: 1\n")]
+  expect visit(winter, notes) == card(expected)
 }
 
 test "a conflict quotes the lines that moved its guard, which needn't be replaced" with scenarios {
@@ -265,10 +233,8 @@ test "a conflict quotes the lines that moved its guard, which needn't be replace
       teddy.txt:6: protect ears: 1/2 in
       Give "ears" a guard of 1/2 in or more, or write "leave ears".
     """
-  with_style(() => {
-    expect visit("shorter ears: 2\n") == refusal(expected)
-    expect ending(visit("shorter ears: 2\nclip ears: #1"), "ears") == "1/2 in at rex.txt:2"
-  })
+  expect visit(teddy, "shorter ears: 2\n") == refusal(expected)
+  expect ending(visit(teddy, "shorter ears: 2\nclip ears: #1"), "ears") == "1/2 in at rex.txt:2"
 }
 
 test "a part that's kept gets its own conflict, since it won't inherit the remedy" with scenarios {
@@ -284,9 +250,7 @@ test "a part that's kept gets its own conflict, since it won't inherit the remed
       rex.txt:1: protect head: 1 in
       Give "ears" a guard of 1 in or more, or write "leave ears".
     """
-  with_style(() => {
-    expect visit("protect head: 1 in\nkeep ears") == refusal(expected)
-  })
+  expect visit(teddy, "protect head: 1 in\nkeep ears") == refusal(expected)
 }
 
 test "a move that names a region with no guard is a mistake, whatever its own layer cuts"
@@ -295,19 +259,16 @@ test "a move that names a region with no guard is a mistake, whatever its own la
     Mistake: no earlier layer gives "tail" or any part of it a guard
       rex.txt:1: shorter tail: 1
     """
-  with_style(() => {
-    expect visit("shorter tail: 1\n" + each("", "clip tail: #4", "leave tail")) == refusal(expected)
-  })
+  expect visit(teddy, "shorter tail: 1\n" + each("", "clip tail: #4", "leave tail"))
+    == refusal(expected)
 }
 
 test "a guard on any part is enough to move, and the region around it stays uncut" with scenarios {
-  with_style(() => {
-    result = visit("clip paws: #10\nlayer Next\nlonger dog: 1", style: "")
-    expect ending(result, "paws") == "3.2 mm at rex.txt:1, rex.txt:3"
-    expect ending(result, each("dog", "legs")) == "uncut at rex.txt:3"
-    expect ending(visit("clip paws: #10\nlayer Next\nlonger dog: 1\nkeep paws", style: ""), "paws")
-      == "1.5 mm at rex.txt:1"
-  })
+  result = visit(salon, "clip paws: #10\nlayer Next\nlonger dog: 1")
+  expect ending(result, "paws") == "3.2 mm at rex.txt:1, rex.txt:3"
+  expect ending(result, each("dog", "legs")) == "uncut at rex.txt:3"
+  expect ending(visit(salon, "clip paws: #10\nlayer Next\nlonger dog: 1\nkeep paws"), "paws")
+    == "1.5 mm at rex.txt:1"
 }
 
 test "moves that can't be made are reported once a line, and for one layer" with scenarios {
@@ -330,7 +291,7 @@ test "moves that can't be made are reported once a line, and for one layer" with
     Mistake: "legs" has guard #A, and no earlier layer declares one that's 3 longer
       rex.txt:5: longer legs, dog: 3
     """
-  with_style(() => { expect visit(notes) == refusal(expected) })
+  expect visit(teddy, notes) == refusal(expected)
 }
 
 test "a region with no guard is reported before one that goes past the last" with scenarios {
@@ -338,7 +299,7 @@ test "a region with no guard is reported before one that goes past the last" wit
     Mistake: no earlier layer gives "tail" or any part of it a guard
       rex.txt:1: longer head, tail: 2
     """
-  with_style(() => { expect visit("longer head, tail: 2") == refusal(expected) })
+  expect visit(teddy, "longer head, tail: 2") == refusal(expected)
 }
 
 test "moves aren't tried while there's another mistake, even a later one" with scenarios {
@@ -346,9 +307,7 @@ test "moves aren't tried while there's another mistake, even a later one" with s
     Mistake: expected "longer REGION, REGION: STEPS"
       rex.txt:3: longer dog: 0
     """
-  with_style(() => {
-    expect visit("longer dog, tail: 9\nlayer Next\nlonger dog: 0") == refusal(expected)
-  })
+  expect visit(teddy, "longer dog, tail: 9\nlayer Next\nlonger dog: 0") == refusal(expected)
 }
 
 test "a conflict quotes the line that kept a cut which has since been replaced" with scenarios {
@@ -360,7 +319,7 @@ test "a conflict quotes the line that kept a cut which has since been replaced" 
       poodle.txt:6: protect ears: 20 mm
       Give "ears" a guard of 20 mm or more, or write "leave ears".
     """
-  bella.check([("today.txt", today)], refusal(expected))
+  expect run_on(bella.files + [("today.txt", today)]) == refusal(expected)
 }
 
 test "the card says which line made an inherited cut a region's own" with scenarios {
@@ -416,15 +375,13 @@ test "the card says which line made an inherited cut a region's own" with scenar
         tip       uncut    -     -        poodle.txt:5, visits.txt:2
 
     """
-  bella.check([("visits.txt", visits)], CommandResult { stdout: expected })
+  expect run_on(bella.files + [("visits.txt", visits)]) == card(expected)
 }
 
 test "a move is shown where it makes an inherited leave a region's own" with scenarios {
   notes = "reset legs\nleave dog\nclip paws: #10\nlayer Next\nlonger legs: 1\nclip dog: #4"
-  with_style(() => {
-    expect ending(visit(notes), "legs") == "uncut at rex.txt:2, rex.txt:5"
-    expect ending(visit(notes), "paws") == "3.2 mm at rex.txt:3, rex.txt:5"
-  })
+  expect ending(visit(teddy, notes), "legs") == "uncut at rex.txt:2, rex.txt:5"
+  expect ending(visit(teddy, notes), "paws") == "3.2 mm at rex.txt:3, rex.txt:5"
 }
 
 test "a guard that's deep inside a region is enough to move" with scenarios {
@@ -450,9 +407,7 @@ test "a guard that's deep inside a region is enough to move" with scenarios {
       tail        uncut    -     -        rex.txt:4
 
     """
-  bella.with_files([("rex.txt", rex)], () => {
-    expect run_command("salon.txt rex.txt") == CommandResult { stdout: expected }
-  })
+  expect visit([bella.salon], rex) == card(expected)
 }
 
 test "a change that's added to the end of a layer loses to its clip line" with scenarios {
@@ -493,7 +448,6 @@ test "a change that's added to the end of a layer loses to its clip line" with s
       tail        uncut    -     -        poodle.txt:5
 
     """
-  bella.with_files([("bella.txt", "{bella.bella}\nlonger body: 1\n")], () => {
-    expect run_command("salon.txt poodle.txt bella.txt") == CommandResult { stdout: expected }
-  })
+  (name, text) = bella.notes
+  expect run_on([bella.salon, bella.poodle, (name, "{text}\nlonger body: 1\n")]) == card(expected)
 }

@@ -1,10 +1,10 @@
 // Grooms a model dog by following the printed card, and compares its coat with what the spec asks
 // for. The model calls nothing of the program's but main.
-import server/scenarios { CommandResult, run_command }
-import ./main
+import server/scenarios { CommandResult }
 import ./notes {
   Area, Clash, Comb, Fault, Line, Minimum, Notes, Order, Pick, Picks, Risk, Step, Swap, Verb,
 }
+import ./runs { caution, refusal, run_on }
 
 const full_coat = 1000
 
@@ -126,7 +126,7 @@ fn check_card(said: Notes, card: Str) {
   }
 }
 
-fn quoted(line: Line) -> Text { "  {line.place}: {line.text}\n" }
+fn quoted(line: Line) -> Text { "\n  {line.place}: {line.text}" }
 
 fn explained(said: Notes, clash: Clash) -> Text {
   name = clash.area.name
@@ -134,15 +134,12 @@ fn explained(said: Notes, clash: Clash) -> Text {
   is_cut_in_last_layer =
     said.orders.any(order => order.area == clash.area and order.layer == said.layers.size)
   "Conflict: \"{name}\" must keep at least {clash.limit.minimum.written}, "
-    + "but guard {clash.comb.name} leaves {clash.comb.written}\n"
+    + "but guard {clash.comb.name} leaves {clash.comb.written}"
     + lines_of(clash.order).map(quoted).join("")
     + quoted(clash.limit.line)
-    + "  Give \"{name}\" a guard of {highest.written} or more, or write \"leave {name}\""
+    + "\n  Give \"{name}\" a guard of {highest.written} or more, or write \"leave {name}\""
     + if is_cut_in_last_layer { ", in place of its cut in that layer." } else { "." }
 }
-
-const caution =
-  "Choose guards that aren't missing, and declare a new one only if none of those is long enough."
 
 // Two lines that conflict are shown once for each area that has that choice as its own, and for
 // each other area unless they also conflict in a region around it.
@@ -169,11 +166,11 @@ fn check_mistakes(mistakes: [Fault], message: Str) {
   for at, mistake in mistakes {
     match mistake {
       :line(line) => {
-        expect parts[at].starts_with("Mistake: ") and "{parts[at]}\n".ends_with(quoted(line))
+        expect parts[at].starts_with("Mistake: ") and parts[at].ends_with(quoted(line))
       }
       :twin(twin, first) => {
-        expect "{parts[at]}\n"
-          == "Mistake: \"{twin.name}\" is too like \"{first.name}\"\n{quoted(first.line)}{quoted(twin.line)}"
+        expect parts[at]
+          == "Mistake: \"{twin.name}\" is too like \"{first.name}\"{quoted(first.line)}{quoted(twin.line)}"
       }
       :empty_file(name) => {
         expect parts[at]
@@ -183,34 +180,29 @@ fn check_mistakes(mistakes: [Fault], message: Str) {
   }
 }
 
-// Saves each file's lines, and runs the program on them all.
-fn run_on(files: [List<Text>]) -> CommandResult {
-  names = List.filled_by(files.size, notes.file_name)
-  for at, lines in files { scenarios.write_file("./{names[at]}", lines.join("\n")) }
-  run_command(names.join(" "))
+// Runs the program on the files that have these lines.
+fn run_on_lines(files: [List<Text>]) -> CommandResult {
+  run_on(List.filled_by(files.size, at => (notes.file_name(at), files[at].join("\n"))))
 }
 
 fn groom(said: Notes) {
-  scenarios.run(main.main, autostart: false, () => {
-    result = run_on(said.files)
-    if not said.mistakes.is_empty() {
-      expect result.exit_code == 1 and result.stdout == ""
-      check_mistakes(said.mistakes, result.stderr)
-    } else if not said.snags.is_empty() {
-      expected = said.snags.map(snag => "Mistake: {snag.message}\n{quoted(snag.line)}\n").join("")
-      expect result == CommandResult { exit_code: 1, stderr: "{expected}No card was printed.\n" }
-    } else if said.lacks_stand_in() {
-      last = said.losses[said.losses.size - 1].line
-      expected = "Mistake: every guard is missing\n{quoted(last)}\nNo card was printed.\n"
-      expect result == CommandResult { exit_code: 1, stderr: expected }
-    } else if said.clashes().is_empty() {
-      expect result.exit_code == 0 and result.stderr == ""
-      check_card(said, result.stdout)
-    } else {
-      expect result.exit_code == 1 and result.stdout == ""
-      check_conflicts(said, said.clashes(), result.stderr)
-    }
-  })
+  result = run_on_lines(said.files)
+  if not said.mistakes.is_empty() {
+    expect result.exit_code == 1 and result.stdout == ""
+    check_mistakes(said.mistakes, result.stderr)
+  } else if not said.snags.is_empty() {
+    expected = said.snags.map(snag => "Mistake: {snag.message}{quoted(snag.line)}")
+    expect result == refusal(expected.join("\n\n"))
+  } else if said.lacks_stand_in() {
+    last = said.losses[said.losses.size - 1].line
+    expect result == refusal("Mistake: every guard is missing{quoted(last)}")
+  } else if said.clashes().is_empty() {
+    expect result.exit_code == 0 and result.stderr == ""
+    check_card(said, result.stdout)
+  } else {
+    expect result.exit_code == 1 and result.stdout == ""
+    check_conflicts(said, said.clashes(), result.stderr)
+  }
 }
 
 test "any notes give the right coat, or the right conflicts" (shape: Shape, steps: List<Step>)
@@ -302,17 +294,15 @@ test "byte-order marks before lines change nothing" (risks: List<Risk>, marked: 
 
   // Each file's lines end with a blank one, which may get marks too.
   var files = said.files.map(lines => lines + [""])
-  scenarios.run(main.main, autostart: false, () => {
-    expected = run_on(files)
-    for edit lines in files {
-      for pick in marked {
-        at = Int(pick) % lines.size
-        lines[at].insert(0, "\u{feff}")
-      }
+  expected = run_on_lines(files)
+  for edit lines in files {
+    for pick in marked {
+      at = Int(pick) % lines.size
+      lines[at].insert(0, "\u{feff}")
     }
+  }
 
-    expect run_on(files) == expected
-  })
+  expect run_on_lines(files) == expected
 }
 
 // The ways to follow a conflict's advice.
@@ -361,15 +351,13 @@ fn follow_advice(edit lines: List<Text>, message: Str, ways: Ways, at_hand: [Com
 
 fn check_advice(said: Notes, ways: Ways) {
   var files = said.files
-  scenarios.run(main.main, autostart: false, () => {
-    refusal = run_on(files).stderr
-    last = files.size - 1
-    follow_advice(edit files[last], refusal, ways, said.at_hand())
+  message = run_on_lines(files).stderr
+  last = files.size - 1
+  follow_advice(edit files[last], message, ways, said.at_hand())
 
-    result = run_on(files)
-    expect result is CommandResult { exit_code: 0, stderr: "", .. }
-    expect result.stdout.starts_with("CLIP CARD\n")
-  })
+  result = run_on_lines(files)
+  expect result is CommandResult { exit_code: 0, stderr: "", .. }
+  expect result.stdout.starts_with("CLIP CARD\n")
 }
 
 test "following every conflict's advice gives a card" (shape: Shape, steps: List<Step>, ways: Ways)

@@ -1,19 +1,13 @@
 // These tests run the real main on a simulated machine.
 import unicode
-import server/scenarios { CommandResult, run_command, start_command }
+import server/scenarios { CommandResult, start_command }
 import ./bella
+import ./runs { TextFile, card, refusal, run_on, run_with, run_with_bytes }
+import ./samples { breed }
 
-const breed = """
-  guard #1: 25 mm
-  guard #7: 3 mm
-  region dog
-  region ears, tail in dog
-  region ear tips in ears
-  clip dog: #7
-  """
-
-fn with_notes(notes: [u8], scene: fn()) {
-  scenarios.run(main, autostart: false, files: [("breed", breed.bytes), ("rex", notes)], scene)
+// Runs the program on the breed's file, and on notes that may not be text.
+fn run_on_bytes(notes: [u8]) -> CommandResult {
+  run_with_bytes([(breed.0, breed.1.bytes), ("rex", notes)], "breed rex")
 }
 
 test "a dog's notes go on top of its breed's style" with scenarios {
@@ -35,9 +29,8 @@ test "a dog's notes go on top of its breed's style" with scenarios {
       tail        3 mm     2     -        breed:6
 
     """
-  with_notes("layer Rex\nprotect ears: 2 cm\nclip ears: #1\n", () => {
-    expect run_command("breed rex") == CommandResult { stdout: expected }
-  })
+  notes = "layer Rex\nprotect ears: 2 cm\nclip ears: #1\n"
+  expect run_on([breed, ("rex", notes)]) == card(expected)
 }
 
 test "a conflict points to both lines, once for each area, and prints no card" with scenarios {
@@ -51,18 +44,13 @@ test "a conflict points to both lines, once for each area, and prints no card" w
       breed:6: clip dog: #7
       rex:2: protect ears, tail: 2 cm
       Give "tail" a guard of 2 cm or more, or write "leave tail".
-
-    No card was printed.
-
     """
-  with_notes("\nprotect ears, tail: 2 cm\n", () => {
-    expect run_command("breed rex") == CommandResult { exit_code: 1, stderr: expected }
-  })
+  expect run_on([breed, ("rex", "\nprotect ears, tail: 2 cm\n")]) == refusal(expected)
 }
 
 // Each conflict's first line and its advice, without the lines that it quotes.
-fn conflicts_of(command: Str) -> List<Text> {
-  result = run_command(command)
+fn conflicts_of(notes: Str) -> List<Text> {
+  result = run_on([breed, ("rex", notes)])
   expect result is CommandResult { exit_code: 1, stdout: "", .. }
   result.stderr.lines()
     .filter(line => line.starts_with("Conflict") or line.starts_with("  Give"))
@@ -70,12 +58,10 @@ fn conflicts_of(command: Str) -> List<Text> {
 }
 
 test "an area's cut in the last layer has to be replaced" with scenarios {
-  with_notes("clip tail: #7\nprotect tail: 10 mm\n", () => {
-    expect conflicts_of("breed rex") == [
-      `Conflict: "tail" must keep at least 10 mm, but guard #7 leaves 3 mm`,
-      `Give "tail" a guard of 10 mm or more, or write "leave tail", in place of its cut in that layer.`,
-    ]
-  })
+  expect conflicts_of("clip tail: #7\nprotect tail: 10 mm\n") == [
+    `Conflict: "tail" must keep at least 10 mm, but guard #7 leaves 3 mm`,
+    `Give "tail" a guard of 10 mm or more, or write "leave tail", in place of its cut in that layer.`,
+  ]
 }
 
 test "a cut that's inherited, or in an earlier layer, needn't be replaced" with scenarios {
@@ -84,36 +70,31 @@ test "a cut that's inherited, or in an earlier layer, needn't be replaced" with 
     "clip tail: #7\nlayer Rex\nprotect tail: 10 mm\n",
     "clip tail: #7\nprotect tail: 10 mm\nlayer Rex\n",
   )
-  with_notes(notes, () => {
-    expect conflicts_of("breed rex") == [
-      `Conflict: "tail" must keep at least 10 mm, but guard #7 leaves 3 mm`,
-      `Give "tail" a guard of 10 mm or more, or write "leave tail".`,
-    ]
-  })
+  expect conflicts_of(notes) == [
+    `Conflict: "tail" must keep at least 10 mm, but guard #7 leaves 3 mm`,
+    `Give "tail" a guard of 10 mm or more, or write "leave tail".`,
+  ]
 }
 
 test "advice gives the highest minimum that covers the area" with scenarios {
-  with_notes("protect dog: 30 mm\nprotect ears: 20 mm\n", () => {
-    expect conflicts_of("breed rex") == [
-      `Conflict: "dog" must keep at least 30 mm, but guard #7 leaves 3 mm`,
-      `Give "dog" a guard of 30 mm or more, or write "leave dog".`,
-      `Conflict: "ears" must keep at least 20 mm, but guard #7 leaves 3 mm`,
-      `Give "ears" a guard of 30 mm or more, or write "leave ears".`,
-    ]
-  })
+  expect conflicts_of("protect dog: 30 mm\nprotect ears: 20 mm\n") == [
+    `Conflict: "dog" must keep at least 30 mm, but guard #7 leaves 3 mm`,
+    `Give "dog" a guard of 30 mm or more, or write "leave dog".`,
+    `Conflict: "ears" must keep at least 20 mm, but guard #7 leaves 3 mm`,
+    `Give "ears" a guard of 30 mm or more, or write "leave ears".`,
+  ]
 }
 
 test "a part that the clip line names gets its own conflict, once" with scenarios {
   left = each("", "leave ears\n")
   protected = each("dog", "dog, ear tips, DOG")
-  with_notes("clip dog, ear tips: #7\n{left}layer Rex\nprotect {protected}: 2 cm\n", () => {
-    expect conflicts_of("breed rex") == [
-      `Conflict: "dog" must keep at least 2 cm, but guard #7 leaves 3 mm`,
-      `Give "dog" a guard of 2 cm or more, or write "leave dog".`,
-      `Conflict: "ear tips" must keep at least 2 cm, but guard #7 leaves 3 mm`,
-      `Give "ear tips" a guard of 2 cm or more, or write "leave ear tips".`,
-    ]
-  })
+  notes = "clip dog, ear tips: #7\n{left}layer Rex\nprotect {protected}: 2 cm\n"
+  expect conflicts_of(notes) == [
+    `Conflict: "dog" must keep at least 2 cm, but guard #7 leaves 3 mm`,
+    `Give "dog" a guard of 2 cm or more, or write "leave dog".`,
+    `Conflict: "ear tips" must keep at least 2 cm, but guard #7 leaves 3 mm`,
+    `Give "ear tips" a guard of 2 cm or more, or write "leave ear tips".`,
+  ]
 }
 
 test "a name that was pasted with a zero-width space still protects its region" with scenarios {
@@ -123,46 +104,31 @@ test "a name that was pasted with a zero-width space still protects its region" 
       rex:4: clip ears: #7
       rex:2: protect ears\u{200b}: 2 cm
       Give "ears" a guard of 2 cm or more, or write "leave ears", in place of its cut in that layer.
-
-    No card was printed.
-
     """
-  with_notes(notes, () => {
-    expect run_command("breed rex") == CommandResult { exit_code: 1, stderr: expected }
-  })
+  expect run_on([breed, ("rex", notes)]) == refusal(expected)
 }
 
 test "a name whose apostrophe an editor has curled still protects its region" with scenarios {
   typed = "region Rex's scar in dog\nleave dog\nclip Rex's scar: #7\n"
-  with_notes(typed + "region Rex\u{2019}s scar in dog\nprotect Rex\u{2019}s scar: 2 cm\n", () => {
-    result = run_command("breed rex")
-    expect result is CommandResult { exit_code: 1, stdout: "", .. }
-    expect result.stderr.starts_with(`Conflict: "Rex's scar" must keep at least 2 cm`)
-  })
+  notes = typed + "region Rex\u{2019}s scar in dog\nprotect Rex\u{2019}s scar: 2 cm\n"
+  result = run_on([breed, ("rex", notes)])
+  expect result is CommandResult { exit_code: 1, stdout: "", .. }
+  expect result.stderr.starts_with(`Conflict: "Rex's scar" must keep at least 2 cm`)
 }
 
 test "files that were joined with their byte-order marks give the same card" with scenarios {
   notes = "layer Rex\nprotect ears: 2 cm\nclip ears: #1\n"
-  with_notes("{breed}\n{notes}", () => {
-    expected = run_command("rex")
-    expect expected.stdout.starts_with("CLIP CARD\nLayers: rex, Rex\n")
-
-    scenarios.write_file("rex", "\u{feff}{breed}\n\u{feff}{notes}")
-    expect run_command("rex") == expected
-  })
+  expected = run_on([("rex", "{breed.1}\n{notes}")])
+  expect expected.stdout.starts_with("CLIP CARD\nLayers: rex, Rex\n")
+  expect run_on([("rex", "\u{feff}{breed.1}\n\u{feff}{notes}")]) == expected
 }
 
 test "a line is quoted without its byte-order marks" with scenarios {
   expected = """
     Mistake: no earlier line declares a region "fins"
       rex:2: leave fins
-
-    No card was printed.
-
     """
-  with_notes("layer Rex\n\u{feff}\u{feff}  leave fins\n", () => {
-    expect run_command("breed rex") == CommandResult { exit_code: 1, stderr: expected }
-  })
+  expect run_on([breed, ("rex", "layer Rex\n\u{feff}\u{feff}  leave fins\n")]) == refusal(expected)
 }
 
 test "mistakes are quoted safely, and print no card" with scenarios {
@@ -173,34 +139,23 @@ test "mistakes are quoted safely, and print no card" with scenarios {
 
     Mistake: this line has a control character, U+001B
       rex:2: leave \u{fffd}[8mtail
-
-    No card was printed.
-
     """
-  with_notes("guard #7:\t4 mm\nleave \u{1b}[8mtail\n", () => {
-    expect run_command("breed rex") == CommandResult { exit_code: 1, stderr: expected }
-  })
+  expect run_on([breed, ("rex", "guard #7:\t4 mm\nleave \u{1b}[8mtail\n")]) == refusal(expected)
 }
 
 test "instructions with no regions print no card" with scenarios {
-  with_notes("layer Rex\n", () => {
-    result = run_command("rex")
-    expect result is CommandResult { exit_code: 1, stdout: "", .. }
-    expect result.stderr.starts_with("Mistake: the instructions have no regions")
-  })
+  result = run_on([("rex", "layer Rex\n")])
+  expect result is CommandResult { exit_code: 1, stdout: "", .. }
+  expect result.stderr.starts_with("Mistake: the instructions have no regions")
 }
 
 test "emptied notes are a mistake, and print no card" with scenarios {
   expected = """
     Mistake: rex has no instructions (if that's meant, give it a "layer NAME" line)
-
-    No card was printed.
-
     """
-  with_notes(each("", "\u{feff}", " \t\r\n\n", "// protect ears: 2 cm\n"), () => {
-    expect run_command(each("breed rex", "rex breed", "rex"))
-      == CommandResult { exit_code: 1, stderr: expected }
-  })
+  notes = each("", "\u{feff}", " \t\r\n\n", "// protect ears: 2 cm\n")
+  expect run_with([breed, ("rex", notes)], each("breed rex", "rex breed", "rex"))
+    == refusal(expected)
 }
 
 test "empty files are named safely, in order among the other mistakes" with scenarios {
@@ -211,20 +166,18 @@ test "empty files are named safely, in order among the other mistakes" with scen
       rex:1: leave
 
     Mistake: odd\u{fffd}[8m has no instructions (if that's meant, give it a "layer NAME" line)
-
-    No card was printed.
-
     """
-  with_notes("leave\n", () => {
-    scenarios.write_file("new", "// to be written\n\n")
-    scenarios.write_file("odd\u{1b}[8m", "")
-    expect run_command("breed new rex odd\u{1b}[8m")
-      == CommandResult { exit_code: 1, stderr: expected }
-  })
+  files: List<TextFile> = [
+    breed,
+    ("new", "// to be written\n\n"),
+    ("rex", "leave\n"),
+    ("odd\u{1b}[8m", ""),
+  ]
+  expect run_on(files) == refusal(expected)
 }
 
 test "the mistakes of every file are reported in one run" with scenarios {
-  files: List<(Text, Text)> = [
+  files: List<TextFile> = [
     ("old.txt", "guard #5: 7 mm\nregion paws in body\nregion scar\n"),
     ("new.txt", "// to be written\n"),
     ("vet.txt", "protect ears: 1/3 in\n"),
@@ -251,16 +204,12 @@ test "the mistakes of every file are reported in one run" with scenarios {
       rex.txt:1: clip tail: #1
       rex.txt:2: leave tail
     """
-  bella.with_files(files, () => {
-    expect run_command("salon.txt old.txt new.txt vet.txt rex.txt") == bella.refusal(expected)
-  })
+  expect run_on([bella.salon] + files) == refusal(expected)
 }
 
 test "a layer line is enough for a new dog" with scenarios {
-  with_notes("layer Rex\n", () => {
-    expected = run_command("breed").stdout.replace("Layers: breed\n", "Layers: breed, Rex\n")
-    expect run_command("breed rex") == CommandResult { stdout: expected }
-  })
+  expected = run_on([breed]).stdout.replace("Layers: breed\n", "Layers: breed, Rex\n")
+  expect run_on([breed, ("rex", "layer Rex\n")]) == card(expected)
 }
 
 test "a remark that starts with a keyword can be read as an instruction" with scenarios {
@@ -306,16 +255,14 @@ test "a remark that starts with a keyword can be read as an instruction" with sc
       tail        uncut    -     -        poodle.txt:5
 
     """
-  bella.check([("today.txt", today)], CommandResult { stdout: expected })
+  expect run_on(bella.files + [("today.txt", today)]) == card(expected)
 }
 
 test "a layer that can't be read prints no card" with scenarios {
-  with_notes([0xff, 0xfe], () => {
-    expect run_command("breed max")
-      == CommandResult { exit_code: 2, stderr: "clipcard: \"max\": no such file or folder\n" }
-    expect run_command("breed rex") is CommandResult { exit_code: 2, stdout: "", .. }
-    expect run_command("") is CommandResult { exit_code: 2, stdout: "", .. }
-  })
+  expect run_with([breed], "breed max")
+    == CommandResult { exit_code: 2, stderr: "clipcard: \"max\": no such file or folder\n" }
+  expect run_on_bytes([0xff, 0xfe]) is CommandResult { exit_code: 2, stdout: "", .. }
+  expect run_with([breed], "") is CommandResult { exit_code: 2, stdout: "", .. }
 }
 
 fn named_twice(name: Str) -> CommandResult {
@@ -323,9 +270,8 @@ fn named_twice(name: Str) -> CommandResult {
 }
 
 test "a file that's named twice doesn't move its guards twice" with scenarios {
-  bella.with_files([("today.txt", "shorter left hip: 1\n")], () => {
-    expect run_command("salon.txt poodle.txt today.txt today.txt") == named_twice("today.txt")
-  })
+  files = bella.files + [("today.txt", "shorter left hip: 1\n")]
+  expect run_with(files, "salon.txt poodle.txt today.txt today.txt") == named_twice("today.txt")
 }
 
 test "another path to the same file moves its guards again" with scenarios {
@@ -362,17 +308,13 @@ test "another path to the same file moves its guards again" with scenarios {
       tail        uncut    -     -        poodle.txt:5
 
     """
-  bella.with_files([("today.txt", "shorter left hip: 1\n")], () => {
-    expect run_command("salon.txt poodle.txt today.txt ./today.txt")
-      == CommandResult { stdout: expected }
-  })
+  files = bella.files + [("today.txt", "shorter left hip: 1\n")]
+  expect run_with(files, "salon.txt poodle.txt today.txt ./today.txt") == card(expected)
 }
 
 test "a repeated name is shown as it was given, but safely" with scenarios {
-  with_notes("", () => {
-    expect run_command("breed 'Rex à 2.txt' 'Rex à 2.txt'") == named_twice("Rex à 2.txt")
-    expect run_command("odd\u{1b}[8m odd\u{1b}[8m") == named_twice(`odd\x1b[8m`)
-  })
+  expect run_with([breed], "breed 'Rex à 2.txt' 'Rex à 2.txt'") == named_twice("Rex à 2.txt")
+  expect run_with([breed], "odd\u{1b}[8m odd\u{1b}[8m") == named_twice(`odd\x1b[8m`)
 }
 
 // The third is another path to the second, and the last two aren't there.
@@ -390,21 +332,19 @@ test "the first name that's a repeat is refused, before any file is read" (opera
     with scenarios {
   names = operands.map(operand => copy operand.spelling)
   repeats = List.filled_by(names.size, at => names[..at].has(names[at]))
-  with_notes("layer Rex\n", () => {
-    result = run_command(names.join(" "))
-    if repeats.find(true) is some(at) {
-      expect result == named_twice(names[at])
-    } else if operands.first_where(operand => operand is :capital_rex | :max) is some(absent) {
-      stderr = "clipcard: \"{absent.spelling}\": no such file or folder\n"
-      expect result == CommandResult { exit_code: 2, stderr }
-    } else {
-      expect result.exit_code == if operands.has(:breed) { 0 } else { 1 }
-    }
-  })
+  result = run_with([breed, ("rex", "layer Rex\n")], names.join(" "))
+  if repeats.find(true) is some(at) {
+    expect result == named_twice(names[at])
+  } else if operands.first_where(operand => operand is :capital_rex | :max) is some(absent) {
+    stderr = "clipcard: \"{absent.spelling}\": no such file or folder\n"
+    expect result == CommandResult { exit_code: 2, stderr }
+  } else {
+    expect result.exit_code == if operands.has(:breed) { 0 } else { 1 }
+  }
 }
 
 test "a card that can't be written isn't a success" with scenarios {
-  with_notes("", () => {
+  scenarios.run(main, autostart: false, files: [(breed.0, breed.1.bytes)], () => {
     process = start_command("breed")
     process.close_output()
     expect process.wait_for_exit(1m) == 3
@@ -424,20 +364,18 @@ test "damaged instructions give a card or a reason, never both" (position: u16, 
     """.bytes
   index = Int(position) % notes.size
   if new_byte is some(byte) { notes[index] = byte } else { notes.truncate(index) }
-  with_notes(notes, () => {
-    result = run_command("breed rex")
-    if notes.utf8() is none {
-      expect result is CommandResult { exit_code: 2, stdout: "", .. }
-    } else if notes.is_empty() {
-      expect result is CommandResult { exit_code: 1, stdout: "", .. }
-      expect result.stderr.starts_with("Mistake: rex has no instructions")
-    } else if result.exit_code == 0 {
-      expect result.stdout.starts_with("CLIP CARD\n") and result.stderr == ""
-    } else {
-      expect result is CommandResult { exit_code: 1, stdout: "", .. }
-      expect result.stderr.contains("  rex:") and result.stderr.ends_with("No card was printed.\n")
-    }
-  })
+  result = run_on_bytes(notes)
+  if notes.utf8() is none {
+    expect result is CommandResult { exit_code: 2, stdout: "", .. }
+  } else if notes.is_empty() {
+    expect result is CommandResult { exit_code: 1, stdout: "", .. }
+    expect result.stderr.starts_with("Mistake: rex has no instructions")
+  } else if result.exit_code == 0 {
+    expect result.stdout.starts_with("CLIP CARD\n") and result.stderr == ""
+  } else {
+    expect result is CommandResult { exit_code: 1, stdout: "", .. }
+    expect result.stderr.contains("  rex:") and result.stderr.ends_with("No card was printed.\n")
+  }
 }
 
 // Characters that can't be seen, and that come along with text from a web page or a document.
@@ -540,13 +478,9 @@ test "names that read the same give the same card" (disguises: List<Disguise>) w
     guard = disguise.applied_to(guard)
   }
 
-  with_notes(plain, () => {
-    expected = run_command("breed rex")
-    expect expected.stdout.contains("steer around {flank} (PROTECTED, at least 2 cm)")
-
-    scenarios.write_file("rex", notes_naming(region, guard))
-    expect run_command("breed rex") == expected
-  })
+  expected = run_on([breed, ("rex", plain)])
+  expect expected.stdout.contains("steer around {flank} (PROTECTED, at least 2 cm)")
+  expect run_on([breed, ("rex", notes_naming(region, guard))]) == expected
 }
 
 test "each quote, dash, ligature and fraction is the same as what it's typed as" {

@@ -1,9 +1,9 @@
 // These tests run the real main on instructions that have `missing` lines.
-import server/scenarios { CommandResult, run_command }
+import server/scenarios
 import ./bella
-import ./main
+import ./runs { TextFile, card, caution, refusal, run_on, visit }
 
-const salon = """
+const salon_text = """
   guard #E: 1 in
   guard #0: 5/8 in
   guard #1: 1/2 in
@@ -15,17 +15,7 @@ const salon = """
 
   """
 
-// Runs the program on these files, each with its name, and expects just this result.
-fn check(files: [(Text, Text)], expected: CommandResult) {
-  scenarios.run(main.main, autostart: false, () => {
-    for (name, text) in files { scenarios.write_file("./{name}", text) }
-    expect run_command(files.map(file => file.0).join(" ")) == expected
-  })
-}
-
-fn refusal(message: Str) -> CommandResult {
-  CommandResult { exit_code: 1, stderr: "{message}\n\nNo card was printed.\n" }
-}
+const salon: TextFile = ("salon.txt", salon_text)
 
 test "a stand-in shares its heading and its passes with the regions that had it" with scenarios {
   full_salon = """
@@ -61,7 +51,7 @@ test "a stand-in shares its heading and its passes with the regions that had it"
     leave tail, ears, muzzle
     protect ears: 1/2 in
     """
-  files: List<(Text, Text)> = [
+  files: List<TextFile> = [
     ("salon.txt", full_salon),
     ("teddy.txt", teddy),
     ("today.txt", "layer Today\nmissing #A\n"),
@@ -126,12 +116,12 @@ test "a stand-in shares its heading and its passes with the regions that had it"
       tail                 uncut    -     -        teddy.txt:10
 
     """
-  check(files, CommandResult { stdout: expected })
+  expect run_on(files) == card(expected)
 }
 
 test "of two guards that are equally near, the longer stands in" with scenarios {
-  files: List<(Text, Text)> = [
-    ("salon.txt", salon),
+  files: List<TextFile> = [
+    salon,
     ("max.txt", "missing #1\nclip dog: #1\nclip head: #E\nclip paws: #2\nleave tail\n"),
   ]
   expected = """
@@ -158,12 +148,12 @@ test "of two guards that are equally near, the longer stands in" with scenarios 
       tail    uncut    -     -        max.txt:5
 
     """
-  check(files, CommandResult { stdout: expected })
+  expect run_on(files) == card(expected)
 }
 
 test "a missing line holds in any layer, and the later of two for a guard is shown" with scenarios {
-  files: List<(Text, Text)> = [
-    ("salon.txt", salon + "missing #e\n"),
+  files: List<TextFile> = [
+    ("salon.txt", salon_text + "missing #e\n"),
     ("max.txt", "clip dog: #2\nclip head: #E\nclip legs: #0\n"),
     ("today.txt", "MISSING #0 // cracked\nmissing #E\n"),
   ]
@@ -190,13 +180,13 @@ test "a missing line holds in any layer, and the later of two for a guard is sho
       tail    3/8 in   3     -        max.txt:1
 
     """
-  check(files, CommandResult { stdout: expected })
+  expect run_on(files) == card(expected)
 }
 
 test "the stand-in may come from a later layer, and is the first declared of its length"
     with scenarios {
-  files: List<(Text, Text)> = [
-    ("salon.txt", salon),
+  files: List<TextFile> = [
+    salon,
     ("max.txt", "clip dog: #1\nclip paws: #10\nmissing #1\n"),
     ("spare.txt", "guard red comb: 12.7 mm\nguard blue comb: 1/2 in\n"),
   ]
@@ -219,12 +209,12 @@ test "the stand-in may come from a later layer, and is the first declared of its
       tail    12.7 mm  1     -        max.txt:1, max.txt:3
 
     """
-  check(files, CommandResult { stdout: expected })
+  expect run_on(files) == card(expected)
 }
 
 test "steps are taken as if nothing were missing" with scenarios {
-  files: List<(Text, Text)> = [
-    ("salon.txt", salon),
+  files: List<TextFile> = [
+    salon,
     ("max.txt", "clip dog: #2\nclip legs: #1\nclip paws: #10\nleave tail\n"),
     ("winter.txt", "missing #1\nlonger dog: 1\nkeep paws\n"),
   ]
@@ -248,11 +238,11 @@ test "steps are taken as if nothing were missing" with scenarios {
       tail    uncut    -     -        max.txt:4
 
     """
-  check(files, CommandResult { stdout: expected })
+  expect run_on(files) == card(expected)
 }
 
 test "every guard may be missing if nothing is clipped" with scenarios {
-  files: List<(Text, Text)> = [
+  files: List<TextFile> = [
     ("salon.txt", "guard #1: 1/2 in\nregion dog\nregion tail in dog\nclip dog: #1\n"),
     ("today.txt", "missing #1\nleave dog\n"),
   ]
@@ -267,11 +257,11 @@ test "every guard may be missing if nothing is clipped" with scenarios {
       tail  uncut    -     -        today.txt:2
 
     """
-  check(files, CommandResult { stdout: expected })
+  expect run_on(files) == card(expected)
 }
 
 test "a region that needs a stand-in when no guard is left is a mistake" with scenarios {
-  files: List<(Text, Text)> = [
+  files: List<TextFile> = [
     ("salon.txt", "guard #1: 1/2 in\nguard #10: 1.5 mm\nregion dog\nclip dog: #1\n"),
     ("today.txt", "missing #1\nmissing #10\n"),
   ]
@@ -279,12 +269,12 @@ test "a region that needs a stand-in when no guard is left is a mistake" with sc
     Mistake: every guard is missing
       today.txt:2: missing #10
     """
-  check(files, refusal(expected))
+  expect run_on(files) == refusal(expected)
 }
 
 test "a missing line names one guard that an earlier line declares" with scenarios {
-  files: List<(Text, Text)> = [
-    ("salon.txt", salon),
+  files: List<TextFile> = [
+    salon,
     ("today.txt", "clip dog: #1\nmissing\nmissing #4\nguard #4: 1/4 in\n"),
   ]
   expected = """
@@ -294,28 +284,16 @@ test "a missing line names one guard that an earlier line declares" with scenari
     Mistake: no earlier line declares a guard "#4"
       today.txt:3: missing #4
     """
-  check(files, refusal(expected))
+  expect run_on(files) == refusal(expected)
 }
 
 test "a missing line doesn't make up for having no regions" with scenarios {
   expected = """
     Mistake: the instructions have no regions, so start with a line such as "region dog"
     """
-  check(
-    [("salon.txt", "guard #1: 1/2 in\n"), ("rex.txt", "layer Rex\nmissing #1\n")],
-    refusal(expected),
-  )
+  expect run_on([("salon.txt", "guard #1: 1/2 in\n"), ("rex.txt", "layer Rex\nmissing #1\n")])
+    == refusal(expected)
 }
-
-// Runs the program on the salon's file and one other.
-fn visit(notes: Str) -> CommandResult {
-  scenarios.write_file("salon.txt", salon)
-  scenarios.write_file("max.txt", notes)
-  run_command("salon.txt max.txt")
-}
-
-const caution =
-  "Choose guards that aren't missing, and declare a new one only if none of those is long enough."
 
 test "a stand-in that's too short is a conflict, which quotes the missing line" with scenarios {
   notes = "missing #E\nclip legs: #0\nprotect paws: 1 in\nlayer Winter\nlonger legs: 1\n"
@@ -329,7 +307,7 @@ test "a stand-in that's too short is a conflict, which quotes the missing line" 
 
     {caution}
     """
-  check([("salon.txt", salon), ("max.txt", notes)], refusal(expected))
+  expect run_on([salon, ("max.txt", notes)]) == refusal(expected)
 }
 
 test "a conflict quotes its cut, then each change, and then the missing line" with scenarios {
@@ -345,16 +323,15 @@ test "a conflict quotes its cut, then each change, and then the missing line" wi
 
     {caution}
     """
-  bella.check([("today.txt", today)], refusal(expected))
+  expect run_on(bella.files + [("today.txt", today)]) == refusal(expected)
 }
 
 test "a missing guard that's too short is no conflict if its stand-in is long enough"
     with scenarios {
-  scenarios.run(main.main, autostart: false, () => {
-    notes = "clip dog: #1\nprotect tail: 5/8 in\n"
-    expect visit(notes).stderr.starts_with(`Conflict: "tail"`)
-    expect visit(notes + "missing #1\n").stdout.contains("Guard #0 (5/8 in)\n  [ ] 1. Clip dog\n")
-  })
+  notes = "clip dog: #1\nprotect tail: 5/8 in\n"
+  expect visit([salon], notes).stderr.starts_with(`Conflict: "tail"`)
+  expect visit([salon], notes + "missing #1\n").stdout
+    .contains("Guard #0 (5/8 in)\n  [ ] 1. Clip dog\n")
 }
 
 test "the advice warns against the guards that would bring another conflict" with scenarios {
@@ -371,13 +348,12 @@ test "the advice warns against the guards that would bring another conflict" wit
     layer Mended
 
     """
-  scenarios.run(main.main, autostart: false, () => {
-    expect visit(notes).stderr
-      .ends_with(`"leave head".` + "\n\n{caution}\n\nNo card was printed.\n")
-    expect visit(notes + "clip head: #0").stderr.starts_with(`Conflict: "head"`)
-    expect visit(notes + "guard new: 15 mm\nclip head: new").stderr.starts_with(`Conflict: "legs"`)
-    expect visit(notes + each("clip head: #E", "leave head")).exit_code == 0
-  })
+  expect visit([salon], notes).stderr
+    .ends_with(`"leave head".` + "\n\n{caution}\n\nNo card was printed.\n")
+  expect visit([salon], notes + "clip head: #0").stderr.starts_with(`Conflict: "head"`)
+  expect visit([salon], notes + "guard new: 15 mm\nclip head: new").stderr
+    .starts_with(`Conflict: "legs"`)
+  expect visit([salon], notes + each("clip head: #E", "leave head")).exit_code == 0
 }
 
 test "that every guard is missing comes after other mistakes, and before conflicts" with scenarios {
@@ -390,7 +366,7 @@ test "that every guard is missing comes after other mistakes, and before conflic
       "Mistake: \"dog\" has guard #1, and no earlier layer declares one that's 1 longer\n  rex:8: longer dog: 1",
     ),
   )
-  check([("rex", notes + more)], refusal(expected))
+  expect run_on([("rex", notes + more)]) == refusal(expected)
 }
 
 test "a shorter stand-in is announced, but not one for a guard that no region has" with scenarios {
@@ -431,7 +407,7 @@ test "a shorter stand-in is announced, but not one for a guard that no region ha
 
     """
   today = "guard #30: 0.5 mm\nmissing #30\nmissing #5\n"
-  bella.check([("today.txt", today)], CommandResult { stdout: expected })
+  expect run_on(bella.files + [("today.txt", today)]) == card(expected)
 }
 
 test "stand-ins are announced in the order and the spelling of their first declarations"
@@ -489,7 +465,7 @@ test "stand-ins are announced in the order and the spelling of their first decla
       tail        1 in     3     -        today.txt:5, today.txt:8
 
     """
-  bella.check([("today.txt", today)], CommandResult { stdout: expected })
+  expect run_on(bella.files + [("today.txt", today)]) == card(expected)
 }
 
 test "a stand-in is announced once, and only for a guard that a region ends with" with scenarios {
@@ -505,7 +481,6 @@ test "a stand-in is announced once, and only for a guard that a region ends with
     missing #2
     missing #2
     """
-  scenarios.run(main.main, autostart: false, () => {
-    expect visit(notes).stdout.lines()[2..4] == ["Missing #2 (3/8 in): using #1 (1/2 in)", ""]
-  })
+  expect visit([salon], notes).stdout.lines()[2..4]
+    == ["Missing #2 (3/8 in): using #1 (1/2 in)", ""]
 }

@@ -1,7 +1,7 @@
 // These tests run the real main on names that are the same, or nearly so.
-import server/scenarios { CommandResult, run_command }
-import ./bella { refusal }
-import ./main
+import server/scenarios
+import ./bella
+import ./runs { card, refusal, run_on }
 
 test "pasted quotes, ligatures and dashes still protect their regions" with scenarios {
   rex = """
@@ -36,7 +36,7 @@ test "pasted quotes, ligatures and dashes still protect their regions" with scen
       vet.txt:5: protect ‚lump‘: 5 mm
       Give "'lump'" a guard of 5 mm or more, or write "leave 'lump'".
     """
-  bella.check([("rex.txt", rex), ("vet.txt", vet)], refusal(expected))
+  expect run_on(bella.files + [("rex.txt", rex), ("vet.txt", vet)]) == refusal(expected)
 }
 
 test "a spot isn't shaved because its protection has a ligature" with scenarios {
@@ -47,7 +47,7 @@ test "a spot isn't shaved because its protection has a ligature" with scenarios 
       today.txt:4: protect œil: 6 mm
       Give "oeil" a guard of 6 mm or more, or write "leave oeil", in place of its cut in that layer.
     """
-  bella.check([("today.txt", today)], refusal(expected))
+  expect run_on(bella.files + [("today.txt", today)]) == refusal(expected)
 }
 
 test "a guard that's pasted with a fraction is the one that's missing" with scenarios {
@@ -61,7 +61,7 @@ test "a guard that's pasted with a fraction is the one that's missing" with scen
 
     Choose guards that aren't missing, and declare a new one only if none of those is long enough.
     """
-  bella.check([("today.txt", today)], refusal(expected))
+  expect run_on(bella.files + [("today.txt", today)]) == refusal(expected)
 }
 
 test "a new name can't differ from an old one by only a space" with scenarios {
@@ -84,7 +84,7 @@ test "a new name can't differ from an old one by only a space" with scenarios {
     Mistake: no earlier line declares a region "lefthip"
       today.txt:5: clip lefthip: #1
     """
-  bella.check([("today.txt", today)], refusal(expected))
+  expect run_on(bella.files + [("today.txt", today)]) == refusal(expected)
 }
 
 test "a name that's too like another is refused on the same line, and with no parent"
@@ -102,7 +102,7 @@ test "a name that's too like another is refused on the same line, and with no pa
     Mistake: no earlier line declares a region "hot-spot"
       today.txt:3: leave hot-spot
     """
-  bella.check([("today.txt", today)], refusal(expected))
+  expect run_on(bella.files + [("today.txt", today)]) == refusal(expected)
 }
 
 test "other near names stay separate, and a guard may be named like a region" with scenarios {
@@ -145,7 +145,5 @@ test "other near names stay separate, and a guard may be named like a region" wi
       topknot  2 in     1     -        rex.txt:12
 
     """
-  scenarios.run(main.main, autostart: false, files: [("rex.txt", rex.bytes)], () => {
-    expect run_command("rex.txt") == CommandResult { stdout: expected }
-  })
+  expect run_on([("rex.txt", rex)]) == card(expected)
 }

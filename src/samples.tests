@@ -30,3 +30,16 @@ pub fn chosen(cut: Cut, layer: Int = 0, line_number: Int = 9) -> Choice {
 pub fn at_least(millimeters: Int, line_number: Int = 8) -> Protection {
   Protection { minimum: length.parse("{millimeters} mm"), source: line(line_number) }
 }
+
+// The name and the text of a breed's file, for the tests that run main.
+pub const breed: (Text, Text) = (
+  "breed",
+  """
+    guard #1: 25 mm
+    guard #7: 3 mm
+    region dog
+    region ears, tail in dog
+    region ear tips in ears
+    clip dog: #7
+    """,
+)
