@@ -1,7 +1,29 @@
 // These tests run the real main on names that are the same, or nearly so.
-import server/scenarios
+import unicode
+import server/scenarios { CommandResult }
 import ./bella
+import ./notation
 import ./runs { card, refusal, run_on }
+import ./samples { breed }
+
+test "a name that was pasted with a zero-width space still protects its region" with scenarios {
+  notes = "region ears\u{200b} in dog\nprotect ears\u{200b}: 2 cm\nleave dog\nclip ears: #7\n"
+  expected = """
+    Conflict: "ears" must keep at least 2 cm, but guard #7 leaves 3 mm
+      rex:4: clip ears: #7
+      rex:2: protect ears\u{200b}: 2 cm
+      Give "ears" a guard of 2 cm or more, or write "leave ears", in place of its cut in that layer.
+    """
+  expect run_on([breed, ("rex", notes)]) == refusal(expected)
+}
+
+test "a name whose apostrophe an editor has curled still protects its region" with scenarios {
+  typed = "region Rex's scar in dog\nleave dog\nclip Rex's scar: #7\n"
+  notes = typed + "region Rex\u{2019}s scar in dog\nprotect Rex\u{2019}s scar: 2 cm\n"
+  result = run_on([breed, ("rex", notes)])
+  expect result is CommandResult { exit_code: 1, stdout: "", .. }
+  expect result.stderr.starts_with(`Conflict: "Rex's scar" must keep at least 2 cm`)
+}
 
 test "pasted quotes, ligatures and dashes still protect their regions" with scenarios {
   rex = """
@@ -146,4 +168,120 @@ test "other near names stay separate, and a guard may be named like a region" wi
 
     """
   expect run_on([("rex.txt", rex)]) == card(expected)
+}
+
+// Characters that can't be seen, and that come along with text from a web page or a document.
+table Unseen         | char: Char {
+  soft_hyphen        | '\u{ad}'
+  zero_width_space   | '\u{200b}'
+  non_joiner         | '\u{200c}'
+  joiner             | '\u{200d}'
+  word_joiner        | '\u{2060}'
+  variation_selector | '\u{fe0f}'
+  byte_order_mark    | '\u{feff}'
+  tag                | '\u{e0041}'
+}
+
+// Each character that Unicode calls a dash.
+fn dashes() -> List<Char> {
+  ranges = unicode.property_ranges("Dash") else panic("Unicode has dashes")
+  var chars = List<Char>()
+  for range in ranges.chunks(2) {
+    for code in range[0]..=range[1] { chars.push(Char.of(u32(code)) else panic("a character")) }
+  }
+
+  chars
+}
+
+const single_quotes = "‘’‚‛‹›ʼ"
+const double_quotes = "“”„\u{201f}«»"
+
+// Replaces each `typed` with one of `pasted`, going on to the next each time.
+fn paste(name: Str, typed: Char, pasted: [Char], first: u8) -> Text {
+  var changed = "", at = Int(first)
+  for char in name.chars {
+    changed.push_char(if char == typed { pasted[at % pasted.size] } else { char })
+    if char == typed { at += 1 }
+  }
+
+  changed
+}
+
+// A change to how a name is stored, after which it still reads the same.
+type Disguise =
+  | hidden(Unseen, position: u8)
+  | hidden_between_spaces(Unseen)
+  | ligature
+  | full_width
+  | split_accent
+  | capitals
+  | quotes(first: u8)
+  | dashes(first: u8)
+  | fraction
+
+fn Disguise.applied_to(self, name: Str) -> Text {
+  match self {
+    :hidden(unseen, position) => {
+      var chars = name.char_list(), changed = ""
+      chars.insert(Int(position) % (chars.size + 1), unseen.char)
+      for char in chars { changed.push_char(char) }
+      changed
+    }
+    :hidden_between_spaces(unseen) => {
+      (first, rest) = name.cut(' ')
+      "{first} {unseen.char} {rest else ""}"
+    }
+    :ligature => name.replace("fl", "\u{fb02}").replace("oe", "œ").replace("ae", "æ")
+    :full_width => name.replace("#1", "\u{ff03}\u{ff11}").replace("a", "\u{ff41}")
+    :split_accent => name.replace("é", "e\u{301}")
+    :capitals => unicode.upper(name)
+    :quotes(first) => {
+      singles = paste(name, '\'', single_quotes.char_list(), first)
+      paste(singles, '"', double_quotes.char_list(), first)
+    }
+    :dashes(first) => paste(name, '-', dashes(), first)
+    :fraction => name.replace("1/2", "½").replace("3/8", "⅜")
+  }
+}
+
+const flank = `flanc "mi-rasé" d'Ugo à 1/2 oeil-de-caecum`
+const odd_guard = `'3/8' #1-oe`
+
+// The last layer declares each name again, so a name that isn't recognized would make a twin.
+fn notes_naming(region: Str, guard: Str) -> Text {
+  """
+    region {flank} in dog
+    clip {flank}: #7
+    guard {odd_guard}: 25 mm
+    layer Rex
+    guard {guard}: 25 mm
+    region {region} in dog
+    region scar in {region}
+    protect {region}: 2 cm
+    clip {region}: {guard}
+    """
+}
+
+test "names that read the same give the same card" (disguises: List<Disguise>) with scenarios {
+  var region: Text = flank, guard: Text = each("#1", odd_guard)
+  plain = notes_naming(region, guard)
+  for disguise in disguises {
+    region = disguise.applied_to(region)
+    guard = disguise.applied_to(guard)
+  }
+
+  expected = run_on([breed, ("rex", plain)])
+  expect expected.stdout.contains("steer around {flank} (PROTECTED, at least 2 cm)")
+  expect run_on([breed, ("rex", notes_naming(region, guard))]) == expected
+}
+
+test "each quote, dash, ligature and fraction is the same as what it's typed as" {
+  pairs = dashes().map(char => ("{char}", copy "-"))
+    + single_quotes.char_list().map(char => ("{char}", copy "'"))
+    + double_quotes.char_list().map(char => ("{char}", copy "\""))
+    + [("œ", "oe"), ("Œ", "oe"), ("æ", "AE"), ("Æ", "ae"), ("ǽ", "aé"), ("Ǣ", "aē")]
+    + [("¼", "1/4"), ("⅔", "2/3"), ("⅒", "1/10"), ("¹\u{2044}₁₆", "1/16")]
+  for (pasted, typed) in pairs {
+    expect notation.name_key("a{pasted}b") == notation.name_key("a{typed}b")
+  }
 }
