@@ -341,7 +341,15 @@ test "damaged instructions give a card or a reason, never both" (position: u16, 
     clip ears, tail: blue
     leave scar
     protect ear tips, scar: 2.5 cm
+    reset mole
+    layer Winter
+    longer dog: 1
+    shorter tail: 1
+    keep ears
+    missing blue
     """.bytes
+  expect run_on_bytes(notes).exit_code == 0
+
   index = Int(position) % notes.size
   if new_byte is some(byte) { notes[index] = byte } else { notes.truncate(index) }
   result = run_on_bytes(notes)
