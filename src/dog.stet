@@ -24,7 +24,6 @@ pub data Protection { minimum: Length, source: Source }
 pub data Region {
   name: Text,
   parent: Size?,
-  source: Source,
   choice: Choice? = none,  // the choice for this very region, and not one that it inherits
   protections: List<Protection> = [],
 }
@@ -38,11 +37,11 @@ pub type Dog { pub readonly regions: List<Region> = [] }
 
 pub fn Dog.new() -> Dog { Dog {} }
 
-pub fn Dog.add_region(edit self, name: Str, parent: Size?, source: Source) {
+pub fn Dog.add_region(edit self, name: Str, parent: Size?) {
   require if parent is some(at) { at < @regions.size }
-  claim @regions == old @regions + [Region { name, parent, source }]
+  claim @regions == old @regions + [Region { name, parent }]
 
-  @regions.push(Region { name, parent, source })
+  @regions.push(Region { name, parent })
 }
 
 // Replaces a region's own choice. With none, it inherits.

@@ -7,9 +7,10 @@ import ./dog { Dog, Protection, Region, choice_for }
 import ./layers
 import ./length { Length }
 import ./meaning {
-  Item, are_as_written, are_layers_as_written, are_usable, bare, guard_like, has_regions,
-  is_declared, items_of, items_of_file, key_of, missing_lines, protections_for, region_like,
+  Item, are_as_written, are_layers_as_written, are_usable, guard_like, has_regions, is_declared,
+  items_of, items_of_file, missing_lines, protections_for, region_like,
 }
+import ./names { bare_key_of, key_of }
 import ./notation
 import ./problems { Unusable }
 import ./reader { File, has_instruction }

@@ -9,8 +9,8 @@ import ./card
 import ./dog { Region, is_within }
 import ./instructions
 import ./length { Length }
-import ./meaning { key_of }
 import ./messages
+import ./names { key_of }
 import ./notation
 import ./passes { Pass, Refused, reaches }
 import ./problems { Unusable }

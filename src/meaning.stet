@@ -3,6 +3,7 @@
 import ./changes { Change }
 import ./dog { Choice, Cut, Guard, Protection, Region, Source }
 import ./layers { Layer }
+import ./names { bare_key_of, key_of }
 import ./notation { Statement }
 import ./reader { File }
 import ./stand_ins { Missing }
@@ -21,18 +22,6 @@ pub spec type Item =
 
 pub spec data Declaration { parent: Text? }
 pub spec data Order { cut: Cut, layer: Int, source: Source }
-
-// Two names are the same if they have the same key.
-pub spec fn key_of(name: Text) -> Text {
-  opaque
-  notation.name_key(name)
-}
-
-// A key without its spaces and dashes.
-pub spec fn bare(key: Text) -> [u8] {
-  opaque
-  key.bytes.filter(byte => byte != ' ' and byte != '-')
-}
 
 pub spec fn key_if_any(name: Text?) -> Text? {
   if name is some(given) { key_of(given) } else { none }
@@ -113,17 +102,17 @@ pub spec fn declaration_of(items: [Item], key: Text) -> Declaration? {
   declaration_of(items[..items.size - 1], key)
 }
 
-// The key of the first region that has these letters, whatever its spaces and dashes.
-pub spec fn region_like(items: [Item], letters: [u8]) -> Text? {
+// The key of the first region that has this bare key.
+pub spec fn region_like(items: [Item], bare: [u8]) -> Text? {
   last = try items.last()
-  if region_like(items[..items.size - 1], letters) is some(earlier) { return earlier }
-  if last is :region(key, _) and bare(key) == letters { key } else { none }
+  if region_like(items[..items.size - 1], bare) is some(earlier) { return earlier }
+  if last is :region(key, _) and bare_key_of(key) == bare { key } else { none }
 }
 
-pub spec fn guard_like(items: [Item], letters: [u8]) -> Text? {
+pub spec fn guard_like(items: [Item], bare: [u8]) -> Text? {
   last = try items.last()
-  if guard_like(items[..items.size - 1], letters) is some(earlier) { return earlier }
-  if last is :guard(key, _) and bare(key) == letters { key } else { none }
+  if guard_like(items[..items.size - 1], bare) is some(earlier) { return earlier }
+  if last is :guard(key, _) and bare_key_of(key) == bare { key } else { none }
 }
 
 pub spec fn cut_with(items: [Item], guard: Text?) -> Cut? {
@@ -183,8 +172,9 @@ pub spec fn may_follow(earlier: [Item], item: Item) -> Bool {
   match item {
     :mistake => false
     :layer(_) => true
-    :guard(key, _) if guard_like(earlier, bare(key)) is some(other) and other != key => false
-    :region(key, _) if region_like(earlier, bare(key)) is some(other) and other != key => false
+    :guard(key, _) if guard_like(earlier, bare_key_of(key)) is some(other) and other != key => false
+    :region(key, _) if region_like(earlier, bare_key_of(key)) is some(other) and other != key =>
+      false
     :guard(key, guard) => if guard_named(earlier, key) is some(known) {
       known.length.nanometers == guard.length.nanometers
     } else {
@@ -221,8 +211,8 @@ pub spec fn are_usable(items: [Item]) -> Bool {
 // Whether two items declare regions, or guards, whose names differ only by spaces and dashes.
 pub spec fn are_twins(first: Item, second: Item) -> Bool {
   match (first, second) {
-    (:region(a, _), :region(b, _)) => a != b and bare(a) == bare(b)
-    (:guard(a, _), :guard(b, _)) => a != b and bare(a) == bare(b)
+    (:region(a, _), :region(b, _)) => a != b and bare_key_of(a) == bare_key_of(b)
+    (:guard(a, _), :guard(b, _)) => a != b and bare_key_of(a) == bare_key_of(b)
     else => false
   }
 }

@@ -1,8 +1,6 @@
-// These tests run the real main on names that are the same, or nearly so.
-import unicode
+// Most of these tests run the real main on names that are the same, or nearly so.
 import server/scenarios { CommandResult }
 import ./bella
-import ./notation
 import ./runs { card, refusal, run_on }
 import ./samples { breed }
 
@@ -281,7 +279,5 @@ test "each quote, dash, ligature and fraction is the same as what it's typed as"
     + double_quotes.char_list().map(char => ("{char}", copy "\""))
     + [("œ", "oe"), ("Œ", "oe"), ("æ", "AE"), ("Æ", "ae"), ("ǽ", "aé"), ("Ǣ", "aē")]
     + [("¼", "1/4"), ("⅔", "2/3"), ("⅒", "1/10"), ("¹\u{2044}₁₆", "1/16")]
-  for (pasted, typed) in pairs {
-    expect notation.name_key("a{pasted}b") == notation.name_key("a{typed}b")
-  }
+  for (pasted, typed) in pairs { expect name_key("a{pasted}b") == name_key("a{typed}b") }
 }

@@ -84,32 +84,6 @@ spec fn are_marks(bytes: [u8]) -> Bool {
     or (bytes.ends_with(byte_order_mark) and are_marks(bytes[..bytes.size - byte_order_mark.size]))
 }
 
-// Two names are the same if they have the same key. A name may be declared again, so a difference
-// that the groomer can't see mustn't count: it would make a twin, and the twin would be protected.
-// So a key ignores case, spacing, invisible characters, and typesetting such as ligatures.
-pub fn name_key(name: Str) -> Text {
-  // Accents are split off, so that the ligature in ǽ is found too.
-  var plain = ""
-  for char in unicode.nfkd(name).chars {
-    match char {
-      '‘' | '’' | '‚' | '‛' | '‹' | '›' | 'ʼ' => plain.push('\'')
-      '“' | '”' | '„' | '\u{201f}' | '«' | '»' => plain.push('"')
-      'œ' | 'Œ' => plain.add("oe")
-      'æ' | 'Æ' => plain.add("ae")
-      '\u{2044}' => plain.push('/')  // the slash in a fraction such as ½
-      _ if is_dash(char) => plain.push('-')
-      else => if not unicode.is_default_ignorable(char) { plain.push_char(char) }
-    }
-  }
-
-  unicode.name_key(unicode.words(plain).join(" "))
-}
-
-// Unicode also counts the swung dash and the minus sign, which are in other categories.
-fn is_dash(char: Char) -> Bool {
-  unicode.category(char) == :dash_punctuation or char is '\u{2053}' | '\u{2212}'
-}
-
 // Returns none if the words don't have the keyword's form.
 fn parse_rest(keyword: Keyword, words: [Str]) -> Statement? {
   if words.is_empty() { return none }

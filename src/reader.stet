@@ -6,10 +6,11 @@ import ./dog { Choice, Cut, Dog, Guard, Protection, Source }
 import ./layers { Contradiction, Layer }
 import ./length { Length }
 import ./meaning {
-  Item, are_as_written, are_layers_as_written, are_usable, bare, guard_like, guard_named,
-  has_regions, is_as_written, is_declared, items_of, items_of_file, items_of_statement, key_if_any,
-  key_of, may_follow, missing_lines, order_for, protections_for, region_like,
+  Item, are_as_written, are_layers_as_written, are_usable, guard_like, guard_named, has_regions,
+  is_as_written, is_declared, items_of, items_of_file, items_of_statement, key_if_any, may_follow,
+  missing_lines, order_for, protections_for, region_like,
 }
+import ./names { Declared, Names, bare_key_of, key_of, name_key }
 import ./notation { Mistake, Statement }
 import ./problems { Problem, Unusable }
 import ./stand_ins { Missing }
@@ -19,13 +20,10 @@ pub data File { name: Text, text: Text }
 // What the files say, before any layer is applied. So no region has a choice yet.
 pub data Written { dog: Dog, layers: List<Layer>, layer_names: List<Text>, missing: List<Missing> }
 
-// Regions and guards are keyed by `notation.name_key`, so "Ears" and "ears" are one region.
 type Reader {
   dog: Dog = Dog.new(),
-  regions: Map<Text, Size> = Map(),
-  guards: Map<Text, (Guard, Source)> = Map(),
-  region_keys: Map<List<u8>, Text> = Map(),  // by their letters, to find one that's too alike
-  guard_keys: Map<List<u8>, Text> = Map(),
+  regions: Names<Size> = Names(),  // their positions in the dog
+  guards: Names<Guard> = Names(),
   layers: List<Layer> = [],
   layer_names: List<Text> = [],
   missing: List<Missing> = [],
@@ -35,19 +33,24 @@ type Reader {
   claim are_usable(@used)
   claim @layer_names == meaning.layer_names(@used)
   claim @missing == missing_lines(@used)
-  claim every key: Text { @guards.has(key) == (guard_named(@used, key) is not none) }
-  claim every key, known in @guards { guard_named(@used, key) == known.0 }
-  claim every letters: List<u8> { @region_keys.get(letters) == region_like(@used, letters) }
-  claim every letters: List<u8> { @guard_keys.get(letters) == guard_like(@used, letters) }
+  claim every key: Text { @guards.value_of(key) == guard_named(@used, key) }
+  claim every bare: List<u8> { @regions.key_like(bare) == region_like(@used, bare) }
+  claim every bare: List<u8> { @guards.key_like(bare) == guard_like(@used, bare) }
 
   // Each declared name leads to the one region that has it.
-  claim every key: Text { @regions.has(key) == is_declared(@used, key) }
-  claim every key: Text { @regions.has(key) or protections_for(@used, key).is_empty() }
-  claim has_regions(@used) == not @dog.regions.is_empty()
-  claim every key, at in @regions {
-    at < @dog.regions.size and key_of(@dog.regions[at].name) == key
+  claim every key: Text {
+    (@regions.value_of(key) is not none) == is_declared(@used, key)
   }
-  claim every at, region in @dog.regions { @regions.get(key_of(region.name)) == at }
+  claim every key: Text {
+    is_declared(@used, key) or protections_for(@used, key).is_empty()
+  }
+  claim has_regions(@used) == not @dog.regions.is_empty()
+  claim every key: Text {
+    if @regions.value_of(key) is some(at) {
+      at < @dog.regions.size and key_of(@dog.regions[at].name) == key
+    }
+  }
+  claim every at, region in @dog.regions { @regions.value_of(key_of(region.name)) == at }
 
   // Each region and each layer is as written.
   claim every region in @dog.regions {
@@ -198,23 +201,19 @@ fn Reader.declare_guard(edit self, guard: Guard, source: Source) {
   spec item = Item.guard(key_of(guard.name), guard)
   claim is_step(old @used, item, succeeds, @used)
 
-  key = notation.name_key(guard.name)
-  letters = letters_of(key)
-  if @guard_keys.get(letters) is some(other) and other != key {
-    (like, declared_at) = @guards[other]
-    fail too_like(guard.name, source, like.name, declared_at)
-  }
-
-  (known, earlier) = @guards.get_or_insert(key, (guard, source))
-  if known.length.nanometers != guard.length.nanometers {
-    fail Problem {
-      message: "guard \"{known.name}\" is already {known.length.written} long",
-      source,
-      earlier,
+  declared = Declared { name: guard.name, key: name_key(guard.name), source, value: guard }
+  if @guards.earlier(declared) is some(known) {
+    if known.value.length.nanometers != guard.length.nanometers {
+      fail Problem {
+        message: "guard \"{known.name}\" is already {known.value.length.written} long",
+        source,
+        earlier: known.source,
+      }
     }
+  } else {
+    @guards.add(declared)
   }
 
-  @guard_keys[letters] = key
   @layers[@layers.size - 1].guards.push(guard)
   @used = proof_only(@used + [item])
 }
@@ -224,17 +223,10 @@ fn Reader.declare_region(edit self, name: Text, parent_name: Text?, source: Sour
   claim is_step(old @used, item, succeeds, @used)
 
   parent: Size? = if parent_name is some(outer) { @find_region(outer, source) } else { none }
-  key = notation.name_key(name)
-  letters = letters_of(key)
-  if @region_keys.get(letters) is some(other) and other != key {
-    like = @dog.regions[@regions[other]]
-    fail too_like(name, source, like.name, like.source)
-  }
-
-  if @regions.get(key) is some(at) {
-    known = @dog.regions[at]
-    if known.parent == parent {
-      proof declared_letters_are_taken(@used, key)
+  declared = Declared { name, key: name_key(name), source, value: Size(@dog.regions.size) }
+  if @regions.earlier(declared) is some(known) {
+    if @dog.regions[known.value].parent == parent {
+      proof declared_bare_key_is_taken(@used, key_of(name))
       @used = proof_only(@used + [item])
       return
     }
@@ -254,22 +246,10 @@ fn Reader.declare_region(edit self, name: Text, parent_name: Text?, source: Sour
     }
   }
 
-  proof no_layer_names_undeclared(@used, key)
-  @regions[key] = @dog.regions.size
-  @region_keys[letters] = key
-  @dog.add_region(name, parent, source)
+  proof no_layer_names_undeclared(@used, key_of(name))
+  @regions.add(declared)
+  @dog.add_region(name, parent)
   @used = proof_only(@used + [item])
-}
-
-// A name with another's letters was likely meant as that one, so a line that named it would miss.
-fn letters_of(key: Text) -> List<u8> {
-  claim result == bare(key)
-
-  key.bytes.filter(byte => byte is not ' ' | '-')
-}
-
-fn too_like(name: Str, source: Source, earlier_name: Str, earlier: Source) -> Problem {
-  Problem { message: "\"{name}\" is too like \"{earlier_name}\"", source, earlier }
 }
 
 // With no guard, the region is left.
@@ -325,13 +305,12 @@ fn Reader.mark_missing(edit self, line: Missing) {
   @used = proof_only(@used + [item])
 }
 
-fn Reader.find_region(self, name: Str, source: Source) -> Size {
-  @regions.get(notation.name_key(name))
+fn Reader.find_region(self, name: Text, source: Source) -> Size {
+  @regions.find(name)
     else fail Problem { message: "no earlier line declares a region \"{name}\"", source }
 }
 
-fn Reader.find_guard(self, name: Str, source: Source) -> Guard {
-  (guard, _) = @guards.get(notation.name_key(name))
+fn Reader.find_guard(self, name: Text, source: Source) -> Guard {
+  @guards.find(name)
     else fail Problem { message: "no earlier line declares a guard \"{name}\"", source }
-  guard
 }

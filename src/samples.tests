@@ -12,10 +12,10 @@ pub fn line(line_number: Int) -> Source { Source { file: "notes", line_number, t
 
 pub fn sample_dog() -> Dog {
   var dog = Dog.new()
-  dog.add_region("body", none, line(1))
-  dog.add_region("leg", body, line(2))
-  dog.add_region("paw", leg, line(3))
-  dog.add_region("tail", body, line(4))
+  dog.add_region("body", none)
+  dog.add_region("leg", body)
+  dog.add_region("paw", leg)
+  dog.add_region("tail", body)
   dog
 }
 

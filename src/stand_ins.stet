@@ -3,8 +3,7 @@ part proofs/stand_ins
 
 import ./dog { Choice, Cut, Dog, Guard, Region, Source, choice_for }
 import ./layers { is_no_shorter }
-import ./meaning { key_of }
-import ./notation { name_key }
+import ./names { key_of, name_key }
 
 // A `missing` line, with its guard's name as it's written there.
 pub data Missing { name: Text, source: Source }

@@ -101,8 +101,8 @@ proof fn usable_items_have_no_twins(items: [Item]) {
 proof fn usable_names_come_first(items: [Item]) {
   require are_usable(items)
   claim every item in items {
-    (if item is :region(key, _) { region_like(items, bare(key)) == key })
-      and if item is :guard(key, _) { guard_like(items, bare(key)) == key }
+    (if item is :region(key, _) { region_like(items, bare_key_of(key)) == key })
+      and if item is :guard(key, _) { guard_like(items, bare_key_of(key)) == key }
   }
 
   if items.size > 0 { usable_names_come_first(items[..items.size - 1]) }

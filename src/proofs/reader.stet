@@ -10,8 +10,8 @@ proof fn no_layer_names_undeclared(items: [Item], key: Text) {
   if items.size > 0 { no_layer_names_undeclared(items[..items.size - 1], key) }
 }
 
-proof fn declared_letters_are_taken(items: [Item], key: Text) {
-  claim if is_declared(items, key) { region_like(items, bare(key)) is not none }
+proof fn declared_bare_key_is_taken(items: [Item], key: Text) {
+  claim if is_declared(items, key) { region_like(items, bare_key_of(key)) is not none }
 
-  if items.size > 0 { declared_letters_are_taken(items[..items.size - 1], key) }
+  if items.size > 0 { declared_bare_key_is_taken(items[..items.size - 1], key) }
 }
