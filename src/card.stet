@@ -136,9 +136,7 @@ fn region_table(dog: Dog, summaries: [Summary]) -> Text {
   unicode.format_table(rows, [])
 }
 
-fn chosen_at(choice: Choice) -> Text {
-  choice.source.place() + choice.changed_by.map(line => ", {line.place()}").join("")
-}
+fn chosen_at(choice: Choice) -> Text { choice.sources.map(source => source.place()).join(", ") }
 
 // Lists each region with its depth, followed by its parts.
 fn outline(dog: Dog) -> List<(Size, Int)> {

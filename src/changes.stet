@@ -33,7 +33,7 @@ pub spec fn change_over(regions: [Region], layer: Layer, at: Size) -> Change? {
 // own, or is left if it had none. Any other has only its own choice, so it may go on inheriting.
 spec fn held_choice(regions: [Region], layer: Layer, at: Size) -> Choice? {
   change = layer.changes.get(at) else return (try regions.get(at)).choice
-  choice_for(regions, at) else Choice { cut: :leave, layer: layer.number, source: change.source }
+  choice_for(regions, at) else Choice { cut: :leave, layer: layer.number, sources: [change.source] }
 }
 
 // Whether this is a region's own choice after a layer. `guards` are those of the earlier layers.
@@ -65,8 +65,8 @@ spec fn inherits(regions: [Region], at: Size) -> Bool {
 // A choice remembers the line that moved its guard, or that made it a region's own.
 spec fn is_changed(held: Choice, cut: Cut, source: Source, after: Choice?) -> Bool {
   after is some(changed)
-    and changed == Choice { ..held, cut, changed_by: changed.changed_by }
-    and changed.changed_by == held.changed_by + [source]
+    and changed == Choice { ..held, cut, sources: changed.sources }
+    and changed.sources == held.sources + [source]
 }
 
 // Whether a layer would move a region's choice past the last guard, and doesn't replace it.
@@ -164,15 +164,7 @@ pub fn choices_after(dog: Dog, layer: Layer, guards: [Guard]) -> List<Choice?> {
       continue
     }
 
-    held = if layer.changes.has(at) {
-      had[at] else Choice { cut: :leave, layer: layer.number, source: change.source }
-    } else {
-      region.choice
-    }
-
-    prove held == held_choice(dog.regions, layer, at)
-    is_inherited = region.choice is none and had[at] is not none
-    changed = change.applied_to(held, is_inherited, region.name, guards) catch misfit {
+    changed = choice_after(change, layer, at, region, had[at], guards) catch misfit {
       prove goes_too_far(dog.regions, layer, guards, at)
       _ = misfits.get_or_insert(misfit.source.line_number, misfit)
       continue
@@ -188,24 +180,39 @@ pub fn choices_after(dog: Dog, layer: Layer, guards: [Guard]) -> List<Choice?> {
   choices
 }
 
-fn Change.applied_to(
-  self,
-  held: Choice?,
-  is_inherited: Bool,
-  area: Str,
+// Returns a region's own choice after the innermost change that covers it. `had` is the choice that
+// applied to it before, even if that was inherited.
+fn choice_after(
+  change: Change,
+  layer: Layer,
+  at: Size,
+  region: Region,
+  had: Choice?,
   guards: [Guard],
 ) -> Choice? {
-  choice = try held
-  match @action {
-    :reset => none
-    :move(move) if choice.cut is :clip(guard) => {
-      next = move.applied_to(guard, guards)
-        else fail Misfit { area, reason: :past_last_guard(guard, move), source: @source }
-      Choice { ..choice, cut: :clip(next), changed_by: choice.changed_by + [@source] }
-    }
-    _ if is_inherited => Choice { ..choice, changed_by: choice.changed_by + [@source] }
-    :move(_) | :keep => held
+  if change.action == :reset { return none }
+
+  // A choice that's already the region's own records the line only if its guard moves.
+  if region.choice is some(own) {
+    cut = change.moved(own.cut, region.name, guards) else return own
+    return own.amended(cut, change.source)
   }
+
+  // Any other region goes on inheriting, unless the line names it.
+  if not layer.changes.has(at) { return none }
+
+  inherited = had else return Choice { cut: :leave, layer: layer.number, sources: [change.source] }
+  cut = change.moved(inherited.cut, region.name, guards) else inherited.cut
+  inherited.amended(cut, change.source)
+}
+
+// Returns none if this isn't a move, or the cut has no guard.
+fn Change.moved(self, cut: Cut, area: Str, guards: [Guard]) -> Cut? {
+  :move(move) = @action else return none
+  :clip(guard) = cut else return none
+  next = move.applied_to(guard, guards)
+    else fail Misfit { area, reason: :past_last_guard(guard, move), source: @source }
+  :clip(next)
 }
 
 fn innermost_changes(dog: Dog, layer: Layer) -> List<Change?> {

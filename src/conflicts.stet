@@ -4,8 +4,7 @@ import ./dog { Dog, Guard, Protection, Region, Source, choice_for, is_within }
 pub data Conflict {
   area: Size,  // the region that would be too short
   guard: Guard,
-  chosen_at: Source,
-  changed_by: List<Source>,
+  sources: List<Source>,  // those of the choice that gives it that guard
   protection: Protection,
 }
 
@@ -38,8 +37,7 @@ pub spec fn forbids(regions: [Region], protection: Protection, at: Int, guard: G
 pub spec fn is_real(regions: [Region], conflict: Conflict) -> Bool {
   choice_for(regions, conflict.area) is some(choice)
     and choice.cut == :clip(conflict.guard)
-    and choice.source == conflict.chosen_at
-    and choice.changed_by == conflict.changed_by
+    and choice.sources == conflict.sources
     and forbids(regions, conflict.protection, conflict.area, conflict.guard)
 }
 
@@ -70,13 +68,8 @@ pub fn find(dog: Dog) -> List<Conflict> {
     }
 
     if applied is some(choice) and choice.cut is :clip(guard) {
-      conflicts.append(broken_protections(dog, area, guard).map(protection => Conflict {
-        area,
-        guard,
-        chosen_at: choice.source,
-        changed_by: choice.changed_by,
-        protection,
-      }))
+      conflicts.append(broken_protections(dog, area, guard)
+        .map(protection => Conflict { area, guard, sources: choice.sources, protection }))
     }
   }
 

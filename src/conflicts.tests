@@ -5,7 +5,7 @@ fn found(dog: Dog) -> List<(Int, Int, Int)> {
   find(dog).map(
     conflict => (
       Int(conflict.area),
-      conflict.chosen_at.line_number,
+      conflict.sources[0].line_number,
       conflict.protection.source.line_number,
     )
   )

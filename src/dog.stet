@@ -9,13 +9,17 @@ pub fn Source.place(self) -> Text { "{@file}:{@line_number}" }
 pub data Guard { name: Text, length: Length }
 pub type Cut = clip(Guard) | leave
 
-// Keeping a cut, moving it or giving it a stand-in leaves its layer and its source as they were.
+// `sources` are the lines behind a choice, in the order that they took effect. The first chose its
+// cut. Each of the others moved its guard, made it a region's own, or called for a stand-in.
 pub data Choice {
   cut: Cut,
-  layer: Int,
-  source: Source,
-  // the lines that moved its guard, made an inherited cut a region's own, or called for a stand-in
-  changed_by: List<Source> = [],
+  layer: Int,  // that of its first source
+  sources: List<Source>,
+}
+
+// Returns the choice as one more line leaves it.
+pub fn Choice.amended(self, take cut: Cut, source: Source) -> Choice {
+  Choice { cut, layer: @layer, sources: @sources + [source] }
 }
 
 // A protection covers its region and everything inside it.

@@ -21,7 +21,7 @@ pub fn Layer.choose(edit self, at: Size, choice: Choice) {
   claim if succeeds { @cuts.get(at) == choice } else { identical(self, old self) }
 
   if @cuts.get(at) is some(earlier) and earlier.cut != choice.cut {
-    fail Contradiction { earlier: earlier.source }
+    fail Contradiction { earlier: earlier.sources[0] }
   }
 
   @cuts[at] = choice
@@ -115,7 +115,7 @@ fn apply_layer(edit dog: Dog, layer: Layer, guards: [Guard]) {
     every at, region in dog.regions {
       if (old dog.regions)[at].choice is none and region.choice is some(own) {
         layer.cuts.get(at) == own
-          or layer.changes.get(at)?.source == (own.changed_by.last() else own.source)
+          or (layer.changes.get(at) is some(change) and own.sources.last() == change.source)
       }
     }
   }

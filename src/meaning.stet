@@ -244,14 +244,14 @@ pub spec fn is_as_written(regions: [Region], region: Region, items: [Item]) -> B
 }
 
 spec fn order_of(choice: Choice?) -> Order? {
-  Choice { cut, layer, source, .. } = try choice
-  Order { cut, layer, source }
+  Choice { cut, layer, sources } = try choice
+  Order { cut, layer, source: try sources.first() }
 }
 
 // Whether a layer has the guards, the cuts and the changes that the items give it, and no others.
 pub spec fn is_layer_as_written(regions: [Region], layer: Layer, items: [Item]) -> Bool {
   layer.guards == guards_for(items, layer.number)
-    and (every at, choice in layer.cuts { at < regions.size and choice.changed_by.is_empty() })
+    and (every at, choice in layer.cuts { at < regions.size and choice.sources.size == 1 })
     and (every at, _ in layer.changes { at < regions.size })
     and every at, region in regions {
       order_of(layer.cuts.get(at)) == order_for(items, layer.number, key_of(region.name))

@@ -23,11 +23,11 @@ pub fn for_problems(problems: [Problem]) -> Text {
 pub fn for_conflicts(instructions: Instructions, given: [Advice]) -> Text {
   var text = ""
   for advice in given {
-    Conflict { area, guard, chosen_at, changed_by, protection } = advice.conflict
+    Conflict { area, guard, sources, protection } = advice.conflict
     name = instructions.dog.regions[area].name
     text.add("Conflict: \"{name}\" must keep at least {protection.minimum.written}, ")
     text.add("but guard {guard.name} leaves {guard.length.written}\n")
-    text.add(quote(chosen_at) + changed_by.map(quote).join("") + quote(protection.source))
+    text.add(sources.map(quote).join("") + quote(protection.source))
     text.add("  Give \"{name}\" a guard of {advice.minimum.written} or more, ")
     text.add("or write \"leave {name}\"")
     if advice.replaces_cut { text.add(", in place of its cut in that layer") }

@@ -260,7 +260,8 @@ fn Reader.choose(edit self, name: Text, guard_name: Text?, source: Source) {
   cut: Cut = if guard_name is some(guard) { :clip(@find_guard(guard, source)) } else { :leave }
   at = @find_region(name, source)
   edit layer = @layers[@layers.size - 1]
-  layer.choose(at, Choice { cut, layer: layer.number, source }) catch Contradiction(contradiction) {
+  choice = Choice { cut, layer: layer.number, sources: [source] }
+  layer.choose(at, choice) catch Contradiction(contradiction) {
     fail Problem {
       message: "this layer already has a different cut for \"{name}\"",
       source,

@@ -24,7 +24,7 @@ pub fn comb(millimeters: Int, name: Str = "comb") -> Cut {
 }
 
 pub fn chosen(cut: Cut, layer: Int = 0, line_number: Int = 9) -> Choice {
-  Choice { cut, layer, source: line(line_number) }
+  Choice { cut, layer, sources: [line(line_number)] }
 }
 
 pub fn at_least(millimeters: Int, line_number: Int = 8) -> Protection {

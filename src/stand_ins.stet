@@ -67,8 +67,8 @@ spec fn is_choice_after(
   after is some(replaced)
     and replaced.cut is :clip(stand_in)
     and is_nearest(guards_at_hand(guards, missing), guard, stand_in)
-    and replaced == Choice { ..choice, cut: replaced.cut, changed_by: replaced.changed_by }
-    and replaced.changed_by == choice.changed_by + [line]
+    and replaced == Choice { ..choice, cut: replaced.cut, sources: replaced.sources }
+    and replaced.sources == choice.sources + [line]
 }
 
 spec fn is_applied(before: [Region], guards: [Guard], missing: [Missing], after: [Region]) -> Bool {
@@ -169,12 +169,7 @@ pub fn apply(take dog: Dog, guards: [Guard], missing: [Missing]) -> Outcome {
     :clip(guard) = choice.cut else continue
     line = lines.get(name_key(guard.name)) else continue
     stand_in = nearest(at_hand, guard) else fail NoGuardLeft { last_line: last.source }
-    dog.choose(at, Choice {
-      ..choice,
-      cut: :clip(stand_in),
-      changed_by: choice.changed_by + [line],
-    })
-
+    dog.choose(at, choice.amended(:clip(stand_in), line))
     in_use.add(StandIn { wanted: guard, used: stand_in })
   }
 

@@ -45,10 +45,11 @@ test "of two that are equally near it's the longer, and of one length the first"
 test "a stand-in records the later missing line, and other choices stay as they were" {
   var dog = sample_dog()
   dog.choose(body, clip("steel"))
-  dog.choose(leg, Choice { ..clip("longest"), changed_by: [line(10)] })
+  dog.choose(leg, Choice { ..clip("longest"), sources: [line(9), line(10)] })
   dog.choose(tail, chosen(:leave))
   choices = without(["longest", "short", "longest"], dog)
-  expect choices[each(leg, paw)] == Choice { ..clip("long"), changed_by: [line(10), line(22)] }
+  expect choices[each(leg, paw)]
+    == Choice { ..clip("long"), sources: [line(9), line(10), line(22)] }
   expect choices[body] == clip("steel") and choices[tail] == chosen(:leave)
 }
 

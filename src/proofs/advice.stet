@@ -48,8 +48,7 @@ proof fn is_settled(regions: [Region], given: [Advice], mended: [Region], at: In
         is_answered(regions, given, Conflict {
           area: at,
           guard,
-          chosen_at: earlier.source,
-          changed_by: earlier.changed_by,
+          sources: earlier.sources,
           protection,
         })
       }
