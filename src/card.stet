@@ -1,6 +1,4 @@
 // Lays out the card: the passes under their guards, and then how each region ends up.
-part proofs/card
-
 import printf
 import unicode
 import ./dog { Choice, Dog, Guard, Region, choice_for, is_highest_minimum, is_within }
@@ -14,7 +12,7 @@ data Summary {
   choice: Choice?,
   minimum: Length?,          // the highest that covers it
   pass_number: Int? = none,  // the pass that finishes it
-  has_protected_part: Bool = false,
+  has_protected_part: Bool,
 }
 
 pub fn render(instructions: Instructions, plan: [Pass]) -> Text {
@@ -54,8 +52,14 @@ fn summarize(dog: Dog, plan: [Pass]) -> List<Summary> {
 
   choices = dog.choices()
   minimums = dog.minimums()
-  var summaries =
-    List.filled_by(dog.regions.size, at => Summary { choice: choices[at], minimum: minimums[at] })
+  is_protected = dog.regions.map(region => not region.protections.is_empty())
+  have_protected_parts = dog.have_marked_parts(is_protected)
+  var summaries = List.filled_by(dog.regions.size, at => Summary {
+    choice: choices[at],
+    minimum: minimums[at],
+    has_protected_part: have_protected_parts[at],
+  })
+
   for index, pass in plan { summaries[pass.region].pass_number = index + 1 }
 
   for at, region in dog.regions {
@@ -63,30 +67,6 @@ fn summarize(dog: Dog, plan: [Pass]) -> List<Summary> {
     if summaries[at].choice?.cut is some(:clip(_)) and summaries[at].pass_number is none {
       summaries[at].pass_number = summaries[parent].pass_number
     }
-  }
-
-  for at, region in reverse dog.regions {
-    invariant every other, summary in summaries {
-      summary.choice == choice_for(dog.regions, other)
-        and is_highest_minimum(dog.regions, other, summary.minimum)
-    }
-
-    invariant every outer, summary in summaries {
-      summary.has_protected_part == is_protected_through(dog.regions, outer, at)
-    }
-
-    proof protected_through_some_part(dog.regions, at)
-    parent = region.parent else continue
-    if summaries[at].has_protected_part or not region.protections.is_empty() {
-      summaries[parent].has_protected_part = true
-    }
-  }
-
-  // Any protected part is in a region directly inside this one, and that region has marked it.
-  prove every at in 0..dog.regions.size {
-    has_protected_part(dog.regions, at) == is_protected_through(dog.regions, at, 0)
-  } by {
-    protected_through_some_part(dog.regions, at)
   }
 
   summaries

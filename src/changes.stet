@@ -1,6 +1,4 @@
 // Changes work on the cuts that the earlier layers chose, over whole regions and all their parts.
-part proofs/changes
-
 import ./dog { Choice, Cut, Dog, Guard, Region, Source, choice_for, is_within }
 import ./layers { Layer }
 import ./moves { Move, guard_after }
@@ -238,36 +236,7 @@ fn guarded_regions(dog: Dog, choices: [Choice?]) -> List<Bool> {
   claim result.size == dog.regions.size
   claim every at, has_guard in result { has_guard == has_guard_within(dog.regions, at) }
 
-  var guarded = choices.map(choice => choice?.cut is some(:clip(_)))
-  for at, region in reverse dog.regions {
-    invariant every outer, is_marked in guarded {
-      if is_marked {
-        has_guard_within(dog.regions, outer)
-      } else {
-        choices[outer]?.cut is not some(:clip(_))
-      }
-    }
-
-    // Parts come after their regions, so each is finished before it marks its parent.
-    invariant every done in at..dog.regions.size {
-      if guarded[done] and dog.regions[done].parent is some(parent) { guarded[parent] }
-    }
-
-    if guarded[at] and region.parent is some(parent) {
-      proof guard_within_parent(dog.regions, at, parent)
-      guarded[parent] = true
-    }
-  }
-
-  prove every at in 0..guarded.size {
-    if guarded[at] {
-      every outer in 0..guarded.size {
-        if is_within(dog.regions, at, outer) { guarded[outer] }
-      }
-    }
-  } by {
-    marks_reach_outward(dog.regions, guarded, at)
-  }
-
-  guarded
+  has_guard = choices.map(choice => choice?.cut is some(:clip(_)))
+  has_guarded_part = dog.have_marked_parts(has_guard)
+  List.filled_by(dog.regions.size, at => has_guard[at] or has_guarded_part[at])
 }

@@ -1,4 +1,6 @@
 // The dog's nested regions, the cut that the instructions choose for each, and its protections.
+part proofs/dog
+
 import ./length { Length }
 
 // A line of the instructions, kept so that a message can point to it.
@@ -77,6 +79,47 @@ pub spec fn is_within(regions: [Region], at: Int, outer: Int) -> Bool {
   if at == outer { return true }
   region = regions.get(at) else return false
   region.parent is some(parent) and parent < at and is_within(regions, parent, outer)
+}
+
+// Whether a region has a marked part at any depth. Its own mark doesn't count.
+pub spec fn has_marked_part(regions: [Region], marks: [Bool], outer: Int) -> Bool {
+  any at, is_marked in marks { is_marked and at != outer and is_within(regions, at, outer) }
+}
+
+// Takes whether each region is marked, and returns whether each has a marked part.
+pub fn Dog.have_marked_parts(self, marks: [Bool]) -> List<Bool> {
+  require marks.size == @regions.size
+  claim result.size == @regions.size
+  claim every at, has_part in result { has_part == has_marked_part(@regions, marks, at) }
+
+  var found = List.filled(@regions.size, false)
+  for at, region in reverse @regions {
+    invariant every outer, has_part in found {
+      if has_part { has_marked_part(@regions, marks, outer) }
+    }
+
+    // Parts come after their regions, so each is finished before it's passed on to its parent.
+    invariant every done in at..@regions.size {
+      if (marks[done] or found[done]) and @regions[done].parent is some(parent) { found[parent] }
+    }
+
+    if (marks[at] or found[at]) and region.parent is some(parent) {
+      proof parent_has_marked_part(@regions, marks, at, parent)
+      found[parent] = true
+    }
+  }
+
+  prove every at in 0..marks.size {
+    if marks[at] {
+      every outer in 0..found.size {
+        if outer != at and is_within(@regions, at, outer) { found[outer] }
+      }
+    }
+  } by {
+    marks_reach_outward(@regions, marks, found, at)
+  }
+
+  found
 }
 
 // The choice that applies to a region is its own if it has one, and otherwise its parent's. Layers
