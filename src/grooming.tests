@@ -2,7 +2,8 @@
 // for. The model calls nothing of the program's but main.
 import server/scenarios { CommandResult }
 import ./notes {
-  Area, Clash, Comb, Fault, Line, Minimum, Notes, Order, Pick, Picks, Risk, Step, Swap, Verb,
+  Region, Conflict, Guard, Mistake, Line, Minimum, Notes, Choice, Pick, Picks, Risk, Step, StandIn,
+  Action,
 }
 import ./runs { caution, refusal, run_on }
 
@@ -10,63 +11,65 @@ const full_coat = 1000
 
 type Shape = List<Pick> where it.size <= 12
 
-data Avoided { area: Area, warning: Text }
-data Stroke { comb: Comb, area: Area, avoided: List<Avoided> }
+data Avoided { region: Region, warning: Text }
+data Pass { guard: Guard, region: Region, avoided: List<Avoided> }
 
-fn Stroke.touches(self, area: Area) -> Bool {
-  @area.contains(area) and not @avoided.any(avoided => avoided.area.contains(area))
+fn Pass.touches(self, region: Region) -> Bool {
+  @region.contains(region) and not @avoided.any(avoided => avoided.region.contains(region))
 }
 
-fn area_named(said: Notes, name: Str) -> Area {
-  said.areas.first_where(area => area.name == name) else panic("an unknown region")
+fn region_named(said: Notes, name: Str) -> Region {
+  said.regions.first_where(region => region.name == name) else panic("an unknown region")
 }
 
-fn read_strokes(said: Notes, lines: [Str]) -> List<Stroke> {
-  var strokes = List<Stroke>(), combs = List<Comb>()
+fn read_passes(said: Notes, lines: [Str]) -> List<Pass> {
+  var passes = List<Pass>(), guards = List<Guard>()
   for line in lines {
     text = line.trim()
-    if text.strip_prefix("[ ] {strokes.size + 1}. Clip ") is some(name) {
-      area = area_named(said, name)
-      strokes.push(Stroke { comb: combs[combs.size - 1], area, avoided: [] })
+    if text.strip_prefix("[ ] {passes.size + 1}. Clip ") is some(name) {
+      region = region_named(said, name)
+      passes.push(Pass { guard: guards[guards.size - 1], region, avoided: [] })
     } else if text.strip_prefix("steer around ") is some(rest) {
       (name, warning) = rest.cut_text(" (")
       avoided = Avoided {
-        area: area_named(said, name),
+        region: region_named(said, name),
         warning: (warning else "").trim_suffix(")"),
       }
 
-      strokes[strokes.size - 1].avoided.push(avoided)
-    } else if Comb.all.first_where(comb => text == "Guard {comb.name} ({comb.written})")
-        is some(comb) {
-      combs.push(comb)
+      passes[passes.size - 1].avoided.push(avoided)
+    } else if Guard.all.first_where(guard => text == "Guard {guard.name} ({guard.written})")
+        is some(guard) {
+      guards.push(guard)
     } else {
       expect text == "" or text == "Nothing to clip."
     }
   }
 
-  expect lines.has("Nothing to clip.") == strokes.is_empty()
-  expect Set.of(combs).size == combs.size
-  expect combs.map(comb => -comb.tenths).is_sorted()
-  strokes
+  expect lines.has("Nothing to clip.") == passes.is_empty()
+  expect Set.of(guards).size == guards.size
+  expect guards.map(guard => -guard.tenths).is_sorted()
+  passes
 }
 
 // A pass is listed once, and steers around only the parts in its way that it mustn't touch.
-fn check_stroke(said: Notes, strokes: [Stroke], stroke: Stroke) {
-  expect said.comb_for(stroke.area) == stroke.comb and said.at_hand().has(stroke.comb)
-  expect strokes.count(other => other.comb == stroke.comb and other.area == stroke.area) == 1
-  for avoided in stroke.avoided {
-    area = avoided.area
-    expect stroke.area.contains(area) and area != stroke.area
-    expect stroke.avoided.count(other => other.area.contains(area)) == 1
-    expect said.comb_for(area) != stroke.comb
-    expect (said.comb_for(area)?.tenths else full_coat) >= stroke.comb.tenths
+fn check_pass(said: Notes, passes: [Pass], pass: Pass) {
+  expect said.guard_for(pass.region) == pass.guard and said.at_hand().has(pass.guard)
+  expect passes.count(other => other.guard == pass.guard and other.region == pass.region) == 1
+  for avoided in pass.avoided {
+    region = avoided.region
+    expect pass.region.contains(region) and region != pass.region
+    expect pass.avoided.count(other => other.region.contains(region)) == 1
+    expect said.guard_for(region) != pass.guard
+    expect (said.guard_for(region)?.tenths else full_coat) >= pass.guard.tenths
 
     var warnings = List<Text>()
-    if said.minimum_for(area) is some(minimum) {
+    if said.minimum_for(region) is some(minimum) {
       warnings.push("PROTECTED, at least {minimum.written}")
     }
 
-    if said.limits.any(limit => area.contains(limit.area) and limit.area != area) {
+    if said.protections.any(
+      protection => region.contains(protection.region) and protection.region != region
+    ) {
       warnings.push("has a PROTECTED part")
     }
 
@@ -74,38 +77,38 @@ fn check_stroke(said: Notes, strokes: [Stroke], stroke: Stroke) {
   }
 }
 
-fn lines_of(order: Order) -> List<Line> { [order.line] + order.moves }
-
 // Grooms one region, and checks that its row in the table says what happened to it.
-fn check_coat(said: Notes, strokes: [Stroke], area: Area, row: Str) {
+fn check_coat(said: Notes, passes: [Pass], region: Region, row: Str) {
   var coat = full_coat
-  var last: (Int, Comb)? = none
-  for at, stroke in strokes {
-    if stroke.touches(area) {
-      coat = min(coat, stroke.comb.tenths)
-      last = (at + 1, stroke.comb)
+  var last: (Int, Guard)? = none
+  for at, pass in passes {
+    if pass.touches(region) {
+      coat = min(coat, pass.guard.tenths)
+      last = (at + 1, pass.guard)
     }
   }
 
-  wanted = said.comb_for(area)
+  wanted = said.guard_for(region)
   expect last.map(finish => finish.1) == wanted
   expect coat == (wanted?.tenths else full_coat)
-  expect said.limits.all(limit => not limit.area.contains(area) or coat >= limit.minimum.tenths)
+  expect said.protections.all(
+    protection => not protection.region.contains(region) or coat >= protection.minimum.tenths
+  )
 
-  ending = if last is some((number, comb)) { "{comb.written} {number}" } else { "uncut -" }
-  minimum = said.minimum_for(area)?.written else "-"
-  place = if said.deciding(area) is some(order) {
-    lines_of(order).map(line => line.place).join(", ")
+  ending = if last is some((number, guard)) { "{guard.written} {number}" } else { "uncut -" }
+  minimum = said.minimum_for(region)?.written else "-"
+  place = if said.deciding(region) is some(choice) {
+    choice.sources.map(line => line.place).join(", ")
   } else {
     "-"
   }
 
-  expect row.starts_with("  ".repeat(area.path.size - 1) + area.name)
-  expect row.words().list().join(" ") == "{area.name} {ending} {minimum} {place}"
+  expect row.starts_with("  ".repeat(region.path.size - 1) + region.name)
+  expect row.words().list().join(" ") == "{region.name} {ending} {minimum} {place}"
 }
 
-fn announced(swap: Swap) -> Text {
-  Swap { lost, used } = swap
+fn announced(stand_in: StandIn) -> Text {
+  StandIn { lost, used } = stand_in
   "Missing {lost.name} ({lost.written}): using {used.name} ({used.written})"
     + if used.tenths < lost.tenths { ", which is SHORTER" } else { "" }
 }
@@ -115,52 +118,53 @@ fn check_card(said: Notes, card: Str) {
   expect lines[0] == "CLIP CARD" and lines[1] == "Layers: {said.layers.join(", ")}"
 
   heading_size = lines.find("") else panic("a blank line ends the heading")
-  expect lines[2..heading_size].map(line => copy line) == said.swaps().map(announced)
+  expect lines[2..heading_size].map(line => copy line) == said.stand_ins().map(announced)
 
-  first_row = lines.size - said.areas.size
+  first_row = lines.size - said.regions.size
   expect lines[first_row - 1].starts_with("Region ")
-  strokes = read_strokes(said, lines[heading_size..first_row - 1])
-  for stroke in strokes { check_stroke(said, strokes, stroke) }
-  for at, area in said.areas.sorted_by(area => area.path) {
-    check_coat(said, strokes, area, lines[first_row + at])
+  passes = read_passes(said, lines[heading_size..first_row - 1])
+  for pass in passes { check_pass(said, passes, pass) }
+  for at, region in said.regions.sorted_by(region => region.path) {
+    check_coat(said, passes, region, lines[first_row + at])
   }
 }
 
 fn quoted(line: Line) -> Text { "\n  {line.place}: {line.text}" }
 
-fn explained(said: Notes, clash: Clash) -> Text {
-  name = clash.area.name
-  highest = said.minimum_for(clash.area) else panic("a clash has a limit")
-  is_cut_in_last_layer =
-    said.orders.any(order => order.area == clash.area and order.layer == said.layers.size)
-  "Conflict: \"{name}\" must keep at least {clash.limit.minimum.written}, "
-    + "but guard {clash.comb.name} leaves {clash.comb.written}"
-    + lines_of(clash.order).map(quoted).join("")
-    + quoted(clash.limit.line)
+fn explained(said: Notes, conflict: Conflict) -> Text {
+  name = conflict.region.name
+  highest = said.minimum_for(conflict.region) else panic("a conflict has a protection")
+  is_cut_in_last_layer = said.choices.any(
+    choice => choice.region == conflict.region and choice.layer == said.layers.size
+  )
+  "Conflict: \"{name}\" must keep at least {conflict.protection.minimum.written}, "
+    + "but guard {conflict.guard.name} leaves {conflict.guard.written}"
+    + conflict.choice.sources.map(quoted).join("")
+    + quoted(conflict.protection.line)
     + "\n  Give \"{name}\" a guard of {highest.written} or more, or write \"leave {name}\""
     + if is_cut_in_last_layer { ", in place of its cut in that layer." } else { "." }
 }
 
-// Two lines that conflict are shown once for each area that has that choice as its own, and for
-// each other area unless they also conflict in a region around it.
-fn check_conflicts(said: Notes, clashes: [Clash], message: Str) {
-  shown = clashes.filter(
-    clash => clash.order.area == clash.area
-      or not clashes.any(
-        other => other.area != clash.area
-          and other.area.contains(clash.area)
-          and other.order.line == clash.order.line
-          and other.limit.line == clash.limit.line
+// Two lines that conflict are shown once for each region that has that choice as its own, and for
+// each other region unless they also conflict in a region around it.
+fn check_conflicts(said: Notes, conflicts: [Conflict], message: Str) {
+  shown = conflicts.filter(
+    conflict => conflict.choice.region == conflict.region
+      or not conflicts.any(
+        other => other.region != conflict.region
+          and other.region.contains(conflict.region)
+          and other.choice.sources[0] == conflict.choice.sources[0]
+          and other.protection.line == conflict.protection.line
       )
   )
   var expected =
-    Set.of(shown.map(clash => explained(said, clash))).keys() + ["No card was printed.\n"]
-  if not said.losses.is_empty() { expected.push(caution) }
+    Set.of(shown.map(conflict => explained(said, conflict))).keys() + ["No card was printed.\n"]
+  if not said.missing_lines.is_empty() { expected.push(caution) }
   expect message.split_text("\n\n").map(part => copy part).sorted() == expected.sorted()
 }
 
 // Each mistake ends with its own line or names its empty file, and they come in the files' order.
-fn check_mistakes(mistakes: [Fault], message: Str) {
+fn check_mistakes(mistakes: [Mistake], message: Str) {
   parts = message.split_text("\n\n").list()
   expect parts.size == mistakes.size + 1 and parts.last() == "No card was printed.\n"
   for at, mistake in mistakes {
@@ -190,18 +194,18 @@ fn groom(said: Notes) {
   if not said.mistakes.is_empty() {
     expect result.exit_code == 1 and result.stdout == ""
     check_mistakes(said.mistakes, result.stderr)
-  } else if not said.snags.is_empty() {
-    expected = said.snags.map(snag => "Mistake: {snag.message}{quoted(snag.line)}")
+  } else if not said.misfits.is_empty() {
+    expected = said.misfits.map(misfit => "Mistake: {misfit.message}{quoted(misfit.line)}")
     expect result == refusal(expected.join("\n\n"))
   } else if said.lacks_stand_in() {
-    last = said.losses[said.losses.size - 1].line
+    last = said.missing_lines[said.missing_lines.size - 1].line
     expect result == refusal("Mistake: every guard is missing{quoted(last)}")
-  } else if said.clashes().is_empty() {
+  } else if said.conflicts().is_empty() {
     expect result.exit_code == 0 and result.stderr == ""
     check_card(said, result.stdout)
   } else {
     expect result.exit_code == 1 and result.stdout == ""
-    check_conflicts(said, said.clashes(), result.stderr)
+    check_conflicts(said, said.conflicts(), result.stderr)
   }
 }
 
@@ -211,7 +215,7 @@ test "any notes give the right coat, or the right conflicts" (shape: Shape, step
 }
 
 test "notes with no conflict give the right coat" (shape: Shape, steps: List<Step>) with scenarios {
-  groom(notes.write_without_clashes(shape, steps))
+  groom(notes.write_without_conflicts(shape, steps))
 }
 
 test "exactly the lines and files that can't be used are reported" (shape: Shape, risks: List<Risk>)
@@ -223,16 +227,16 @@ test "exactly the lines and files that can't be used are reported" (shape: Shape
 }
 
 // Plain lists of steps seldom move a guard twice, so these begin with a guard, and have many moves.
-type Changes = List<(Picks, Verb)> where it.size <= 4
-data Visit { comb: Comb, nudged: Picks, is_longer: Bool, changes: Changes, step: Step }
+type Changes = List<(Picks, Action)> where it.size <= 4
+data Visit { guard: Guard, nudged: Picks, is_longer: Bool, changes: Changes, step: Step }
 type Visits = List<Visit> where it.size <= 6
 
 fn visit_steps(visits: Visits) -> List<Step> {
   var steps: List<Step> = [:clip([0, 1], :blue), :clip([2, 3], :steel)]
   for visit in visits {
-    steps.append([:next_layer, :declare(visit.comb)])
+    steps.append([:next_layer, :declare(visit.guard)])
     steps.push(:change(visit.nudged, if visit.is_longer { :longer(1) } else { :shorter(1) }))
-    for (picks, verb) in visit.changes { steps.push(:change(picks, verb)) }
+    for (picks, action) in visit.changes { steps.push(:change(picks, action)) }
     steps.push(visit.step)
   }
 
@@ -253,21 +257,21 @@ test "exactly the moves that can't be made are reported" (
   changes: Changes,
 ) with scenarios {
   var said = notes.write(shape, visit_steps(visits) + [:next_layer])
-  for (picks, verb) in changes { said.change_anyway(picks, verb) }
+  for (picks, action) in changes { said.change_anyway(picks, action) }
   groom(said)
 }
 
-// Either the few combs that are listed go missing, or all the others do.
-type Few = List<Comb> where it.size <= 3
-data Shortage { combs: Few, is_all_but: Bool }
+// Either the few guards that are listed go missing, or all the others do.
+type Few = List<Guard> where it.size <= 3
+data Shortage { guards: Few, is_all_but: Bool }
 
-fn Shortage.lost(self) -> List<Comb> {
-  if @is_all_but { Comb.all.filter(comb => not @combs.has(comb)) } else { @combs }
+fn Shortage.lost(self) -> List<Guard> {
+  if @is_all_but { Guard.all.filter(guard => not @guards.has(guard)) } else { @guards }
 }
 
-// Every comb is declared and used, so that each can go missing and each can stand in.
-fn steps_using_every_comb() -> List<Step> {
-  List.filled_by(Comb.all.size, at => Step.clip([Pick(at)], Comb.all[at]))
+// Every guard is declared and used, so that each can go missing and each can stand in.
+fn steps_using_every_guard() -> List<Step> {
+  List.filled_by(Guard.all.size, at => Step.clip([Pick(at)], Guard.all[at]))
 }
 
 test "missing guards give the right coat, the right conflicts or a mistake" (
@@ -278,16 +282,16 @@ test "missing guards give the right coat, the right conflicts or a mistake" (
   respelled: Few,
 ) with scenarios {
   var steps = visit_steps(visits)
-  if each(false, true) { steps.append(steps_using_every_comb()) }
+  if each(false, true) { steps.append(steps_using_every_guard()) }
   if protected is some(picks) { steps.push(:protect(picks, :exact)) }
   var said = notes.write(shape, steps)
-  for comb in shortage.lost() { said.lose(comb) }
-  for comb in respelled { said.risk(:guard_again(comb, comb)) }
+  for guard in shortage.lost() { said.lose(guard) }
+  for guard in respelled { said.risk(:guard_again(guard, guard)) }
   groom(said)
 }
 
 // Each of `marked` picks a line to put a mark before, so a line may get several.
-test "byte-order marks before lines change nothing" (risks: List<Risk>, marked: List<u8>)
+test "byte-choice marks before lines change nothing" (risks: List<Risk>, marked: List<u8>)
     with scenarios {
   var said = notes.write([], [])
   for risk in risks { said.risk(risk) }
@@ -319,9 +323,9 @@ fn remove_cut(edit lines: List<Text>, name: Str) {
   }
 }
 
-// Edits the last file as a groomer would who knows only what the message says, and the combs at
+// Edits the last file as a groomer would who knows only what the message says, and the guards at
 // hand.
-fn follow_advice(edit lines: List<Text>, message: Str, ways: Ways, at_hand: [Comb]) {
+fn follow_advice(edit lines: List<Text>, message: Str, ways: Ways, at_hand: [Guard]) {
   var settled = Set<Text>()
   for line in message.lines() {
     ["  Give ", name, advice, _, ending] = line.split('"').list() else continue
@@ -338,10 +342,10 @@ fn follow_advice(edit lines: List<Text>, message: Str, ways: Ways, at_hand: [Com
     minimum =
       Minimum.all.first_where(known => known.written == advised) else panic("an unknown length")
     long_enough =
-      at_hand.filter(comb => comb.tenths >= minimum.tenths).sorted_by(comb => comb.tenths)
+      at_hand.filter(guard => guard.tenths >= minimum.tenths).sorted_by(guard => guard.tenths)
     if message.contains(caution) and not long_enough.is_empty() {
-      comb = long_enough[if way == :longer_guard { long_enough.size - 1 } else { 0 }]
-      lines.push("clip {name}: {comb.name}")
+      guard = long_enough[if way == :longer_guard { long_enough.size - 1 } else { 0 }]
+      lines.push("clip {name}: {guard.name}")
     } else {
       lines.push("guard for {name}: {if way == :longer_guard { "2 in" } else { advised }}")
       lines.push("clip {name}: for {name}")
@@ -380,7 +384,7 @@ test "following the advice gives a card when guards are missing" (
   protected: (Picks, Picks),
   ways: Ways,
 ) with scenarios {
-  limits: List<Step> = [:protect(protected.0, :exact), :protect(protected.1, :high)]
-  losses = shortage.lost().map(comb => Step.missing(comb))
-  check_advice(notes.write(shape, steps_using_every_comb() + limits + losses), ways)
+  protections: List<Step> = [:protect(protected.0, :exact), :protect(protected.1, :high)]
+  missing_lines = shortage.lost().map(guard => Step.missing(guard))
+  check_advice(notes.write(shape, steps_using_every_guard() + protections + missing_lines), ways)
 }
