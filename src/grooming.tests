@@ -1,10 +1,8 @@
-// Grooms a model dog by following the printed card, and compares its coat with what the spec asks
-// for. The model calls nothing of the program's but main.
+// Grooms a model dog by following the printed card, and compares its coat with what model.tests
+// asks for. drafts.tests writes the files. These tests call nothing of the program's but main.
 import server/scenarios { CommandResult }
-import ./notes {
-  Region, Conflict, Guard, Mistake, Line, Minimum, Notes, Choice, Pick, Picks, Risk, Step, StandIn,
-  Action,
-}
+import ./drafts { Draft, Mistake, Pick, Picks, Risk, Step }
+import ./model { Action, Conflict, Guard, Line, Minimum, Model, Region, StandIn }
 import ./runs { caution, refusal, run_on }
 
 const full_coat = 1000
@@ -18,11 +16,11 @@ fn Pass.touches(self, region: Region) -> Bool {
   @region.contains(region) and not @avoided.any(avoided => avoided.region.contains(region))
 }
 
-fn region_named(said: Notes, name: Str) -> Region {
+fn region_named(said: Model, name: Str) -> Region {
   said.regions.first_where(region => region.name == name) else panic("an unknown region")
 }
 
-fn read_passes(said: Notes, lines: [Str]) -> List<Pass> {
+fn read_passes(said: Model, lines: [Str]) -> List<Pass> {
   var passes = List<Pass>(), guards = List<Guard>()
   for line in lines {
     text = line.trim()
@@ -52,7 +50,7 @@ fn read_passes(said: Notes, lines: [Str]) -> List<Pass> {
 }
 
 // A pass is listed once, and steers around only the parts in its way that it mustn't touch.
-fn check_pass(said: Notes, passes: [Pass], pass: Pass) {
+fn check_pass(said: Model, passes: [Pass], pass: Pass) {
   expect said.guard_for(pass.region) == pass.guard and said.at_hand().has(pass.guard)
   expect passes.count(other => other.guard == pass.guard and other.region == pass.region) == 1
   for avoided in pass.avoided {
@@ -78,7 +76,7 @@ fn check_pass(said: Notes, passes: [Pass], pass: Pass) {
 }
 
 // Grooms one region, and checks that its row in the table says what happened to it.
-fn check_coat(said: Notes, passes: [Pass], region: Region, row: Str) {
+fn check_coat(said: Model, passes: [Pass], region: Region, row: Str) {
   var coat = full_coat
   var last: (Int, Guard)? = none
   for at, pass in passes {
@@ -113,9 +111,9 @@ fn announced(stand_in: StandIn) -> Text {
     + if used.tenths < lost.tenths { ", which is SHORTER" } else { "" }
 }
 
-fn check_card(said: Notes, card: Str) {
+fn check_card(said: Model, card: Str) {
   lines = card.lines()
-  expect lines[0] == "CLIP CARD" and lines[1] == "Layers: {said.layers.join(", ")}"
+  expect lines[0] == "CLIP CARD" and lines[1] == "Layers: {said.layer_names.join(", ")}"
 
   heading_size = lines.find("") else panic("a blank line ends the heading")
   expect lines[2..heading_size].map(line => copy line) == said.stand_ins().map(announced)
@@ -131,12 +129,10 @@ fn check_card(said: Notes, card: Str) {
 
 fn quoted(line: Line) -> Text { "\n  {line.place}: {line.text}" }
 
-fn explained(said: Notes, conflict: Conflict) -> Text {
+fn explained(said: Model, conflict: Conflict) -> Text {
   name = conflict.region.name
   highest = said.minimum_for(conflict.region) else panic("a conflict has a protection")
-  is_cut_in_last_layer = said.choices.any(
-    choice => choice.region == conflict.region and choice.layer == said.layers.size
-  )
+  is_cut_in_last_layer = said.layer.choices.any(choice => choice.region == conflict.region)
   "Conflict: \"{name}\" must keep at least {conflict.protection.minimum.written}, "
     + "but guard {conflict.guard.name} leaves {conflict.guard.written}"
     + conflict.choice.sources.map(quoted).join("")
@@ -147,7 +143,7 @@ fn explained(said: Notes, conflict: Conflict) -> Text {
 
 // Two lines that conflict are shown once for each region that has that choice as its own, and for
 // each other region unless they also conflict in a region around it.
-fn check_conflicts(said: Notes, conflicts: [Conflict], message: Str) {
+fn check_conflicts(said: Model, conflicts: [Conflict], message: Str) {
   shown = conflicts.filter(
     conflict => conflict.choice.region == conflict.region
       or not conflicts.any(
@@ -186,16 +182,17 @@ fn check_mistakes(mistakes: [Mistake], message: Str) {
 
 // Runs the program on the files that have these lines.
 fn run_on_lines(files: [List<Text>]) -> CommandResult {
-  run_on(List.filled_by(files.size, at => (notes.file_name(at), files[at].join("\n"))))
+  run_on(List.filled_by(files.size, at => (drafts.file_name(at), files[at].join("\n"))))
 }
 
-fn groom(said: Notes) {
-  result = run_on_lines(said.files)
-  if not said.mistakes.is_empty() {
+fn groom(draft: Draft) {
+  said = draft.model
+  result = run_on_lines(draft.files)
+  if not draft.mistakes.is_empty() {
     expect result.exit_code == 1 and result.stdout == ""
-    check_mistakes(said.mistakes, result.stderr)
-  } else if not said.misfits.is_empty() {
-    expected = said.misfits.map(misfit => "Mistake: {misfit.message}{quoted(misfit.line)}")
+    check_mistakes(draft.mistakes, result.stderr)
+  } else if not said.outcome.misfits.is_empty() {
+    expected = said.outcome.misfits.map(misfit => "Mistake: {misfit.message}{quoted(misfit.line)}")
     expect result == refusal(expected.join("\n\n"))
   } else if said.lacks_stand_in() {
     last = said.missing_lines[said.missing_lines.size - 1].line
@@ -211,19 +208,19 @@ fn groom(said: Notes) {
 
 test "any notes give the right coat, or the right conflicts" (shape: Shape, steps: List<Step>)
     with scenarios {
-  groom(notes.write(shape, steps))
+  groom(drafts.write(shape, steps))
 }
 
 test "notes with no conflict give the right coat" (shape: Shape, steps: List<Step>) with scenarios {
-  groom(notes.write_without_conflicts(shape, steps))
+  groom(drafts.write_without_conflicts(shape, steps))
 }
 
 test "exactly the lines and files that can't be used are reported" (shape: Shape, risks: List<Risk>)
     with scenarios {
-  var said = notes.write(shape, [])
-  for risk in risks { said.risk(risk) }
-  said.end_file()
-  groom(said)
+  var draft = drafts.write(shape, [])
+  for risk in risks { draft.risk(risk) }
+  draft.end_file()
+  groom(draft)
 }
 
 // Plain lists of steps seldom move a guard twice, so these begin with a guard, and have many moves.
@@ -247,7 +244,7 @@ test "layers of changes give the right coat, or the right conflicts" (shape: Sha
     with scenarios {
   steps = visit_steps(visits)
   groom(
-    notes.write(shape, if each(false, true) { steps + [:protect([0, 2], :high)] } else { steps })
+    drafts.write(shape, if each(false, true) { steps + [:protect([0, 2], :high)] } else { steps })
   )
 }
 
@@ -256,9 +253,9 @@ test "exactly the moves that can't be made are reported" (
   visits: Visits,
   changes: Changes,
 ) with scenarios {
-  var said = notes.write(shape, visit_steps(visits) + [:next_layer])
-  for (picks, action) in changes { said.change_anyway(picks, action) }
-  groom(said)
+  var draft = drafts.write(shape, visit_steps(visits) + [:next_layer])
+  for (picks, action) in changes { draft.change_anyway(picks, action) }
+  groom(draft)
 }
 
 // Either the few guards that are listed go missing, or all the others do.
@@ -284,20 +281,20 @@ test "missing guards give the right coat, the right conflicts or a mistake" (
   var steps = visit_steps(visits)
   if each(false, true) { steps.append(steps_using_every_guard()) }
   if protected is some(picks) { steps.push(:protect(picks, :exact)) }
-  var said = notes.write(shape, steps)
-  for guard in shortage.lost() { said.lose(guard) }
-  for guard in respelled { said.risk(:guard_again(guard, guard)) }
-  groom(said)
+  var draft = drafts.write(shape, steps)
+  for guard in shortage.lost() { draft.mark_missing(guard) }
+  for guard in respelled { draft.risk(:guard_again(guard, guard)) }
+  groom(draft)
 }
 
 // Each of `marked` picks a line to put a mark before, so a line may get several.
 test "byte-choice marks before lines change nothing" (risks: List<Risk>, marked: List<u8>)
     with scenarios {
-  var said = notes.write([], [])
-  for risk in risks { said.risk(risk) }
+  var draft = drafts.write([], [])
+  for risk in risks { draft.risk(risk) }
 
   // Each file's lines end with a blank one, which may get marks too.
-  var files = said.files.map(lines => lines + [""])
+  var files = draft.files.map(lines => lines + [""])
   expected = run_on_lines(files)
   for edit lines in files {
     for pick in marked {
@@ -353,11 +350,11 @@ fn follow_advice(edit lines: List<Text>, message: Str, ways: Ways, at_hand: [Gua
   }
 }
 
-fn check_advice(said: Notes, ways: Ways) {
-  var files = said.files
+fn check_advice(draft: Draft, ways: Ways) {
+  var files = draft.files
   message = run_on_lines(files).stderr
   last = files.size - 1
-  follow_advice(edit files[last], message, ways, said.at_hand())
+  follow_advice(edit files[last], message, ways, draft.model.at_hand())
 
   result = run_on_lines(files)
   expect result is CommandResult { exit_code: 0, stderr: "", .. }
@@ -366,7 +363,7 @@ fn check_advice(said: Notes, ways: Ways) {
 
 test "following every conflict's advice gives a card" (shape: Shape, steps: List<Step>, ways: Ways)
     with scenarios {
-  check_advice(notes.write(shape, steps), ways)
+  check_advice(drafts.write(shape, steps), ways)
 }
 
 test "following the advice gives a card after layers of changes" (
@@ -375,7 +372,7 @@ test "following the advice gives a card after layers of changes" (
   protected: Picks,
   ways: Ways,
 ) with scenarios {
-  check_advice(notes.write(shape, visit_steps(visits) + [:protect(protected, :high)]), ways)
+  check_advice(drafts.write(shape, visit_steps(visits) + [:protect(protected, :high)]), ways)
 }
 
 test "following the advice gives a card when guards are missing" (
@@ -386,5 +383,5 @@ test "following the advice gives a card when guards are missing" (
 ) with scenarios {
   protections: List<Step> = [:protect(protected.0, :exact), :protect(protected.1, :high)]
   missing_lines = shortage.lost().map(guard => Step.missing(guard))
-  check_advice(notes.write(shape, steps_using_every_guard() + protections + missing_lines), ways)
+  check_advice(drafts.write(shape, steps_using_every_guard() + protections + missing_lines), ways)
 }
