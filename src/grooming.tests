@@ -288,7 +288,7 @@ test "missing guards give the right coat, the right conflicts or a mistake" (
 }
 
 // Each of `marked` picks a line to put a mark before, so a line may get several.
-test "byte-choice marks before lines change nothing" (risks: List<Risk>, marked: List<u8>)
+test "byte-order marks before lines change nothing" (risks: List<Risk>, marked: List<u8>)
     with scenarios {
   var draft = drafts.write([], [])
   for risk in risks { draft.risk(risk) }
