@@ -59,9 +59,15 @@ spec fn are_applied(start: [Region], layers: [Layer], end: [Region]) -> Bool {
   }
 }
 
+pub spec fn differ_only_in_choices(before: [Region], after: [Region]) -> Bool {
+  after.size == before.size
+    and every at, region in before { after[at] == Region { ..region, choice: after[at].choice } }
+}
+
 // Gives the regions their choices. It stops at the first layer whose changes can't be made.
 pub fn apply(take dog: Dog, layers: [Layer]) -> Dog {
   claim if succeeds { are_applied(old dog.regions, layers, result.regions) }
+  claim if succeeds { differ_only_in_choices(old dog.regions, result.regions) }
   claim if fails {
     any index, layer in layers {
       any before: List<Region> {
@@ -75,6 +81,7 @@ pub fn apply(take dog: Dog, layers: [Layer]) -> Dog {
   for index, layer in layers {
     invariant guards == guards_of(layers[..index])
     invariant are_applied(old dog.regions, layers[..index], dog.regions)
+    invariant differ_only_in_choices(old dog.regions, dog.regions)
 
     apply_layer(edit dog, layer, guards)
     guards.extend(layer.guards)
