@@ -20,10 +20,21 @@ pub spec fn bare_key_of(key: Text) -> [u8] {
 // declare a second region, and that one would be protected. So a key ignores case, spacing,
 // invisible characters, and typesetting such as ligatures.
 pub fn name_key(name: Str) -> Text {
-  // Accents are split off, so that the ligature in ǽ is found too.
+  // Most names are ASCII, which has no typesetting to undo.
+  if name.is_ascii() { fold_case_and_spacing(name) } else { fold_case_and_spacing(as_typed(name)) }
+}
+
+fn fold_case_and_spacing(name: Str) -> Text { unicode.name_key(unicode.words(name).join(" ")) }
+
+// Returns what would have been typed for a name that was pasted.
+fn as_typed(name: Str) -> Text {
   var plain = ""
+  plain.reserve(name.size)
+
+  // Accents are split off, so that the ligature in ǽ is found too.
   for char in unicode.nfkd(name).chars {
     match char {
+      ' '..='~' => plain.push_char(char)
       '‘' | '’' | '‚' | '‛' | '‹' | '›' | 'ʼ' => plain.push('\'')
       '“' | '”' | '„' | '\u{201f}' | '«' | '»' => plain.push('"')
       'œ' | 'Œ' => plain.add("oe")
@@ -34,7 +45,7 @@ pub fn name_key(name: Str) -> Text {
     }
   }
 
-  unicode.name_key(unicode.words(plain).join(" "))
+  plain
 }
 
 // Unicode also counts the swung dash and the minus sign, which are in other categories.
@@ -45,7 +56,9 @@ fn is_dash(char: Char) -> Bool {
 fn bare_key(key: Text) -> List<u8> {
   claim result == bare_key_of(key)
 
-  key.bytes.filter(byte => byte is not ' ' | '-')
+  var bare = copy key.bytes
+  bare.retain(byte => byte is not ' ' | '-')
+  bare
 }
 
 // A name as a line declares it, and what it stands for.

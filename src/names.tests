@@ -281,3 +281,10 @@ test "each quote, dash, ligature and fraction is the same as what it's typed as"
     + [("¼", "1/4"), ("⅔", "2/3"), ("⅒", "1/10"), ("¹\u{2044}₁₆", "1/16")]
   for (pasted, typed) in pairs { expect name_key("a{pasted}b") == name_key("a{typed}b") }
 }
+
+test "an ASCII character has no typesetting to undo" {
+  for code in 0..128 {
+    name = "a{Char(u8(code))}b"
+    expect as_typed(name) == name
+  }
+}
