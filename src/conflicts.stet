@@ -68,8 +68,15 @@ pub fn find(dog: Dog) -> List<Conflict> {
     }
 
     if applied is some(choice) and choice.cut is :clip(guard) {
-      conflicts.append(broken_protections(dog, area, guard)
-        .map(protection => Conflict { area, guard, sources: choice.sources, protection }))
+      broken = broken_protections(dog, area, guard)
+      spec earlier = conflicts
+      spec added =
+        broken.map(protection => Conflict { area, guard, sources: choice.sources, protection })
+      for at, protection in take broken {
+        invariant conflicts == earlier + added[..at]
+
+        conflicts.push(Conflict { area, guard, sources: choice.sources, protection })
+      }
     }
   }
 
