@@ -1,14 +1,63 @@
 # clipcard
 
-Reads layers of dog grooming instructions, and prints a card for the grooming table: the clipping
-passes in order, grouped by guard, with the areas that each pass must steer around. If the
-instructions would cut a protected area too short, it shows the lines that conflict instead.
+clipcard is a command for dog groomers. It reads haircut instructions from text files, and prints a
+card for the grooming table. The card lists the clipping passes in order, and the areas that each must
+steer around. The passes are grouped by *guard*, which is the clip-on comb that sets how much hair the
+clipper leaves.
 
-Build it with `stet build`, which writes tmp/main. Name the general files first, and the dog's own
-notes last:
+Cut hair can't be put back, so you can *protect* an area by giving it a minimum length. If the
+instructions would cut it shorter, clipcard shows the lines that conflict, and prints no card.
 
+## Printing a card
+
+Instructions come in *layers*, which go from the general to the particular. This example has three, in
+the folder examples/. The first, salon.txt, gives each guard's length, and names the *regions* of a dog,
+which nest inside each other:
+
+```txt salon.txt
+// The salon's guards, and its names for the parts of a dog.
+guard #1: 1/2 in
+guard #E: 1 in
+guard #5: 6 mm
+guard #10: 1.5 mm
+
+region dog
+region head, body, legs, tail in dog
+region face, ears in head
+region belly, left hip in body
+region paws in legs
+```
+
+The second, poodle.txt, is a breed's style. It chooses guards, leaves the tail uncut and protects the
+ears. A region that it doesn't name inherits the cut of the region around it:
+
+```txt poodle.txt
+layer Poodle lamb cut
+clip dog: #1
+clip head, legs: #E
+clip face, paws, belly: #10
+leave tail
+protect ears: 20 mm
+```
+
+The third, bella.txt, has the notes for one dog:
+
+```txt bella.txt
+layer Bella
+clip body: #5    // she mats easily
+region scar in left hip
+protect scar: 12 mm
+clip scar: #1
+```
+
+From the top of this project, build the program, which is written to tmp/main. Then run it with the
+general files first, and the dog's own notes last:
+
+    stet build
     cd examples
     ../tmp/main salon.txt poodle.txt bella.txt
+
+It prints this card:
 
 ```text
 CLIP CARD
@@ -48,7 +97,21 @@ dog           1/2 in   3     -        poodle.txt:2
   tail        uncut    -     -        poodle.txt:5
 ```
 
-A summer layer clips the head short, and the ears would inherit that guard:
+Work from the top, so that the longest guard goes first. A pass covers its region and all its parts,
+except the areas to steer around and everything inside them. It may run over a part that a later pass
+cuts shorter. The table shows how each region ends up, and which line chose that.
+
+## When there's no card
+
+The layer in summer.txt clips the head short, and the protected ears would inherit that guard:
+
+```txt summer.txt
+// This conflicts with the breed's protection of the ears.
+layer Summer
+clip head: #5
+```
+
+So with that as the last file, the program shows a conflict:
 
     ../tmp/main salon.txt poodle.txt bella.txt summer.txt
 
@@ -67,8 +130,11 @@ the area out of the layer's `clip` lines, and write the new cut instead. If the 
 named earlier by another path, editing it changes that layer too, so follow the advice in a new last
 file.
 
-It exits with 0 for a card, 1 for a conflict or a mistake in the instructions, 2 for a wrong command
-line or a file that can't be read as UTF-8 text, and 3 if the card couldn't be written.
+A line that the program can't use is called a *mistake*. It's shown with the reason, and it stops the
+card too.
+
+The program exits with 0 for a card, 1 for a conflict or a mistake, 2 for a wrong command line or a
+file that can't be read as UTF-8 text, and 3 if the card couldn't be written.
 
 Naming a file twice, as a wildcard may do, is a wrong command line. Before any file is read, the first
 repeat is refused with `clipcard: today.txt is named twice`.
@@ -77,10 +143,10 @@ repeat is refused with `clipcard: today.txt is named twice`.
 
 | Line | Meaning |
 |-|-|
-| `guard #1: 1/2 in` | A guard, and the length of hair that it leaves. |
-| `region dog` | The first region, which contains all the others. |
-| `region face, ears in head` | Regions inside another. |
-| `clip head, legs: #1` | The guard for these regions and their parts. |
+| `guard #1: 1/2 in` | Declare a guard, and the length of hair that it leaves. |
+| `region dog` | Declare the first region, which contains all the others. |
+| `region face, ears in head` | Declare regions inside another. |
+| `clip head, legs: #1` | Use this guard on these regions and their parts. |
 | `leave tail` | Don't clip these regions or their parts. |
 | `protect ears: 20 mm` | Never cut these regions, or any part of them, shorter than this. |
 | `reset legs, tail` | Withdraw the earlier layers' cuts here, `leave` included, so these regions inherit. |
@@ -88,17 +154,30 @@ repeat is refused with `clipcard: today.txt is named twice`.
 | `shorter head, legs: 2` | Move each of them that many steps shorter. |
 | `keep head` | Keep the earlier layers' cuts here as they were. |
 | `missing #1` | This guard is out of use, so the nearest one stands in for it. |
-| `layer Bella` | Starts a new layer, with a name for the card. So does a file's first instruction. |
-| `// she mats easily` | A comment, to the end of the line. |
+| `layer Bella` | Start a new layer, with a name for the card. A file's first instruction starts one too. |
+| `// she mats easily` | This is a comment, to the end of the line. |
 
 A file with no instructions is a mistake, since it may have been emptied by accident. For a new dog, a
 `layer` line alone is enough.
 
-Declare a guard or a region before you use it. Names may have spaces, and their case doesn't matter.
-Write lengths as `13 mm`, `1.5 cm`, `3/8 in` or `1 1/4 in`. Byte-order marks at the start of a line are
-ignored. If you join files, check that each ends with a line break.
+Declare a guard or a region before you use it. Write lengths as `13 mm`, `1.5 cm`, `3/8 in` or
+`1 1/4 in`. Byte-order marks at the start of a line are ignored.
 
-In a name, what pasted text can bring counts as what you would have typed:
+### Which cut wins
+
+A region's *cut* is a guard, from a `clip` line, or none, from a `leave` line.
+
+- **The most specific `clip` or `leave` wins,** whichever layer it's in. The "Chosen at" column shows
+  which line won. So a dog's `leave legs` doesn't cancel the breed's `clip paws`, but `reset legs`
+  does. A region with neither isn't clipped.
+- **For the same region, the later layer wins.** Two different cuts in one layer are a mistake.
+- **Protections add up,** so no layer can lower one. A protection doesn't choose a guard: if the area
+  inherits one that's too short, give it a longer one or `leave` it.
+
+### Names
+
+Names may have spaces, and their case doesn't matter. In a name, what pasted text can bring counts
+as what you would have typed:
 
 | Pasted | Counts as |
 |-|-|
@@ -118,36 +197,24 @@ A new region is refused if its name differs from an earlier region's only by spa
 `hotspot` and `hot-spot` do from `hot spot`. So is a new guard, such as `# 5` after `#5`. Those aren't
 other spellings of the name, so a line that only uses one is refused too, as undeclared.
 
-- **The most specific `clip` or `leave` wins,** whichever layer it's in. The "Chosen at" column shows
-  which line won. So a dog's `leave legs` doesn't cancel the breed's `clip paws`, but `reset legs`
-  does. A region with neither isn't clipped.
-- **For the same region, the later layer wins.** Two different cuts in one layer are a mistake.
-- **Protections add up,** so no layer can lower one. A protection doesn't choose a guard: if the area
-  inherits one that's too short, give it a longer one or `leave` it.
-
-Four slips aren't noticed, so look over the card's "Layers" line and its table:
-
-- **Any other name that's nearly an old one declares a separate region,** such as `ear` beside `ears`, or a
-  name with a look-alike letter from another alphabet. Protecting one doesn't protect the other.
-- **Any line that starts with "layer" and a name starts a layer,** even `Layer the topknot by hand`.
-  So a remark needs `//`.
-- **A file that's cut short, but still has an instruction, is read as it is.** No closing line is
-  required, so the card goes without any protections that were lost.
-- **Another path to the same file counts as another file,** since names are compared exactly as given.
-  So `today.txt ./today.txt` reads it twice, and moves its guards twice.
-
 ## Changing a whole style
 
 `reset`, `longer`, `shorter` and `keep` are changes. Each covers its regions and all their parts. "The
-same, but one guard longer" is `longer dog: 1`, and this shaves Bella down, but for her head and scar:
+same, but one guard longer" is `longer dog: 1`, and matted.txt shaves Bella down, but for her head
+and her scar:
 
-    layer Matted
-    reset dog
-    clip dog: #10
-    keep head
-    longer scar: 1
+```txt matted.txt
+// A shave-down that spares the head, and leaves the scar a guard longer than usual.
+layer Matted
+reset dog
+clip dog: #10
+keep head
+longer scar: 1
+```
 
-With that as the last file, in `../tmp/main salon.txt poodle.txt bella.txt matted.txt`, the card is:
+With that as the last file, she gets this card:
+
+    ../tmp/main salon.txt poodle.txt bella.txt matted.txt
 
 ```text
 CLIP CARD
@@ -210,8 +277,15 @@ guard gets a stand-in, which counts as the guard chosen for it.
 - **"Chosen at" ends with the `missing` line,** or the later one if two name that guard.
 - **If a region needs a stand-in and every guard is missing,** that's a mistake.
 
-A stand-in that's too short for a protected area is a conflict. With `missing #E` in cracked.txt,
-`../tmp/main salon.txt poodle.txt bella.txt cracked.txt` prints:
+A stand-in that's too short for a protected area is a conflict, even if a longer guard is at hand. That
+happens with cracked.txt:
+
+```txt cracked.txt
+// The longest guard is out of use, and the next is too short for the ears.
+missing #E
+```
+
+    ../tmp/main salon.txt poodle.txt bella.txt cracked.txt
 
 ```text
 Conflict: "ears" must keep at least 20 mm, but guard #1 leaves 1/2 in
@@ -225,14 +299,27 @@ Choose guards that aren't missing, and declare a new one only if none of those i
 No card was printed.
 ```
 
-That last advice is there because a missing guard would get a stand-in again, and a new guard may become
-another area's stand-in.
+The conflicts end with that last advice whenever any guard is missing. That's because a missing guard
+would get a stand-in again, and a new guard may become another area's stand-in.
 
-## Following the card
+## Slips that aren't noticed
 
-Work from the top, so the longest guard goes first. A pass covers its region and all its parts,
-except the areas to steer around and everything inside them. It may run over a part that a later pass
-cuts shorter.
+These still give a card, so look over its "Layers" line and its table:
+
+- **A remark that starts with any keyword can be read as an instruction.** `Guard hairs: 8 mm` declares
+  a guard, and `Layer the topknot by hand` starts a layer. So begin each remark with `//`.
+- **A change that's added to the end of a dog's file, or joined to it, needs a `layer` line before it.**
+  Otherwise it's part of the dog's layer, and loses to that layer's own `clip`. With `longer body: 1` at
+  the end of bella.txt, her body stays at 6 mm.
+- **Files that are joined must each end with a line break,** or a comment at the end of one swallows the
+  first line of the next.
+- **A file that's cut short, but still has an instruction, is read as it is.** No closing line is
+  required, so the card goes without any protections that were lost.
+- **A name that's nearly an old one declares a separate region,** unless only spaces and dashes differ.
+  That goes for `ear` beside `ears`, or a name with a look-alike letter from another alphabet.
+  Protecting one doesn't protect the other.
+- **Another path to the same file counts as another file,** since names are compared exactly as given.
+  So `today.txt ./today.txt` reads it twice, and moves its guards twice.
 
 ## What's proved
 
@@ -337,15 +424,21 @@ card, and another checks that byte-order marks before lines change nothing.
 Some indexes and sums are checked at run time, and not proved. If one failed, the program would stop
 with exit code 101 before it printed a card.
 
-Planning time grows with the square of the number of regions: about a second for 20,000 regions that
-each have a pass, and 25 seconds for 100,000. Memory grows that way too if nested protections are all
-broken: about 730 MB for 2,000 regions that are each inside the last. The conflicts' text does too if
-one `clip` line names many protected regions, since each quotes that line: 26 MB for 2,000.
+## Speed and memory
 
-Each layer that has changes goes over every region, and copies the lines in its "Chosen at". So
-1,000 layers of `keep` on 20,000 regions take about 7 seconds. Moving all those regions' guards in each
-of 100 layers takes about 25 seconds and 650 MB. With 1,000 regions that are each inside the last, and
-are each kept in a layer of their own, those lines add up too, and a card takes about 20 seconds.
+A real dog's card is printed at once. Only instructions that are far larger take noticeable time or
+memory:
 
-Each choice that needs a stand-in goes over every guard. With 100,000 regions that each have a guard of
-their own, and half of those missing, a card takes about 35 seconds.
+- **Time grows with the square of the number of regions.** It's about a second for 20,000 regions that
+  each have a pass, and 25 seconds for 100,000.
+- **Memory grows with the square of the number of names on one line.** A `clip` line that names 5,000
+  regions takes about 500 MB, and separate lines take under 20 MB.
+- **Conflicts can grow that way too.** If 2,000 regions are each inside the last, and each has a
+  protection that's broken, they take about 800 MB. If one `clip` line names 2,000 protected regions,
+  each conflict quotes it, which makes 26 MB of text.
+- **Each layer that has changes goes over every region,** and copies the lines in its "Chosen at". So
+  1,000 layers of `keep` on 20,000 regions take about 4 seconds. Moving all those regions' guards in each
+  of 100 layers takes about 25 seconds and 650 MB. With 1,000 regions that are each inside the last, and
+  are each kept in a layer of their own, a card takes about 20 seconds.
+- **Each cut that needs a stand-in goes over every guard.** With 100,000 regions that each have a guard
+  of their own, and half of those missing, a card takes about 35 seconds.

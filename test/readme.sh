@@ -1,17 +1,25 @@
 #!/bin/sh
-# Checks that the examples print what README.md shows.
+# Checks that README.md shows the files in examples/, and that its commands print what it shows.
 set -eu
 
 project=$(cd "$(dirname "$0")/.." && pwd)
-awk '/^```/ { is_output = ($0 == "```text"); next } is_output' "$project/README.md" > expected
+readme=$project/README.md
+mkdir tmp examples
+cp "$PROGRAM" tmp/main
+cd examples
 
-cp "$project"/examples/*.txt .
-"$PROGRAM" salon.txt poodle.txt bella.txt > out
-code=0
-"$PROGRAM" salon.txt poodle.txt bella.txt summer.txt 2>> out || code=$?
-[ "$code" = 1 ]
-"$PROGRAM" salon.txt poodle.txt bella.txt matted.txt >> out
-code=0
-"$PROGRAM" salon.txt poodle.txt bella.txt cracked.txt 2>> out || code=$?
-[ "$code" = 1 ]
-diff expected out
+# A block that's marked `txt NAME` is a file, and one that's marked `text` is a command's output.
+awk '/^```/ { name = ($1 == "```txt") ? $2 : ""; next } name != "" { print > name }' "$readme"
+diff -r "$project/examples" .
+
+awk '/^```/ { is_output = ($0 == "```text"); next } is_output' "$readme" > ../expected
+grep '^    \.\./tmp/main ' "$readme" | while read -r command; do
+  code=0
+  $command >> ../out 2>&1 || code=$?
+  printf '%s' "$code" >> ../codes
+done
+
+diff ../expected ../out
+
+# There's a card, a conflict, a card and a conflict.
+[ "$(cat ../codes)" = 0101 ]
