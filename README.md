@@ -323,98 +323,59 @@ These still give a card, so look over its "Layers" line and its table:
 
 ## What's proved
 
-These rules are proved for any files. Reading the words of each line, and writing the text of the card
-and the messages, are only tested, as the next section says.
+The rules below are proved for any files. They're about the passes that the program works out. Reading
+the words of each line, and writing the text of the card and the messages, are only tested, as the next
+section says.
 
-A region's *choice* is the `clip` or `leave` that it follows. The *plan* is the list of passes, before
-it's written out as a card.
+- **No pass cuts a protected area, or any part of it, shorter than its minimum.** That holds for every
+  `protect` line in every file that you name, and for a pass over a region that contains the area.
+- **There's a conflict exactly when a region's guard is shorter than a minimum that covers it.** Each
+  one that's shown is real, with the lines that led to the guard and the `protect` line. If you leave
+  each area that's shown, or give it a guard as long as advised, no conflict remains. That last part is
+  proved only if the new guard isn't missing, and no other region's stand-in changes.
+- **Each region gets the cut that was chosen for it.** Its own cut beats an inherited one, and the layers
+  and their changes are applied in order, as "Which cut wins" and "Changing a whole style" say.
+- **If you follow the passes, each region ends at that length.** It gets a pass with its guard, and any
+  other guard that touches it is longer. No pass touches a region that has no guard.
+- **You put each guard on once, longest first.** No two passes start at the same region, and a pass
+  steers around only its own parts that have no guard, or a different one that's at least as long.
+- **No pass needs a missing guard.** A region that would have had one gets the nearest that isn't
+  missing, with ties settled as "When a guard is missing" says. Every other region keeps its cut.
+- **A layer of only `longer` and `keep` lines leaves no region shorter,** and clips none that was uncut.
+  That's before any stand-ins, but a guard that's at least as long as another still is after them.
+- **No instruction is skipped.** Each line that isn't blank or a comment is used, or there's no card.
+  Nor is there one if a file has no instructions or is named twice, or if two regions, or two guards,
+  have names that differ only by spaces and dashes.
+- **Sound instructions get a card.** If the files are named once, can be read, and have no mistake or
+  conflict, one card is written. Once they're read, the exit code is 0 exactly when that write succeeds.
 
-**From the files to the dog**
-- A line is skipped only if it's blank or a comment, apart from any byte-order marks. Any other is
-  used, or there's no card.
-- The dog has just the regions that the lines declare, each inside the one that they say. A region
-  has all of its `protect` lines and no others. Each layer has just the guards that it declares, and
-  its last cut and its last change for each region.
-- There's a mistake exactly when a line isn't understood, uses a name that no earlier line declares,
-  changes a declaration, declares a name that's too like an earlier one, leaves a second region standing
-  alone or contradicts its own layer, or when a file has no instructions, there are no regions, a move
-  is a mistake, or a region needs a stand-in and every guard is missing.
-- Instructions are refused if they declare two regions, or two guards, whose names differ only by spaces
-  and dashes. Which characters count as a space or a dash is only tested.
-- Each `layer` line starts a layer, and so does each file's first instruction.
+The facts behind the card's notes are proved too. For each region, those are the lines for "Chosen at",
+the highest minimum that covers it, and whether it has a protected part. The list of stand-ins has every
+one that a region ends with, and no other.
 
-**From the layers to each region's choice**
-- The layers are applied in order. A layer's own cut replaces a region's choice. Any other region
-  follows its innermost change, as "Changing a whole style" says, or keeps its choice if it has none.
-  Nothing else about a region is altered, so its protections stay.
-- A moved guard is the right number of steps along the earlier layers' guards. A layer is refused
-  exactly when one of its moves is a mistake.
-- A choice records just the changes that moved its guard or made an inherited cut a region's own, once
-  each and in order. No region stops inheriting without a line to show for it.
-- A layer of only `longer` and `keep` lines leaves no region shorter than it was, and clips none that
-  was uncut. That's before any stand-ins.
-- Adding a cut to a layer, or replacing one, alters no other region's own choice after that layer, and
-  makes none of that layer's moves a mistake.
+It's also proved that there's a mistake in just these cases:
 
-**From the choices to their stand-ins**
-- Stand-ins come after all the layers, from every layer's guards and `missing` lines.
-- A region whose guard is missing gets the nearest that isn't, with ties settled as "When a guard is
-  missing" says. The last `missing` line for its guard is recorded, and its protections stay.
-- A region whose guard isn't missing keeps that guard, and one that's uncut stays uncut. With no
-  `missing` line, this step changes nothing.
-- If one region's guard was at least as long as another's, it still is after the stand-ins.
-- The list of stand-ins that's handed to the card has every one that a region ends with, beside the
-  guard that it replaces, and no other.
-
-**From the dog to the plan**
-- A region's own choice beats an inherited one, and otherwise it takes its parent's.
-- No pass touches a protected area, or a part of one, with a guard shorter than its minimum.
-- There's a conflict exactly when some region's guard is shorter than a minimum that covers it. Every
-  such case is found, with the lines that led to the guard and the `protect` line. Not all are shown,
-  since advice for a region also settles the parts that only inherit its conflict.
-- Each region that has a guard gets a pass with it, and any other guard that touches it is longer. No
-  pass touches a region that has no guard.
-- No two passes start at the same region, and none starts directly inside a region with its guard.
-- A pass steers around only its own parts, and only those with no guard or a different one that's at
-  least as long. It lists none twice, and none that's inside another on its list.
-- Passes go from the longest guard to the shortest, and by name among guards of one length.
-
-**From the conflicts to the advice**
-- Each conflict that's picked to be shown is real, and its advice has the highest minimum that covers
-  its area.
-- If each of those areas is left, or given a guard of at least that minimum, no conflict remains.
-  That's proved only if the new guard isn't missing, and no other region's stand-in changes.
-
-**From the plan to the card**
-- At most one card is printed. It's laid out from the plan for all the files on the command line, in
-  their order, and that plan obeys every `protect` line in them. None of its passes has a guard that a
-  `missing` line in them names.
-- If a name is on the command line twice, no file is read, and the exit code is 2.
-- No card is printed if any of the files has no instructions.
-- If the files are named once, can be read, and have no mistake or conflict, the card is written out.
-  Once they're read, the exit code is 0 exactly when that write succeeds.
-- These are worked out rightly for each region: the choice that applies, the highest minimum that
-  covers it, and whether it has a protected part at any depth.
-
-src/meaning.stet says what the lines mean, for the first group. The spec functions in src/layers.stet,
-src/changes.stet and src/moves.stet do that for the second, and those in src/stand_ins.stet for the
-third. They're worth reading beside the rules in NOTES.md, since a proof is only as right as that
-description.
+- A line isn't understood, uses a name that no earlier line declares, or contradicts its own layer.
+- A declaration changes an earlier one, has a name that's too like an earlier one, or leaves a second
+  region standing alone.
+- A file has no instructions, or there are no regions at all.
+- A move can't be made, or a region needs a stand-in and every guard is missing.
 
 ## What's only tested
 
-- **What one line says:** its keyword, its names, its length or its steps, and which names count as the
-  same. The proofs take the parser's word for those. Turning a fraction into nanometers is proved
-  exact, but reading its digits, adding its whole part and the size of each unit aren't.
-- **The card's text:** that it shows each pass and each area to steer around under the right guard,
-  the PROTECTED warnings, and the table, including its pass numbers and its "Chosen at" column. Also
-  that it announces each listed stand-in once and in order, and when it says SHORTER.
-- **The messages:** that each line or file that can't be used is reported, that the advice is
-  printed as it was worked out, that it leaves out repeats, and when it says to replace a cut or to
-  avoid missing guards. Also that files which are edited as it says then give a card, and which lines
-  and regions are reported when moves are mistakes or every guard is missing.
-- **Which exit code** is given when there's no card for any reason but a repeated name: 1, 2 or 3. Also
-  which of several repeated names is reported.
+- **Reading a line is only tested.** The proofs take the parser's word for its keyword, its names and its
+  length or steps, for which names count as the same, and for which characters are spaces or dashes.
+  Turning a fraction into nanometers is proved exact, but reading its digits, adding its whole part and
+  the size of each unit aren't.
+- **So is the card's text.** Tests check that it shows each pass and each area to steer around under the
+  right guard, the PROTECTED warnings, and the table with its pass numbers and its "Chosen at" column.
+  They also check that it announces each stand-in once and in order, and when it says SHORTER.
+- **So are the messages.** Tests check that each line or file that can't be used is reported, and which
+  lines and regions are named when a move can't be made or every guard is missing. They check that the
+  advice is printed as it was worked out, that it leaves out repeats, when it says to replace a cut or to
+  avoid missing guards, and that files which are edited as it says then give a card.
+- **So is the choice of exit code,** 1, 2 or 3, when there's no card. The exception is a repeated name,
+  which is proved to give 2 before any file is read. Which of several repeats is reported is only tested.
 
 Six tests run the program on generated regions, files, layers, changes, missing guards and mistakes,
 against a separate model of the rules. They groom a model dog by following the printed card, and check
@@ -442,3 +403,26 @@ memory:
   are each kept in a layer of their own, a card takes about 20 seconds.
 - **Each cut that needs a stand-in goes over every guard.** With 100,000 regions that each have a guard
   of their own, and half of those missing, a card takes about 35 seconds.
+
+## Working on the code
+
+`stet prove` proves the claims, and `stet test --scripts` runs the tests. NOTES.md has the rules that must
+always hold, and the finer ones that this page leaves out. The modules in src/ work in this order:
+
+| Modules | What they do |
+|-|-|
+| main | It reads the command line and the files, and prints the result. |
+| notation, length, names | They read one line, and say which names are the same. |
+| reader, dog | They gather the lines into the dog's regions and the layers. |
+| layers, changes, moves | They apply the layers, which gives each region its choice of cut. |
+| stand_ins | It replaces the guards that are missing. |
+| conflicts, passes | They find the conflicts, or else plan the passes. |
+| card, advice, problems, messages | They write the card, or say why there's none. |
+
+src/instructions.stet runs the steps from the reader to the stand-ins. src/meaning.stet says what the lines
+mean, for the proofs, and the spec functions in each module describe its own step. They're worth reading
+beside NOTES.md, since a proof is only as right as that description.
+
+The tests' model of the rules is src/model.tests. src/drafts.tests writes the generated files, and
+src/grooming.tests compares the program's answers with the model's. The model and the spec functions are
+kept apart from the code that they check, even where they look like copies of it.
