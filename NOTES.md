@@ -66,7 +66,7 @@
 
 ### The card
 - If there are regions but no passes, the card says so.
-- Guards of one length go in the order of their names.
+- A pass also steers around a part that has a different guard of the same length.
 - No pass starts directly inside a region that has its guard. But a pass stays on the card even if an
   earlier one has already cut its region to that length.
 - A pass lists each area to steer around once, and none that's inside another on its list.

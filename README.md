@@ -330,15 +330,16 @@ section says.
 - **No pass cuts a protected area, or any part of it, shorter than its minimum.** That holds for every
   `protect` line in every file that you name, and for a pass over a region that contains the area.
 - **There's a conflict exactly when a region's guard is shorter than a minimum that covers it.** Each
-  one that's shown is real, with the lines that led to the guard and the `protect` line. If you leave
-  each area that's shown, or give it a guard as long as advised, no conflict remains. That last part is
-  proved only if the new guard isn't missing, and no other region's stand-in changes.
+  one that's picked to be shown is real, with the lines that led to the guard and the `protect` line. If
+  you leave each of their areas, or give it a guard as long as advised, no conflict remains. That last
+  part is proved only if the new guard isn't missing, and no other region's stand-in changes.
 - **Each region gets the cut that was chosen for it.** Its own cut beats an inherited one, and the layers
   and their changes are applied in order, as "Which cut wins" and "Changing a whole style" say.
 - **If you follow the passes, each region ends at that length.** It gets a pass with its guard, and any
   other guard that touches it is longer. No pass touches a region that has no guard.
-- **You put each guard on once, longest first.** No two passes start at the same region, and a pass
-  steers around only its own parts that have no guard, or a different one that's at least as long.
+- **Passes go from the longest guard to the shortest,** and by name among guards of one length. No two
+  start at the same region. A pass steers around only its own parts, and only those with no guard or a
+  different one that's at least as long.
 - **No pass needs a missing guard.** A region that would have had one gets the nearest that isn't
   missing, with ties settled as "When a guard is missing" says. Every other region keeps its cut.
 - **A layer of only `longer` and `keep` lines leaves no region shorter,** and clips none that was uncut.
@@ -419,9 +420,9 @@ always hold, and the finer ones that this page leaves out. The modules in src/ w
 | conflicts, passes | They find the conflicts, or else plan the passes. |
 | card, advice, problems, messages | They write the card, or say why there's none. |
 
-src/instructions.stet runs the steps from the reader to the stand-ins. src/meaning.stet says what the lines
-mean, for the proofs, and the spec functions in each module describe its own step. They're worth reading
-beside NOTES.md, since a proof is only as right as that description.
+src/instructions.stet runs the steps from the reader to the stand-ins. src/meaning.stet says what the
+lines mean, for the proofs, and the spec functions in each module describe its own step. They're worth
+reading beside NOTES.md, since a proof is only as right as that description.
 
 The tests' model of the rules is src/model.tests. src/drafts.tests writes the generated files, and
 src/grooming.tests compares the program's answers with the model's. The model and the spec functions are
