@@ -94,6 +94,7 @@ pub fn Dog.have_marked_parts(self, marks: [Bool]) -> List<Bool> {
 
   var found = List.filled(@regions.size, false)
   for at, region in reverse @regions {
+    // Whatever has been found is right, and the next invariant shows that nothing is missed.
     invariant every outer, has_part in found {
       if has_part { has_marked_part(@regions, marks, outer) }
     }

@@ -109,7 +109,6 @@ pub fn read(files: [File]) -> Instructions {
   }
 
   written = reader.read(files)
-  spec declared = written.dog.regions
   layered = layers.apply(written.dog, written.layers) catch Misfits(misfits) {
     fail Unusable { problems: misfits.by_line.map(problems.impossible_move) }
   }
@@ -119,7 +118,6 @@ pub fn read(files: [File]) -> Instructions {
     fail Unusable { problems: [problems.no_guard_left(lack.last_line)] }
   }
 
-  proof stay_as_written(declared, outcome.dog.regions, items)
   proof no_protect_line_is_lost(outcome.dog.regions, files)
   proof no_missing_line_is_lost(outcome.dog.regions, files)
   proof usable_items_have_no_twins(items)

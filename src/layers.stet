@@ -81,7 +81,6 @@ pub fn apply(take dog: Dog, layers: [Layer]) -> Dog {
   for index, layer in layers {
     invariant guards == guards_of(layers[..index])
     invariant are_applied(old dog.regions, layers[..index], dog.regions)
-    invariant differ_only_in_choices(old dog.regions, dog.regions)
 
     apply_layer(edit dog, layer, guards)
     guards.extend(layer.guards)

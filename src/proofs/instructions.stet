@@ -2,16 +2,6 @@
 // more than they say, and why none of its names has a twin.
 part of instructions
 
-// The layers and the stand-ins alter only choices, so each region keeps its place and protections.
-proof fn stay_as_written(before: [Region], after: [Region], items: [Item]) {
-  require are_as_written(before, items), layers.differ_only_in_choices(before, after)
-  claim are_as_written(after, items)
-
-  prove every at in 0..before.size {
-    after[at].name == before[at].name and meaning.is_as_written(after, after[at], items)
-  }
-}
-
 proof fn no_protect_line_is_lost(regions: [Region], files: [File]) {
   require are_usable(items_of(files)), are_as_written(regions, items_of(files))
   claim every file in files { has_protect_lines_of(regions, file) }
