@@ -451,3 +451,101 @@ test "a change that's added to the end of a layer loses to its clip line" with s
   (name, text) = bella.notes
   expect run_on([bella.salon, bella.poodle, (name, "{text}\nlonger body: 1\n")]) == card(expected)
 }
+
+const plain_text = """
+  guard short: 3 mm
+  guard long: 19 mm
+  region dog
+  region head, legs in dog
+  region paws in legs
+  clip dog: short
+  clip head, paws: long
+  """
+
+fn after_visits(visits: Str) -> CommandResult {
+  run_on([("style.txt", plain_text), ("visits.txt", visits)])
+}
+
+test "keeping the whole dog in layer after layer changes nothing" with scenarios {
+  expected = """
+    CLIP CARD
+    Layers: style.txt, A, B, C
+
+    Guard long (19 mm)
+      [ ] 1. Clip head
+      [ ] 2. Clip paws
+
+    Guard short (3 mm)
+      [ ] 3. Clip dog
+               steer around head
+               steer around paws
+
+    Region    Ends at  Pass  Minimum  Chosen at
+    dog       3 mm     3     -        style.txt:6
+      head    19 mm    1     -        style.txt:7
+      legs    3 mm     3     -        style.txt:6
+        paws  19 mm    2     -        style.txt:7
+
+    """
+  visits = "layer A\nkeep dog\nlayer B\nkeep dog\nlayer C\nkeep dog\n"
+  expect after_visits(visits) == card(expected)
+}
+
+test "a region may be reset in layer after layer" with scenarios {
+  expected = """
+    CLIP CARD
+    Layers: style.txt, A, B
+
+    Guard long (19 mm)
+      [ ] 1. Clip paws
+
+    Guard short (3 mm)
+      [ ] 2. Clip dog
+               steer around paws
+
+    Region    Ends at  Pass  Minimum  Chosen at
+    dog       3 mm     2     -        style.txt:6
+      head    3 mm     2     -        style.txt:6
+      legs    3 mm     2     -        style.txt:6
+        paws  19 mm    1     -        style.txt:7
+
+    """
+  visits = "layer A\nreset head\nlayer B\nreset head\n"
+  expect after_visits(visits) == card(expected)
+}
+
+test "a guard that moves and comes back shows both lines, and a repeated keep shows one"
+    with scenarios {
+  expected = """
+    CLIP CARD
+    Layers: style.txt, A, B, C, D
+
+    Guard long (19 mm)
+      [ ] 1. Clip head
+      [ ] 2. Clip paws
+
+    Guard short (3 mm)
+      [ ] 3. Clip dog
+               steer around head
+               steer around paws
+
+    Region    Ends at  Pass  Minimum  Chosen at
+    dog       3 mm     3     -        style.txt:6
+      head    19 mm    1     -        style.txt:7, visits.txt:2, visits.txt:4
+      legs    3 mm     3     -        style.txt:6, visits.txt:6
+        paws  19 mm    2     -        style.txt:7
+
+    """
+  visits =
+    "layer A\nshorter head: 1\nlayer B\nlonger head: 1\nlayer C\nkeep legs\nlayer D\nkeep legs\n"
+  expect after_visits(visits) == card(expected)
+}
+
+test "a region that was reset and left has no guard to move, even after a keep" with scenarios {
+  expected = """
+    Mistake: no earlier layer gives "legs" or any part of it a guard
+      visits.txt:7: longer legs: 1
+    """
+  visits = "layer A\nreset legs\nleave legs\nlayer B\nkeep dog\nlayer C\nlonger legs: 1\n"
+  expect after_visits(visits) == refusal(expected)
+}
