@@ -1,5 +1,8 @@
-import ./samples { chosen, comb, line, paw, sample_dog }
+import sim
+import ./changes { Action }
 import ./dog { Cut }
+import ./moves { Direction, Move }
+import ./samples { body, chosen, comb, leg, line, paw, sample_dog, tail }
 
 fn layer_choosing(number: Int, at: Size, cut: Cut) -> Layer {
   var layer = Layer { number }
@@ -21,4 +24,35 @@ test "a layer may repeat itself, but not contradict itself" {
   }
 
   expect apply(sample_dog(), [layer]).choices()[paw]?.cut == comb(3)
+}
+
+// A layer with changes spends most of its time on copying choices. To count the copies without a
+// clock, each choice gets a line that's far longer than all else that a layer allocates.
+const long_line_bytes = 100_000
+
+fn with_long_line(cut: Cut) -> Choice {
+  Choice { ..chosen(cut), sources: [Source { ..line(9), text: " ".repeat(long_line_bytes) }] }
+}
+
+fn copies_made_by(layer: Layer, edit dog: Dog, guards: [Guard]) -> Int {
+  sim.bytes_allocated(() => apply_layer(edit dog, layer, guards)) / long_line_bytes
+}
+
+fn guard_of(millimeters: Int) -> Guard {
+  :clip(guard) = comb(millimeters) else panic("a comb is a guard")
+  guard
+}
+
+test "a layer with a change copies each region's own choice at most twice" {
+  var dog = sample_dog()
+  for at in [body, leg, paw, tail] { dog.choose(at, with_long_line(comb(6))) }
+
+  (at, action) = each(
+    (body, Action.keep),
+    (tail, Action.reset),
+    (tail, Action.move(Move { direction: each(Direction.all), steps: 1 })),
+  )
+  var layer = Layer { number: 1 }
+  layer.change(at, Change { action, source: line(10) })
+  expect copies_made_by(layer, edit dog, [guard_of(3), guard_of(6), guard_of(13)]) <= 2 * 4
 }
