@@ -1,5 +1,5 @@
 import sim
-import ./changes { Action }
+import ./changes { Action, Misfits }
 import ./dog { Cut }
 import ./moves { Direction, Move }
 import ./samples { body, chosen, comb, leg, line, paw, sample_dog, tail }
@@ -55,4 +55,28 @@ test "a layer with a change copies each region's own choice at most twice" {
   var layer = Layer { number: 1 }
   layer.change(at, Change { action, source: line(10) })
   expect copies_made_by(layer, edit dog, [guard_of(3), guard_of(6), guard_of(13)]) <= 2 * 4
+}
+
+// What the earlier layers and the last one say about a region.
+data Mention { was_clipped: Bool, is_clipped: Bool, action: Action? }
+
+test "any layer copies a region's own choice at most twice, and none that's only inherited" (
+  mentions: [Mention; 4],
+) {
+  var dog = sample_dog(), layer = Layer { number: 1 }
+  for at, mention in mentions {
+    if mention.was_clipped { dog.choose(at, with_long_line(comb(100))) }
+    if mention.is_clipped { layer.choose(at, with_long_line(comb(3))) }
+    if mention.action is some(action) { layer.change(at, Change { action, source: line(10) }) }
+  }
+
+  // A region that a change names may take the choice that it inherited as its own.
+  owners = mentions.count(
+    mention => mention.was_clipped or mention.is_clipped or mention.action is not none
+  )
+
+  // There's room for 99 steps either way, so a move is a mistake only if there's no guard to move.
+  guards = List.filled_by(199, at => guard_of(at + 1))
+  copies = copies_made_by(layer, edit dog, guards) catch Misfits(_) { return }
+  expect copies <= 2 * owners
 }
