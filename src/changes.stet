@@ -185,7 +185,7 @@ fn choice_after(
   layer: Layer,
   at: Size,
   region: Region,
-  had: Choice?,
+  had: read Choice?,
   guards: [Guard],
 ) -> Choice? {
   if change.action == :reset { return none }
@@ -230,7 +230,7 @@ fn innermost_changes(dog: Dog, layer: Layer) -> List<Change?> {
 }
 
 // Returns whether each region, or any part of it, has a guard.
-fn guarded_regions(dog: Dog, choices: [Choice?]) -> List<Bool> {
+fn guarded_regions(dog: Dog, choices: [read Choice?]) -> List<Bool> {
   proved require choices.size == dog.regions.size
   proved require every at, choice in choices { choice == choice_for(dog.regions, at) }
   claim result.size == dog.regions.size

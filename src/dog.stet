@@ -133,15 +133,16 @@ pub spec fn choice_for(regions: [Region], at: Int) -> Choice? {
   if region.parent is some(parent) and parent < at { choice_for(regions, parent) } else { none }
 }
 
-// Returns the choice that applies to each region.
-pub fn Dog.choices(self) -> List<Choice?> {
+// Returns the choice that applies to each region. They're borrowed, since each layer that has
+// changes asks for them all.
+pub fn Dog.choices(self) -> List<read Choice?> {
   claim result.size == @regions.size
   claim every at, choice in result { choice == choice_for(@regions, at) }
 
   // A region's own choice is never beaten.
   claim every at, region in @regions { region.choice is none or result[at] == region.choice }
 
-  var choices = List<Choice?>()
+  var choices = List<read Choice?>()
   for region in @regions {
     if region.choice is none and region.parent is some(parent) {
       choices.push(choices[parent])

@@ -152,7 +152,7 @@ fn unordered_passes(dog: Dog) -> List<Pass> {
   passes
 }
 
-fn pass_over(dog: Dog, choices: [Choice?], top: Size, guard: Guard) -> Pass {
+fn pass_over(dog: Dog, choices: [read Choice?], top: Size, guard: Guard) -> Pass {
   proved require choices.size == dog.regions.size and top < dog.regions.size
   proved require every at, choice in choices { choice == choice_for(dog.regions, at) }
   proved require ends_no_longer(dog.regions, top, guard)
@@ -184,7 +184,7 @@ fn pass_over(dog: Dog, choices: [Choice?], top: Size, guard: Guard) -> Pass {
 
 // A part that has another guard of the same length is avoided too, so that only its own guard
 // finishes it.
-fn may_run_over(guard: Guard, applied: Choice?) -> Bool {
+fn may_run_over(guard: Guard, applied: read Choice?) -> Bool {
   applied is some(choice)
     and choice.cut is :clip(own)
     and (own == guard or own.length.nanometers < guard.length.nanometers)

@@ -17,10 +17,12 @@ fn clip(name: Str) -> Choice {
   chosen(:clip(declared().first_where(guard => guard.name == name) else panic("an unknown guard")))
 }
 
+fn choices_of(dog: Dog) -> List<Choice?> { dog.choices().map(choice => copy choice) }
+
 // The lines are numbered from 20.
 fn without(names: [Text], dog: Dog) -> List<Choice?> {
   missing = List.filled_by(names.size, at => Missing { name: names[at], source: line(20 + at) })
-  apply(dog, declared(), missing).dog.choices()
+  choices_of(apply(dog, declared(), missing).dog)
 }
 
 fn stand_in_for(name: Str, missing: [Text]) -> Text {
@@ -57,7 +59,7 @@ test "every guard may be missing, until a region needs one" {
   all: List<Text> = ["short", "blue", "long", "steel", "longest"]
   var dog = sample_dog()
   dog.choose(leg, chosen(:leave))
-  expect without(all, dog) == dog.choices()
+  expect without(all, dog) == choices_of(dog)
 
   dog.choose(paw, clip("short"))
   expect without(all, dog) fails NoGuardLeft { last_line: line(24) }
