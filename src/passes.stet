@@ -160,10 +160,10 @@ fn pass_over(dog: Dog, choices: [read Choice?], top: Size, guard: Guard) -> Pass
   claim is_well_steered(dog.regions, result) and avoids_only_its_parts(dog.regions, result)
 
   var pass = Pass { region: top, guard, avoid: [] }
-  var is_reached = List.filled(top, false)
-  is_reached.push(true)
+  var is_reached = List.filled(dog.regions.size, false)
+  is_reached[top] = true
   for at in top + 1..dog.regions.size {
-    invariant is_reached.size == at and pass.region == top and pass.guard == guard
+    invariant pass.region == top and pass.guard == guard
     invariant every avoided in pass.avoid {
       top < avoided < at and not ends_no_longer(dog.regions, avoided, guard)
     }
@@ -176,7 +176,7 @@ fn pass_over(dog: Dog, choices: [read Choice?], top: Size, guard: Guard) -> Pass
     is_in_the_way = dog.regions[at].parent is some(parent) and is_reached[parent]
     must_avoid = is_in_the_way and not may_run_over(guard, choices[at])
     if must_avoid { pass.avoid.push(at) }
-    is_reached.push(is_in_the_way and not must_avoid)
+    is_reached[at] = is_in_the_way and not must_avoid
   }
 
   pass
