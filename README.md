@@ -381,7 +381,8 @@ It's also proved that there's a mistake in just these cases:
 Six tests run the program on generated regions, files, layers, changes, missing guards and mistakes,
 against a separate model of the rules. They groom a model dog by following the printed card, and check
 each line of the card and each conflict's wording. Three more follow the printed advice and expect a
-card, and another checks that byte-order marks before lines change nothing.
+card, and another checks that byte-order marks before lines change nothing. Two count the copies that a
+layer makes of the regions' cuts, since those take most of its time.
 
 Some indexes and sums are checked at run time, and not proved. If one failed, the program would stop
 with exit code 101 before it printed a card.
@@ -394,14 +395,14 @@ memory:
 - **Time grows with the square of the number of regions.** It's about a second for 20,000 regions that
   each have a pass, and 25 seconds for 100,000.
 - **Memory grows with the square of the number of names on one line.** A `clip` line that names 5,000
-  regions takes about 500 MB, and separate lines take under 20 MB.
+  regions takes about 330 MB, and separate lines take under 20 MB.
 - **Conflicts can grow that way too.** If 2,000 regions are each inside the last, and each has a
   protection that's broken, they take about 800 MB. If one `clip` line names 2,000 protected regions,
   each conflict quotes it, which makes 26 MB of text.
-- **Each layer that has changes goes over every region,** and copies the lines in its "Chosen at". So
-  1,000 layers of `keep` on 20,000 regions take about 4 seconds. Moving all those regions' guards in each
-  of 100 layers takes about 25 seconds and 650 MB. With 1,000 regions that are each inside the last, and
-  are each kept in a layer of their own, a card takes about 20 seconds.
+- **Each layer that has changes goes over every region,** and copies the lines in its "Chosen at" if it
+  has a cut of its own. So 1,000 layers of `keep` on 20,000 such regions take about 5 seconds. Moving all
+  those regions' guards in each of 100 layers takes about 12 seconds and 470 MB. With 1,000 regions that
+  are each inside the last, and are each kept in a layer of their own, a card takes about 10 seconds.
 - **Each cut that needs a stand-in goes over every guard.** With 100,000 regions that each have a guard
   of their own, and half of those missing, a card takes about 35 seconds.
 
