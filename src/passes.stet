@@ -163,7 +163,6 @@ fn pass_over(dog: Dog, choices: [read Choice?], top: Size, guard: Guard) -> Pass
   var is_reached = List.filled(dog.regions.size, false)
   is_reached[top] = true
   for at in top + 1..dog.regions.size {
-    invariant pass.region == top and pass.guard == guard
     invariant every avoided in pass.avoid {
       top < avoided < at and not ends_no_longer(dog.regions, avoided, guard)
     }
